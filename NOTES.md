@@ -1,0 +1,18 @@
+# Notes
+
+## Open questions about the spec
+- **May a building go dark for a moment?** No step may form a loop or join two sources, so a
+  building can only be moved by opening its old feed before closing its new one. The order does
+  that, even for the most important buildings.
+- **Should a building that's dark at the start be fed?** The spec says "feed everyone", so it is.
+  If it's off on purpose, the switches that keep it off have to be marked `locked`.
+- **Is one important building worth more than many lesser ones?** It's taken to be. Any number of
+  lesser buildings are dropped to keep it, even ones that the repair wouldn't have touched.
+
+## Rules that must always hold
+1. No step forms a loop or joins two sources.
+2. No step loads a cable past its rating, or a source past its capacity.
+3. When the order ends, there's an open switch on every path from the repair section to a source.
+4. After each step, every building is reported as dark or as fed by exactly one source, and that's
+   the truth.
+5. No building is left dark to make room for a less important one.
