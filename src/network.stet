@@ -1,0 +1,85 @@
+// The power network, as a graph. Cables are nodes of the graph like everything else, so that a
+// cable can have a switch at each end, and be live or dead by itself.
+
+// A load or a limit, in whole kilowatts.
+pub type Kilowatts = u32
+
+// 1 is the most important.
+pub type Priority = Int where it >= 1
+
+// Positions in a Network's `parts` and `links`.
+pub type PartId = Size
+pub type LinkId = Size
+
+pub type Kind =
+  | source(capacity: Kilowatts)
+  | bus
+  | building(load: Kilowatts, priority: Priority)
+  | cable(rating: Kilowatts)
+
+pub data Part { name: Text, kind: Kind }
+
+pub fn Part.is_source(self) -> Bool { @kind is :source(_) }
+
+pub fn Part.is_building(self) -> Bool { @kind is :building(_, _) }
+
+pub fn Part.is_cable(self) -> Bool { @kind is :cable(_) }
+
+// What the part itself draws while it's live.
+pub fn Part.load(self) -> Kilowatts {
+  if @kind is :building(load, _) { load } else { 0 }
+}
+
+// The most that may flow through the part.
+pub fn Part.limit(self) -> Kilowatts? {
+  match @kind {
+    :source(capacity) => capacity
+    :cable(rating) => rating
+    :bus | :building(_, _) => none
+  }
+}
+
+pub data Switch { name: Text, starts_closed: Bool, is_locked: Bool = false }
+
+// Where two parts meet. Without a switch it's a permanent joint, which counts as always closed.
+pub data Link { a: PartId, b: PartId, switch: Switch? = none }
+
+pub fn Link.starts_closed(self) -> Bool { @switch?.starts_closed else true }
+
+// Whether an order may open or close it.
+pub fn Link.is_operable(self) -> Bool { @switch is some(switch) and not switch.is_locked }
+
+pub fn Link.other_end(self, end: PartId) -> PartId {
+  if end == @a { @b } else { @a }
+}
+
+pub type Network {
+  pub readonly parts: List<Part>,
+  pub readonly links: List<Link>,
+  links_by_part: List<List<LinkId>>,
+}
+
+pub fn Network.new(take parts: List<Part>, take links: List<Link>) -> Network {
+  var links_by_part = List.filled(parts.size, List<LinkId>())
+  for id, link in links {
+    links_by_part[link.a].push(id)
+    links_by_part[link.b].push(id)
+  }
+
+  Network { parts, links, links_by_part }
+}
+
+pub fn Network.links_at(self, part: PartId) -> [LinkId] { @links_by_part[part] }
+
+// For each link, whether it's closed before any switching.
+pub fn Network.starting_positions(self) -> List<Bool> { @links.map(link => link.starts_closed()) }
+
+// The parts that pass a test, in the order of the file.
+pub fn Network.parts_where(self, is_wanted: fn(Part) -> Bool) -> List<PartId> {
+  var found = List<PartId>()
+  for id, part in @parts {
+    if is_wanted(part) { found.push(id) }
+  }
+
+  found
+}

@@ -1,0 +1,167 @@
+// Reads a network from its text form, which README.md describes.
+import ./network { Kilowatts, Kind, Link, LinkId, Network, Part, PartId, Priority, Switch }
+
+pub data Mistake { line: Int, message: Text }
+
+// A line of the file that says something. It has at least one word.
+data Line { number: Int, words: List<Text> }
+
+table Keyword | form: Str {
+  source      | "`source NAME capacity KW`"
+  bus         | "`bus NAME`"
+  building    | "`building NAME load KW priority N`"
+  cable       | "`cable NAME from PLACE to PLACE rating KW`"
+  switch      | "`switch NAME on CABLE at PLACE POSITION` or `switch NAME between PLACE and PLACE POSITION`"
+}
+
+// The network that has been read so far.
+type Draft {
+  parts: List<Part> = [],
+  links: List<Link> = [],
+  line_by_name: Map<Text, Int> = Map(),
+  part_by_name: Map<Text, PartId> = Map(),
+  cable_ends: Map<(PartId, PartId), LinkId> = Map(),  // by cable and place
+}
+
+pub fn parse(text: Str) -> Network {
+  lines = lines_of(text)
+
+  // Places come first, then cables and then switches, so that the file can be in any order.
+  var draft = Draft {}
+  for line in lines {
+    draft.declare_name(line)
+    if line.keyword() is :source | :bus | :building { draft.add_part(line, line.place_kind()) }
+  }
+
+  for line in lines {
+    if line.keyword() is :cable { draft.add_cable(line) }
+  }
+
+  for line in lines {
+    if line.keyword() is :switch { draft.add_switch(line) }
+  }
+
+  Network(take draft.parts, take draft.links)
+}
+
+fn lines_of(text: Str) -> List<Line> {
+  var lines = List<Line>()
+  for index, content in text.trim_prefix("\u{feff}").lines() {
+    var line = Line { number: index + 1, words: [] }
+    for word in content.words() {
+      if word.starts_with("#") { break }
+      for char in word.chars {
+        if char.is_unsafe_to_print() { fail line.mistake("there's a control character") }
+      }
+
+      line.words.push(word)
+    }
+
+    if not line.words.is_empty() { lines.push(line) }
+  }
+
+  lines
+}
+
+fn Line.mistake(self, message: Str) -> Mistake { Mistake { line: @number, message } }
+
+fn Line.wrong_form(self) -> Mistake { @mistake("expected {@keyword().form}") }
+
+fn Line.keyword(self) -> Keyword {
+  Keyword.from_name(@words[0])
+    else fail @mistake("expected source, bus, building, cable or switch, but found {@words[0]}")
+}
+
+fn Line.kilowatts(self, word: Str) -> Kilowatts {
+  if word.parse_digits(10) is some(number) and Kilowatts.of(number) is some(amount) {
+    return amount
+  }
+
+  fail @mistake("{word} isn't a whole number of kW from 0 to {u32.max_value()}")
+}
+
+fn Line.priority(self, word: Str) -> Priority {
+  if word.to_int() is some(number) and Priority.of(number) is some(priority) { return priority }
+  fail @mistake("{word} isn't a priority, which is a whole number from 1 up")
+}
+
+fn Line.place_kind(self) -> Kind {
+  match @words {
+    ["source", _, "capacity", capacity] => :source(@kilowatts(capacity))
+    ["bus", _] => :bus
+    ["building", _, "load", load, "priority", rank] => :building(@kilowatts(load), @priority(rank))
+    else => fail @wrong_form()
+  }
+}
+
+// In both forms of a switch, the position follows the first six words.
+fn Line.switch(self) -> Switch {
+  name = @words[1]
+  match @words[6..] {
+    ["open"] => Switch { name, starts_closed: false }
+    ["closed"] => Switch { name, starts_closed: true }
+    ["open", "locked"] => Switch { name, starts_closed: false, is_locked: true }
+    ["closed", "locked"] => Switch { name, starts_closed: true, is_locked: true }
+    else => fail @mistake("a switch's position is open, closed, open locked or closed locked")
+  }
+}
+
+fn Draft.declare_name(edit self, line: Line) {
+  name = line.words.get(1) else fail line.wrong_form()
+  if @line_by_name.get(name) is some(earlier) {
+    fail line.mistake("the name {name} is already used on line {earlier}")
+  }
+
+  @line_by_name[name] = line.number
+}
+
+fn Draft.add_part(edit self, line: Line, kind: Kind) {
+  name = line.words[1]
+  @part_by_name[name] = @parts.size
+  @parts.push(Part { name, kind })
+}
+
+fn Draft.place(self, line: Line, name: Str) -> PartId {
+  if @part_by_name.get(name) is some(id) and not @parts[id].is_cable() { return id }
+  fail line.mistake("there's no source, bus or building named {name}")
+}
+
+fn Draft.cable(self, line: Line, name: Str) -> PartId {
+  if @part_by_name.get(name) is some(id) and @parts[id].is_cable() { return id }
+  fail line.mistake("there's no cable named {name}")
+}
+
+fn Draft.two_places(self, line: Line, first: Str, second: Str) -> [PartId; 2] {
+  if first == second { fail line.mistake("both ends are at {first}") }
+  [@place(line, first), @place(line, second)]
+}
+
+fn Draft.add_cable(edit self, line: Line) {
+  [_, _, "from", from, "to", to, "rating", rating] = line.words else fail line.wrong_form()
+  cable = @parts.size
+  for place in @two_places(line, from, to) {
+    @cable_ends[(cable, place)] = @links.size
+    @links.push(Link { a: cable, b: place })
+  }
+
+  @add_part(line, :cable(line.kilowatts(rating)))
+}
+
+fn Draft.add_switch(edit self, line: Line) {
+  match line.words {
+    [_, _, "on", cable, "at", place, ..] => {
+      end = @cable_ends.get((@cable(line, cable), @place(line, place)))
+        else fail line.mistake("{cable} doesn't end at {place}")
+      if @links[end].switch is some(other) {
+        fail line.mistake("{other.name} is already on {cable} at {place}")
+      }
+
+      @links[end].switch = line.switch()
+    }
+    [_, _, "between", first, "and", second, ..] => {
+      [a, b] = @two_places(line, first, second)
+      @links.push(Link { a, b, switch: line.switch() })
+    }
+    else => fail line.wrong_form()
+  }
+}

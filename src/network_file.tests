@@ -1,0 +1,61 @@
+const sample = """
+  # Lines can come in any order.
+  switch S1 on C1 at North closed
+  switch S2 between Yard and Hall#2 open locked  # Only a word that starts with # is a comment.
+  cable C1 from North to Yard rating 500
+
+  source North capacity 900
+  bus Yard
+  building Hall#2 load 40 priority 2
+  """
+
+test "every form of line is read" {
+  network = parse(sample)
+  expect network.parts == [
+    Part { name: "North", kind: :source(900) },
+    Part { name: "Yard", kind: :bus },
+    Part { name: "Hall#2", kind: :building(40, 2) },
+    Part { name: "C1", kind: :cable(500) },
+  ]
+  expect network.links == [
+    Link { a: 3, b: 0, switch: Switch { name: "S1", starts_closed: true } },
+    Link { a: 3, b: 1 },
+    Link { a: 1, b: 2, switch: Switch { name: "S2", starts_closed: false, is_locked: true } },
+  ]
+}
+
+test "a file from Windows reads the same" {
+  expect parse("\u{feff}" + sample.replace("\n", "\r\n")).links == parse(sample).links
+}
+
+// What's wrong with a line, when it's added to the sample.
+fn mistake_in(line: Str) -> Text {
+  _ = parse("{sample}\n{line}") catch mistake {
+    expect mistake.line == 9
+    return mistake.message
+  }
+
+  "nothing"
+}
+
+test mistake_in {
+  "pylon P"                                => "expected source, bus, building, cable or switch, but found pylon"
+  "bus"                                    => "expected `bus NAME`"
+  "bus Main Yard"                          => "expected `bus NAME`"
+  "bus S1"                                 => "the name S1 is already used on line 2"
+  "bus A\u{1b}"                            => "there's a control character"
+  "source South 5"                         => "expected `source NAME capacity KW`"
+  "source South capacity 4294967295"       => "nothing"
+  "source South capacity 4294967296"       => "4294967296 isn't a whole number of kW from 0 to 4294967295"
+  "building B load -1 priority 1"          => "-1 isn't a whole number of kW from 0 to 4294967295"
+  "building B load 1.5 priority 1"         => "1.5 isn't a whole number of kW from 0 to 4294967295"
+  "building B load 1 priority 0"           => "0 isn't a priority, which is a whole number from 1 up"
+  "cable C2 from North to Yard"            => "expected `cable NAME from PLACE to PLACE rating KW`"
+  "cable C2 from Yard to Yard rating 5"    => "both ends are at Yard"
+  "cable C2 from Yard to C1 rating 5"      => "there's no source, bus or building named C1"
+  "switch S3 on Yard at North open"        => "there's no cable named Yard"
+  "switch S3 on C1 at Hall#2 open"         => "C1 doesn't end at Hall#2"
+  "switch S3 on C1 at North open"          => "S1 is already on C1 at North"
+  "switch S3 on C1 at Yard"                => "a switch's position is open, closed, open locked or closed locked"
+  "switch S3 between Yard and Moon closed" => "there's no source, bus or building named Moon"
+}
