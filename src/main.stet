@@ -1,10 +1,12 @@
-// The command: reads the network's file, and prints what's in it.
+// The command: reads the network's file, and prints its loads.
 import cli
 import io
 import system
 import ./network_file
+import ./report
+import ./supply
 
-// Checks a description of a power network.
+// Shows the loads in a power network.
 data Options {
   network: cli.FileOrDash,  // the network's file, or - for standard input
 }
@@ -12,7 +14,7 @@ data Options {
 Options is cli.Cli { network as "NETWORK" }
 
 // Each way that a run can fail holds its message for the user.
-type Failure = bad_input(Text) | output_lost(Text)
+type Failure = unsafe(Text) | bad_input(Text) | output_lost(Text)
 
 fn read_text(file: cli.FileOrDash) -> Text {
   bytes = io.reader_or_stdin(file.path()).read_all() catch e { fail Failure.bad_input("{e}") }
@@ -25,7 +27,11 @@ fn run(options: Options) {
     fail Failure.bad_input("{options.network.text()}:{mistake.line}: {mistake.message}")
   }
 
-  output = network.parts.map(part => "{part.name}\n").join("")
+  start = supply.of(network, network.starting_positions()) catch hazard {
+    fail Failure.unsafe("the network is unsafe as it stands: {report.hazard(network, hazard)}")
+  }
+
+  output = report.state(network, start)
   io.with_stdout(add => add(output)) catch e {
     fail Failure.output_lost("the output is incomplete: {e.text()}")
   }
@@ -39,6 +45,7 @@ fn main() -> u8 {
   options = cli.read<Options>("switching-order") catch e { return cli.report(e) }
   run(options) catch failure {
     return match failure {
+      :unsafe(message) => report_error(1, message)
       :bad_input(message) => report_error(2, message)
       :output_lost(message) => report_error(3, message)
     }

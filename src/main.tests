@@ -1,5 +1,6 @@
 // These tests run the real main on a simulated machine.
 import server/scenarios { CommandResult, run_command, write_file }
+import ./samples { campus_text }
 
 fn with_tool(scene: fn()) { scenarios.run(main, autostart: false, scene) }
 
@@ -7,9 +8,44 @@ fn refusal(exit_code: u8, message: Str) -> CommandResult {
   CommandResult { exit_code, stderr: "switching-order: {message}\n" }
 }
 
-test "a network is read from standard input" with scenarios {
+test "the present loads are shown" with scenarios {
   with_tool(() => {
-    expect run_command("-", input: "bus Yard") == CommandResult { stdout: "Yard\n" }
+    expect run_command("-", input: campus_text()) == CommandResult {
+      stdout: """
+        Source or cable  Load kW  Limit kW  Fed by
+        North               1100      2000  North
+        South                600      1500  South
+        C1                  1100      1600  North
+        C2                   900      1600  North
+        C3                   300      1200  North
+        C4                   600      1450  South
+        C5                   250      1200  South
+        Spare                  0      1200  (dead)
+
+        Building  Load kW  Priority  Fed by
+        Hospital      600         1  North
+        Labs          300         2  North
+        Dorms         350         2  South
+        Library       200         3  North
+        Gym           250         4  South
+
+        """,
+    }
+  })
+}
+
+test "a network that's already unsafe is refused" with scenarios {
+  (extra, reason) = each(
+    ("switch X between Labs and Gym closed", "the sources North and South are joined"),
+    ("switch X between Dorms and Gym closed", "there's a closed loop through Yard, Dorms, Gym, C5"),
+    (
+      "building Pool load 6 priority 5\ncable X from Gym to Pool rating 5",
+      "X carries 6 kW, and its limit is 5 kW",
+    ),
+  )
+  with_tool(() => {
+    expect run_command("-", input: campus_text() + extra)
+      == refusal(1, "the network is unsafe as it stands: {reason}")
   })
 }
 

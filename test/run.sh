@@ -18,10 +18,9 @@ expect_text() {
   grep -qF -- "$2" "$1" || { echo "expected '$2' in $1, but got: $(cat "$1")"; exit 1; }
 }
 
-echo 'bus Yard' > in
-echo Yard > expected
+echo 'building Hall load 5 priority 1' > in
 expect_exit 0 "$PROGRAM" in
-diff expected out
+expect_text out '(dark)'
 
 expect_exit 2 "$PROGRAM" missing
 expect_text err 'no such file or folder'

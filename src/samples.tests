@@ -1,0 +1,20 @@
+// Networks for the tests of every module.
+import ./network { Network, PartId }
+import ./network_file
+
+const campus_bytes: [u8] = embed "../examples/campus.txt"
+
+pub fn campus_text() -> Text { campus_bytes.utf8() else panic("the example is text") }
+
+pub fn campus() -> Network { network_file.parse(campus_text()) }
+
+pub fn part_named(network: Network, name: Str) -> PartId {
+  network.parts.find_where(part => part.name == name) else panic("the test names a part")
+}
+
+// The starting positions, with these switches moved.
+pub fn after_operating(network: Network, switches: [Str]) -> List<Bool> {
+  network.links.map(link => {
+    link.starts_closed() != (link.switch is some(switch) and switches.has(switch.name))
+  })
+}

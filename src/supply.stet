@@ -1,0 +1,125 @@
+// Works out where the power goes for one setting of the switches. Here and elsewhere, `closed` has
+// an entry for each link of the network.
+import ./network { LinkId, Network, PartId }
+
+// The link that leads one step nearer to the root, and the part that it leads to.
+pub data Feed { link: LinkId, from: PartId }
+
+// Closed links group the parts into trees. A live tree's root is its source, and a dead tree's root
+// is any of its parts.
+pub data Position { root: PartId, depth: Size, feed: Feed? }
+
+pub data Forest {
+  positions: List<Position>,  // for each part
+  order: List<PartId>,        // every part, with each one after the part that feeds it
+}
+
+pub data Supply {
+  positions: List<Position>,
+  carried: List<Int>,  // the kW that flow through each part, including its own load
+}
+
+pub type Hazard =
+  | loop_through(parts: List<PartId>)
+  | sources_joined(first: PartId, second: PartId)
+  | overload(part: PartId, carried: Int)
+
+// Fails if the setting is unsafe.
+pub fn of(network: Network, closed: [Bool]) -> Supply {
+  forest = trace(network, closed)
+  carried = forest.carried(part => {
+    if forest.positions[part].is_live(network) { Int(network.parts[part].load()) } else { 0 }
+  })
+
+  for id, part in network.parts {
+    if part.limit() is some(limit) and carried[id] > limit { fail Hazard.overload(id, carried[id]) }
+  }
+
+  Supply { positions: take forest.positions, carried }
+}
+
+pub fn Position.is_live(self, network: Network) -> Bool { network.parts[@root].is_source() }
+
+// The source that feeds a part, or none if it's dark.
+pub fn Supply.source_of(self, network: Network, part: PartId) -> PartId? {
+  if @positions[part].is_live(network) { @positions[part].root } else { none }
+}
+
+// Fails if the closed links form a loop or join two sources.
+pub fn trace(network: Network, closed: [Bool]) -> Forest {
+  count = network.parts.size
+  var forest = Forest {
+    positions: List.filled_by(count, part => Position { root: part, depth: 0, feed: none }),
+    order: [],
+  }
+
+  forest.order.reserve(count)
+
+  for id, part in network.parts {
+    if part.is_source() { forest.grow_tree(network, closed, id) }
+  }
+
+  for id, part in network.parts {
+    if not part.is_source() and forest.positions[id].feed is none {
+      forest.grow_tree(network, closed, id)
+    }
+  }
+
+  forest
+}
+
+fn Forest.grow_tree(edit self, network: Network, closed: [Bool], root: PartId) {
+  var visited = @order.size
+  @order.push(root)
+  while visited < @order.size {
+    part = @order[visited]
+    visited += 1
+    here = @positions[part]
+    for link in network.links_at(part) {
+      if not closed[link] or here.feed?.link == link { continue }
+      next = network.links[link].other_end(part)
+      if next == root or @positions[next].feed is not none {
+        fail Hazard.loop_through(@parts_on_loop(network, link))
+      }
+
+      if network.parts[next].is_source() { fail Hazard.sources_joined(root, next) }
+      @positions[next] = Position { root, depth: here.depth + 1, feed: Feed { link, from: part } }
+      @order.push(next)
+    }
+  }
+}
+
+fn Forest.parts_on_loop(self, network: Network, last_link: LinkId) -> List<PartId> {
+  var parts = List<PartId>()
+  for link in @path_between(network.links[last_link].a, network.links[last_link].b) {
+    parts.extend([network.links[link].a, network.links[link].b])
+  }
+
+  parts.sort()
+  parts.dedup()
+  parts
+}
+
+// The links between two parts of one tree. For parts of two trees, the links from each to its root.
+pub fn Forest.path_between(self, a: PartId, b: PartId) -> List<LinkId> {
+  var links = List<LinkId>(), deeper = a, other = b
+  while deeper != other {
+    if @positions[deeper].depth < @positions[other].depth { swap(edit deeper, edit other) }
+    feed = @positions[deeper].feed else break
+    links.push(feed.link)
+    deeper = feed.from
+  }
+
+  links
+}
+
+// For each part, the total of `draw` over that part and all that it feeds.
+pub fn Forest.carried(self, draw: fn(PartId) -> Int) -> List<Int> {
+  var carried = List.filled(@positions.size, 0)
+  for _, part in reverse @order {
+    carried[part] += draw(part)
+    if @positions[part].feed is some(feed) { carried[feed.from] += carried[part] }
+  }
+
+  carried
+}
