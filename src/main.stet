@@ -1,37 +1,56 @@
-// The command: reads the network's file, and prints its loads.
+// The command: reads the network's file, and prints a switching order or the present loads.
 import cli
 import io
 import system
+import ./network { Network }
 import ./network_file
+import ./planner
 import ./report
+import ./section { Section }
 import ./supply
 
-// Shows the loads in a power network.
+// Drafts the switch operations that take a cable out of service, and feed its buildings from other
+// directions. Without a cable, shows the network's present loads.
 data Options {
   network: cli.FileOrDash,  // the network's file, or - for standard input
+  cable: Text?,             // the cable that needs repair
+  full: Bool,               // show every load after each step, and not just those that changed
 }
 
-Options is cli.Cli { network as "NETWORK" }
+Options is cli.Cli { network as "NETWORK", cable as "CABLE" }
 
 // Each way that a run can fail holds its message for the user.
 type Failure = unsafe(Text) | bad_input(Text) | output_lost(Text)
 
-fn read_text(file: cli.FileOrDash) -> Text {
+fn read_network(file: cli.FileOrDash) -> Network {
   bytes = io.reader_or_stdin(file.path()).read_all() catch e { fail Failure.bad_input("{e}") }
-  bytes.into_text() else fail Failure.bad_input("{file.text()} isn't UTF-8 text")
+  text = bytes.utf8() else fail Failure.bad_input("{file.text()} isn't UTF-8 text")
+  network_file.parse(text) catch mistake {
+    fail Failure.bad_input("{file.text()}:{mistake.line}: {mistake.message}")
+  }
 }
 
-fn run(options: Options) {
-  text = read_text(options.network)
-  network = network_file.parse(text) catch mistake {
-    fail Failure.bad_input("{options.network.text()}:{mistake.line}: {mistake.message}")
+fn repair_section(network: Network, name: Str) -> Section {
+  cable = network.parts.find_where(part => part.is_cable() and part.name == name)
+    else fail Failure.bad_input("there's no cable named {name}")
+  section.around(network, cable) catch tied {
+    source = network.parts[tied.source].name
+    fail Failure.unsafe("{name} can't be isolated: no switch can part it from {source}")
   }
+}
 
+fn answer(network: Network, options: Options) -> Text {
   start = supply.of(network, network.starting_positions()) catch hazard {
     fail Failure.unsafe("the network is unsafe as it stands: {report.hazard(network, hazard)}")
   }
 
-  output = report.state(network, start)
+  cable = options.cable else return report.state(network, start)
+  plan = planner.plan(network, repair_section(network, cable))
+  report.switching_order(network, plan, if options.full { :everything } else { :changes })
+}
+
+fn run(options: Options) {
+  output = answer(read_network(options.network), options)
   io.with_stdout(add => add(output)) catch e {
     fail Failure.output_lost("the output is incomplete: {e.text()}")
   }

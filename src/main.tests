@@ -34,6 +34,61 @@ test "the present loads are shown" with scenarios {
   })
 }
 
+const dead_end = """
+  source Main capacity 100
+  building Shed load 10 priority 1
+  cable C from Main to Shed rating 20
+  """
+
+test "an order shows the loads and the dark buildings after each step" with scenarios {
+  with_tool(() => {
+    write_file("campus", dead_end + "\nswitch S on C at Main closed")
+    expect run_command("campus C") == CommandResult {
+      stdout: """
+        DRAFT switching order to take C out of service
+          Steps: 1
+          Repair section: Shed, C
+          Isolated at: S
+          Left dark: Shed
+
+        Before switching
+          Source or cable  Load kW  Limit kW  Fed by
+          Main                  10       100  Main
+          C                     10        20  Main
+
+          Building  Load kW  Priority  Fed by
+          Shed           10         1  Main
+
+        Step 1: OPEN S (on C at Main)
+          Source or cable  Load kW  Limit kW  Fed by
+          Main                   0       100  Main
+          C                      0        20  (dead)
+          Dark: Shed
+
+        After switching
+          Source or cable  Load kW  Limit kW  Fed by
+          Main                   0       100  Main
+          C                      0        20  (dead)
+
+          Building  Load kW  Priority  Fed by
+          Shed           10         1  (dark)
+
+        """,
+    }
+
+    expect run_command("campus C --full").stdout.contains("1  (dark)\n  Dark: Shed\n")
+  })
+}
+
+test "a cable that's unknown, or can't be isolated, is refused" with scenarios {
+  with_tool(() => {
+    write_file("campus", dead_end)
+    expect run_command("campus Shed") == refusal(2, "there's no cable named Shed")
+    expect run_command("campus C")
+      == refusal(1, "C can't be isolated: no switch can part it from Main")
+  })
+}
+
 test "a network that's already unsafe is refused" with scenarios {
   (extra, reason) = each(
     ("switch X between Labs and Gym closed", "the sources North and South are joined"),

@@ -1,14 +1,38 @@
 // Turns results into text for the engineer.
 import unicode
-import ./network { Network, PartId }
+import ./network { LinkId, Network, PartId }
+import ./order { Step }
+import ./planner { Plan }
 import ./supply { Hazard, Supply }
+
+// How much of the network's state is shown after each step.
+pub type Detail = changes | everything
+
+pub fn switching_order(network: Network, plan: Plan, detail: Detail) -> Text {
+  stages = plan.order.stages
+  var blocks: List<Text> = [
+    summary(network, plan),
+    block("Before switching", state(network, stages[0].supply)),
+  ]
+  for index, step in plan.order.steps {
+    after = stages[index + 1].supply
+    body = match detail {
+      :changes => changes(network, stages[index].supply, after)
+      :everything => state(network, after)
+    }
+
+    dark = names(network, after.dark_buildings(network))
+    blocks.push(block("Step {index + 1}: {instruction(network, step)}", "{body}Dark: {dark}"))
+  }
+
+  blocks.push(block("After switching", state(network, stages[stages.size - 1].supply)))
+  blocks.join("\n")
+}
 
 // The load on every source and cable, and the source of every building.
 pub fn state(network: Network, supply: Supply) -> Text {
-  limited =
-    network.parts_where(part => part.is_source()) + network.parts_where(part => part.is_cable())
-  buildings = network.parts_where(part => part.is_building())
-  load_table(network, supply, limited) + "\n" + building_table(network, supply, buildings)
+  loads = load_table(network, supply, sources_and_cables(network))
+  "{loads}\n{building_table(network, supply)}"
 }
 
 pub fn hazard(network: Network, found: Hazard) -> Text {
@@ -21,6 +45,58 @@ pub fn hazard(network: Network, found: Hazard) -> Text {
       "{network.parts[part].name} carries {carried} kW, and its limit is {limit_of(network, part)} kW"
     }
   }
+}
+
+fn summary(network: Network, plan: Plan) -> Text {
+  last = plan.order.stages[plan.order.steps.size].supply
+  boundary = plan.section.boundary.map(link => switch_name(network, link))
+  block(
+    "DRAFT switching order to take {network.parts[plan.section.cable].name} out of service",
+    """
+      Steps: {plan.order.steps.size}
+      Repair section: {names(network, plan.section.parts)}
+      Isolated at: {list(boundary)}
+      Left dark: {names(network, last.dark_buildings(network))}
+      """,
+  )
+}
+
+fn instruction(network: Network, step: Step) -> Text {
+  link = network.links[step.link]
+  (a, b) = (network.parts[link.a], network.parts[link.b])
+  location = if a.is_cable() { "on {a.name} at {b.name}" } else { "between {a.name} and {b.name}" }
+  action = if step.closes { "CLOSE" } else { "OPEN" }
+  "{action} {switch_name(network, step.link)} ({location})"
+}
+
+// The sources and cables that a step has changed, and the buildings that it has fed.
+fn changes(network: Network, before: Supply, after: Supply) -> Text {
+  changed = sources_and_cables(network).filter(part => {
+    before.carried[part] != after.carried[part]
+      or before.source_of(network, part) != after.source_of(network, part)
+  })
+
+  var text = if changed.is_empty() {
+    "No load changes.\n"
+  } else {
+    load_table(network, after, changed)
+  }
+
+  var restored = Map<Text, List<PartId>>()
+  for building in before.dark_buildings(network) {
+    source = fed_by(network, after, building) else continue
+    restored.get_or_insert(source, []).push(building)
+  }
+
+  for source, buildings in restored {
+    text.add("Now fed by {source}: {names(network, buildings)}\n")
+  }
+
+  text
+}
+
+fn sources_and_cables(network: Network) -> List<PartId> {
+  network.parts_where(part => part.is_source()) + network.parts_where(part => part.is_cable())
 }
 
 fn load_table(network: Network, supply: Supply, parts: [PartId]) -> Text {
@@ -37,16 +113,11 @@ fn load_table(network: Network, supply: Supply, parts: [PartId]) -> Text {
   unicode.format_table(rows, [:left, :right, :right])
 }
 
-fn building_table(network: Network, supply: Supply, buildings: [PartId]) -> Text {
+fn building_table(network: Network, supply: Supply) -> Text {
   var rows: List<List<Text>> = [["Building", "Load kW", "Priority", "Fed by"]]
-  for id in buildings {
-    :building(load, priority) = network.parts[id].kind else panic("only buildings are listed")
-    rows.push([
-      network.parts[id].name,
-      "{load}",
-      "{priority}",
-      fed_by(network, supply, id) else "(dark)",
-    ])
+  for id, part in network.parts {
+    :building(load, priority) = part.kind else continue
+    rows.push([part.name, "{load}", "{priority}", fed_by(network, supply, id) else "(dark)"])
   }
 
   unicode.format_table(rows, [:left, :right, :right])
@@ -61,5 +132,23 @@ fn limit_of(network: Network, part: PartId) -> Int {
 }
 
 fn names(network: Network, parts: [PartId]) -> Text {
-  parts.map(part => network.parts[part].name).join(", ")
+  list(parts.map(part => network.parts[part].name))
+}
+
+fn switch_name(network: Network, link: LinkId) -> Text {
+  network.links[link].switch?.name else panic("a permanent joint is never opened or closed")
+}
+
+fn list(items: [Text]) -> Text {
+  if items.is_empty() { "(none)" } else { items.join(", ") }
+}
+
+// A heading, with its body indented below it.
+fn block(heading: Str, body: Str) -> Text {
+  var text = "{heading}\n"
+  for line in body.lines() {
+    text.add(if line.is_empty() { "\n" } else { "  {line}\n" })
+  }
+
+  text
 }

@@ -45,6 +45,10 @@ pub fn Supply.source_of(self, network: Network, part: PartId) -> PartId? {
   if @positions[part].is_live(network) { @positions[part].root } else { none }
 }
 
+pub fn Supply.dark_buildings(self, network: Network) -> List<PartId> {
+  network.parts_where(part => part.is_building()).filter(id => @source_of(network, id) is none)
+}
+
 // Fails if the closed links form a loop or join two sources.
 pub fn trace(network: Network, closed: [Bool]) -> Forest {
   count = network.parts.size
