@@ -1,5 +1,6 @@
 // A switching order: its steps, and the state of the network after each.
 import ./network { LinkId, Network }
+import ./safety
 import ./supply { Supply }
 
 pub data Step { link: LinkId, closes: Bool }
@@ -22,5 +23,9 @@ pub fn rehearse(network: Network, steps: [Step]) -> Order {
 
 fn stage(network: Network, closed: [Bool]) -> Stage {
   traced = supply.of(network, closed) catch _ { panic("only safe steps are planned") }
+  if not safety.check_feeds(network, closed, traced.positions) {
+    panic("the supply is traced correctly")
+  }
+
   Stage { closed, supply: traced }
 }

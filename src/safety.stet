@@ -1,0 +1,143 @@
+// Says what it means for a setting of the switches to be safe, and checks that. The check takes
+// nothing on trust from the code that traced the supply or chose the steps.
+import ./network { Link, Network }
+import ./supply { Position, Supply }
+
+part proofs/safety
+
+// A walk through the network, in which `links[i]` leads from `parts[i]` to `parts[i + 1]`.
+pub spec data Path { parts: List<Int>, links: List<Int> }
+
+pub spec fn joins(link: Link, from: Int, to: Int) -> Bool {
+  (link.a == from and link.b == to) or (link.b == from and link.a == to)
+}
+
+// Whether the path leads from one part to the other, with no open switch on the way.
+pub spec fn conducts(network: Network, closed: [Bool], path: Path, from: Int, to: Int) -> Bool {
+  closed.size == network.links.size
+    and path.parts.size == path.links.size + 1
+    and path.parts[0] == from
+    and path.parts[path.links.size] == to
+    and (every part in path.parts { 0 <= part < network.parts.size })
+    and every i, link in path.links {
+      0 <= link < closed.size
+        and closed[link]
+        and joins(network.links[link], path.parts[i], path.parts[i + 1])
+    }
+}
+
+pub spec fn is_source(network: Network, part: Int) -> Bool {
+  0 <= part < network.parts.size and network.parts[part].kind is :source(_)
+}
+
+pub spec fn is_loop(network: Network, closed: [Bool], path: Path) -> Bool {
+  path.links.size > 0
+    and path.parts.size > 0
+    and conducts(network, closed, path, path.parts[0], path.parts[0])
+    and every i in 0..path.links.size {
+      every j in 0..i { path.links[i] != path.links[j] }
+    }
+}
+
+pub spec fn has_no_loop(network: Network, closed: [Bool]) -> Bool {
+  every path: Path { not is_loop(network, closed, path) }
+}
+
+pub spec fn reaches(network: Network, closed: [Bool], source: Int, part: Int) -> Bool {
+  is_source(network, source) and any path: Path { conducts(network, closed, path, source, part) }
+}
+
+pub spec fn keeps_sources_apart(network: Network, closed: [Bool]) -> Bool {
+  every first in 0..network.parts.size {
+    every second in 0..network.parts.size {
+      if is_source(network, second) and reaches(network, closed, first, second) { first == second }
+    }
+  }
+}
+
+// A source reaches a part exactly when it's that part's root. So a part whose root is a source is
+// fed by that one alone, and any other part is dark.
+pub spec fn names_true_sources(network: Network, closed: [Bool], positions: [Position]) -> Bool {
+  positions.size == network.parts.size and every part, position in positions {
+    every source in 0..network.parts.size {
+      reaches(network, closed, source, part)
+        == (is_source(network, source) and source == position.root)
+    }
+  }
+}
+
+// Whether the part is fed through this link, from a part that's one step nearer to the same root.
+pub spec fn is_fed_through(network: Network, positions: [Position], part: Int, link: Int) -> Bool {
+  0 <= part < positions.size
+    and 0 <= link < network.links.size
+    and positions[part].feed is some(feed)
+    and feed.link == link
+    and feed.from < positions.size
+    and joins(network.links[link], feed.from, part)
+    and positions[part].depth == positions[feed.from].depth + 1
+    and positions[part].root == positions[feed.from].root
+}
+
+// The feeds are exactly the closed links, and they lead away from the sources.
+pub spec fn follows_switches(network: Network, closed: [Bool], positions: [Position]) -> Bool {
+  closed.size == network.links.size
+    and positions.size == network.parts.size
+    and (every part, position in positions {
+      if position.feed is some(feed) {
+        not is_source(network, part)
+          and is_fed_through(network, positions, part, feed.link)
+          and closed[feed.link]
+      } else {
+        position.root == part
+      }
+    })
+    and every id, link in network.links {
+      if closed[id] {
+        is_fed_through(network, positions, link.a, id)
+          or is_fed_through(network, positions, link.b, id)
+      }
+    }
+}
+
+pub fn check_feeds(network: Network, closed: [Bool], positions: [Position]) -> Bool {
+  claim result == follows_switches(network, closed, positions)
+  claim if result {
+    has_no_loop(network, closed)
+      and keeps_sources_apart(network, closed)
+      and names_true_sources(network, closed, positions)
+  }
+
+  proof trees_are_safe(network, closed, positions)
+  if closed.size != network.links.size or positions.size != network.parts.size { return false }
+  for part, position in positions {
+    if position.feed is some(feed) {
+      if network.parts[part].is_source() { return false }
+      if not check_feed(network, positions, part, feed.link) or not closed[feed.link] {
+        return false
+      }
+    } else if position.root != part {
+      return false
+    }
+  }
+
+  for id, link in network.links {
+    is_a_feed =
+      check_feed(network, positions, link.a, id) or check_feed(network, positions, link.b, id)
+    if closed[id] and not is_a_feed { return false }
+  }
+
+  true
+}
+
+fn check_feed(network: Network, positions: [Position], part: Size, link: Size) -> Bool {
+  claim result == is_fed_through(network, positions, part, link)
+
+  position = positions.get(part) else return false
+  feed = position.feed else return false
+  feeder = positions.get(feed.from) else return false
+  ends = network.links.get(link) else return false
+  feed.link == link
+    and ((ends.a, ends.b) == (feed.from, part) or (ends.b, ends.a) == (feed.from, part))
+    and position.depth == feeder.depth + 1
+    and position.root == feeder.root
+}
