@@ -10,5 +10,9 @@ pub fn plan(network: Network, section: Section) -> Plan {
   steps = section.boundary
     .filter(link => network.links[link].starts_closed())
     .map(link => Step { link, closes: false })
-  Plan { section, order: order.rehearse(network, steps) }
+  rehearsed = order.rehearse(network, steps, section.parts) catch fault {
+    panic("the planned steps failed their rehearsal: {fault}")
+  }
+
+  Plan { section, order: rehearsed }
 }

@@ -141,3 +141,87 @@ fn check_feed(network: Network, positions: [Position], part: Size, link: Size) -
     and position.depth == feeder.depth + 1
     and position.root == feeder.root
 }
+
+// What a part takes for itself, which is nothing unless it's a live building.
+pub spec fn draw(network: Network, positions: [Position], part: Int) -> Int {
+  if is_source(network, positions[part].root) and network.parts[part].kind is :building(load, _) {
+    load
+  } else {
+    0
+  }
+}
+
+// What flows from one part straight on into another.
+pub spec fn flow(supply: Supply, from: Int, to: Int) -> Int {
+  if 0 <= to < min(supply.positions.size, supply.carried.size)
+      and supply.positions[to].feed is some(feed)
+      and feed.from == from {
+    supply.carried[to]
+  } else {
+    0
+  }
+}
+
+// Each part carries what it draws, and what the parts that it feeds carry.
+pub spec fn loads_add_up(network: Network, supply: Supply) -> Bool {
+  supply.positions.size == network.parts.size
+    and supply.carried.size == network.parts.size
+    and every part, carried in supply.carried {
+      carried
+        == draw(network, supply.positions, part)
+          + range_list(0, supply.carried.size).sum(next => flow(supply, part, next))
+    }
+}
+
+pub spec fn is_within_limits(network: Network, carried: [Int]) -> Bool {
+  carried.size == network.parts.size and every id, part in network.parts {
+    match part.kind {
+      :cable(rating) => carried[id] <= rating
+      :source(capacity) => carried[id] <= capacity
+      :bus | :building(_, _) => true
+    }
+  }
+}
+
+pub spec fn is_safe(network: Network, closed: [Bool], supply: Supply) -> Bool {
+  has_no_loop(network, closed)
+    and keeps_sources_apart(network, closed)
+    and names_true_sources(network, closed, supply.positions)
+    and follows_switches(network, closed, supply.positions)
+    and loads_add_up(network, supply)
+    and is_within_limits(network, supply.carried)
+}
+
+pub fn check_supply(network: Network, closed: [Bool], supply: Supply) -> Bool {
+  claim result == is_safe(network, closed, supply)
+
+  check_feeds(network, closed, supply.positions) and check_loads(network, supply)
+}
+
+fn check_loads(network: Network, supply: Supply) -> Bool {
+  claim result == (loads_add_up(network, supply) and is_within_limits(network, supply.carried))
+
+  count = network.parts.size
+  if supply.positions.size != count or supply.carried.size != count { return false }
+
+  var passed_on = List.filled(count, 0)
+  for id, position in supply.positions {
+    invariant passed_on.size == count
+    invariant every part in 0..count {
+      passed_on[part] == range_list(0, id).sum(next => flow(supply, part, next))
+    }
+
+    if position.feed is some(feed) and feed.from < count {
+      passed_on[feed.from] += supply.carried[id]
+    }
+  }
+
+  for id, part in network.parts {
+    is_live = network.parts.get(supply.positions[id].root) is some(root) and root.is_source()
+    drawn = if is_live { Int(part.load()) } else { 0 }
+    if supply.carried[id] != drawn + passed_on[id] { return false }
+    if part.limit() is some(limit) and supply.carried[id] > limit { return false }
+  }
+
+  true
+}

@@ -1,5 +1,5 @@
 import ./samples { after_operating, campus, part_named }
-import ./supply { Feed }
+import ./supply
 
 test "a traced supply passes, but not with any one switch moved" {
   network = campus()
@@ -18,4 +18,14 @@ test "a building can't be put down to the wrong source, or be called dark" {
   var positions = supply.of(network, closed).positions
   positions[part_named(network, "Labs")].root = part_named(network, each("South", "Labs"))
   expect not check_feeds(network, closed, positions)
+}
+
+test "any one wrong load is caught" {
+  network = campus()
+  closed = network.starting_positions()
+  var traced = supply.of(network, closed)
+  expect check_supply(network, closed, traced)
+
+  traced.carried[each(0..network.parts.size)] += each(-1, 1)
+  expect not check_supply(network, closed, traced)
 }

@@ -42,6 +42,9 @@ pub fn Position.is_live(self, network: Network) -> Bool { network.parts[@root].i
 
 // The source that feeds a part, or none if it's dark.
 pub fn Supply.source_of(self, network: Network, part: PartId) -> PartId? {
+  claim (result is none) == (network.parts[@positions[part].root].kind is not :source(_))
+  claim if result is some(source) { source == @positions[part].root }
+
   if @positions[part].is_live(network) { @positions[part].root } else { none }
 }
 

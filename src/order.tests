@@ -1,0 +1,32 @@
+import ./network_file
+import ./samples { campus, campus_text, part_named }
+
+// Rehearses a repair of C2. Each step is a word such as -H1, which opens H1, or +B2.
+fn rehearse_words(network: Network, words: Str) -> Order {
+  steps = words.words().map(word => {
+    link =
+      network.links.find_where(link => link.switch is some(switch) and switch.name == word[1..])
+    Step { link: link else panic("the test names a switch"), closes: word.starts_with("+") }
+  })
+
+  rehearse(network, steps, [part_named(network, "C2")])
+}
+
+test "safe steps are accepted" {
+  expect rehearse_words(campus(), "-L2 -H1 -Y2 +B2 +Y1").stages.size == 6
+}
+
+test "steps that join sources or overload a cable are refused, even if they end well" {
+  words = each("-H1 +B2 +Y1 +H1 -H1 -L2", "+B2 +Y1 -H1 -L2 -Y2", "-L2 -H1 +B2 +Y1 -Y2")
+  expect rehearse_words(campus(), words) fails :unsafe_stage
+}
+
+test "steps that leave the section live from either side are refused" {
+  expect rehearse_words(campus(), each("", "-H1", "-L2 -Y2 +B2 +Y1")) fails :still_live
+}
+
+test "a switch can't be moved if it's locked, or already there" {
+  expect rehearse_words(campus(), "-L2 -L2") fails :impossible_step
+  locked = network_file.parse(campus_text().replace("closed", "closed locked"))
+  expect rehearse_words(locked, "-L2") fails :impossible_step
+}
