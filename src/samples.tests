@@ -18,3 +18,8 @@ pub fn after_operating(network: Network, switches: [Str]) -> List<Bool> {
     link.starts_closed() != (link.switch is some(switch) and switches.has(switch.name))
   })
 }
+
+// For each part, whether it's one of these.
+pub fn flags_for(network: Network, names: [Str]) -> List<Bool> {
+  network.parts.map(part => names.has(part.name))
+}
