@@ -1,3 +1,5 @@
+import random
+import ./model
 import ./network_file
 import ./samples { after_operating, campus, part_named }
 
@@ -48,5 +50,21 @@ test "a limit can be reached, but not passed" {
     expect of(network, network.starting_positions()).carried == [10, 10, 10]
   } else {
     expect of(network, network.starting_positions()) fails :overload(_, 10)
+  }
+}
+
+test "any setting is traced as the model says" (seed: u32) {
+  network = model.small_network(seed)
+  var rng = random.new(seed)
+  for _ in 0..20 {
+    closed = network.starting_positions().map(is_closed => is_closed != rng.chance(0.15))
+    expected = model.state_of(network, closed)
+    supply = of(network, closed) catch _ {
+      expect expected is none
+      continue
+    }
+
+    sources = List<Int?>.filled_by(network.parts.size, part => supply.source_of(network, part))
+    expect expected == model.State { sources, carried: supply.carried }
   }
 }

@@ -1,0 +1,132 @@
+// A slow and plain model of the spec, and small random networks to try it on. It shares nothing
+// with the program but the network's data.
+import random
+import ./network { Network }
+import ./network_file
+
+// For each part, the source that feeds it and the load that it carries.
+pub data State { sources: List<Int?>, carried: List<Int> }
+
+// Gives each part the lowest number among those that it's connected to, without using `removed`.
+fn groups(network: Network, closed: [Bool], removed: Int? = none) -> List<Int> {
+  var group = List.filled_by(network.parts.size, part => Int(part))
+  for id, link in network.links {
+    if not closed[id] or removed == link.a or removed == link.b { continue }
+    (low, high) = (min(group[link.a], group[link.b]), max(group[link.a], group[link.b]))
+    for edit number in group {
+      if number == high { number = low }
+    }
+  }
+
+  group
+}
+
+// Returns none if the setting is unsafe.
+pub fn state_of(network: Network, closed: [Bool]) -> State? {
+  group = groups(network, closed)
+  group_count = Set.of(group).size
+  if closed.count(is_closed => is_closed) != group.size - group_count { return none }  // a loop
+
+  var sources = List<Int?>.filled(group.size, none)
+  for id, part in network.parts {
+    if part.kind is not :source(_) { continue }
+    if sources[id] is not none { return none }
+    for other, number in group {
+      if number == group[id] { sources[other] = id }
+    }
+  }
+
+  // A part carries the buildings that would go dark without it.
+  var carried = List.filled(group.size, 0)
+  for id, part in network.parts {
+    source = sources[id] else continue
+    without = groups(network, closed, id)
+    for other, building in network.parts {
+      is_lost = sources[other] == source and (id == source or without[other] != without[source])
+      if is_lost and building.kind is :building(load, _) { carried[id] += load }
+    }
+
+    if part.kind is :cable(limit) | :source(limit) and carried[id] > limit { return none }
+  }
+
+  State { sources, carried }
+}
+
+pub data Setting { closed: List<Bool>, state: State }
+
+// Every safe setting that leaves the locked switches alone, and has these links open.
+pub fn safe_settings(network: Network, kept_open: [Size]) -> List<Setting> {
+  var settings: List<List<Bool>> = [[]]
+  for id, link in network.links {
+    choices: List<Bool> = match link.switch {
+      none => [true]
+      some(switch) if switch.is_locked => [switch.starts_closed]
+      some(_) => if kept_open.has(id) { [false] } else { [false, true] }
+    }
+
+    settings = settings.flat_map(start => choices.map(choice => start + [choice]))
+  }
+
+  settings.filter_map(closed => Setting { closed, state: try state_of(network, closed) })
+}
+
+// A network that's safe as it stands, with few enough switches to try every setting.
+pub fn small_network(seed: u32) -> Network {
+  var rng = random.new(seed)
+  loop {
+    network = network_file.parse(random_text(edit rng))
+    is_small = network.links.count(link => link.is_operable()) <= 11
+    if is_small and state_of(network, network.starting_positions()) is not none { return network }
+  }
+}
+
+// Places named P0, P1 and so on, each fed from an earlier one, and then a few spare links.
+fn random_text(edit rng: random.Rng) -> Text {
+  source_count = rng.between(1, 3)
+  place_count = source_count + rng.between(3, 6)
+  var text = ""
+  for place in 0..place_count {
+    if place < source_count {
+      text.add("source P{place} capacity {rng.between(4, 20)}\n")
+      continue
+    }
+
+    text.add(
+      if rng.chance(0.15) {
+        "bus P{place}\n"
+      } else {
+        "building P{place} load {rng.below(6)} priority {rng.between(1, 3)}\n"
+      }
+    )
+    feeder = rng.below(place)
+    is_closed = rng.chance(0.95)
+    text.add(random_link(edit rng, "F{place}", feeder, place, is_closed))
+  }
+
+  for spare in 0..rng.between(1, 4) {
+    from = rng.between(source_count, place_count - 1)
+    to = (from + rng.between(1, place_count - 1)) % place_count
+    text.add(random_link(edit rng, "T{spare}", from, to, false))
+  }
+
+  text
+}
+
+fn random_link(edit rng: random.Rng, name: Str, from: Int, to: Int, is_closed: Bool) -> Text {
+  position =
+    (if is_closed { "closed" } else { "open" }) + (if rng.chance(0.07) { " locked" } else { "" })
+  if rng.chance(0.15) {
+    return "switch {name} between P{from} and P{to} {position}\n"
+  }
+
+  var text = "cable {name} from P{from} to P{to} rating {rng.between(2, 14)}\n"
+  if is_closed and rng.chance(0.1) { return text }
+  (first, second) = if rng.chance(0.8) { (from, to) } else { (to, from) }
+  text.add("switch {name}a on {name} at P{first} {position}\n")
+  if rng.chance(0.5) {
+    other_position = if is_closed or rng.chance(0.5) { "closed" } else { "open" }
+    text.add("switch {name}b on {name} at P{second} {other_position}\n")
+  }
+
+  text
+}
