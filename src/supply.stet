@@ -130,3 +130,19 @@ pub fn Forest.carried(self, draw: fn(PartId) -> Int) -> List<Int> {
 
   carried
 }
+
+// For each part, whether it's `top` or is fed through it.
+pub fn Forest.fed_through(self, top: PartId) -> List<Bool> {
+  var is_below = List.filled(@positions.size, false)
+  for part in @order {
+    is_below[part] = part == top or (@positions[part].feed is some(feed) and is_below[feed.from])
+  }
+
+  is_below
+}
+
+// Whether closing a link between these parts would form a loop or join two sources.
+pub fn Forest.is_unsafe_to_join(self, network: Network, a: PartId, b: PartId) -> Bool {
+  (first, second) = (@positions[a], @positions[b])
+  first.root == second.root or (first.is_live(network) and second.is_live(network))
+}

@@ -1,0 +1,61 @@
+import random
+import ./model
+import ./network_file
+import ./samples { after_operating, campus, flags_for }
+
+fn problem_for(network: Network, take is_wanted: List<Bool>) -> Problem {
+  is_fixed = network.links.map(link => not link.is_operable())
+  Problem { start: network.starting_positions(), is_fixed, is_wanted }
+}
+
+// Each source has room for just one building, so feeding A moves B and C along.
+const chain = """
+  source S1 capacity 10
+  source S2 capacity 10
+  source S3 capacity 10
+  building A load 10 priority 1
+  building B load 10 priority 1
+  building C load 10 priority 1
+  switch A1 between A and S1 open
+  switch B1 between B and S1 closed
+  switch B2 between B and S2 open
+  switch C2 between C and S2 closed
+  switch C3 between C and S3 open
+  """
+
+test "other buildings are moved to make room" {
+  network = network_file.parse(chain)
+  expect any_setting(network, problem_for(network, flags_for(network, ["A", "B", "C"])), 100)
+    == :found(after_operating(network, ["A1", "B1", "B2", "C2", "C3"]))
+}
+
+test "a search that runs out of effort doesn't call its problem impossible" {
+  network = network_file.parse(chain)
+  expect any_setting(network, problem_for(network, flags_for(network, ["A", "B", "C"])), 2)
+    == :gave_up
+}
+
+test "a setting is found exactly when the model has one" (seed: u32) {
+  network = model.small_network(seed)
+  var rng = random.new(seed)
+  var problem =
+    problem_for(network, network.parts.map(part => part.is_building() and rng.chance(0.8)))
+  var kept_open = List<LinkId>()
+  for id, link in network.links {
+    if not link.is_operable() or not rng.chance(0.3) { continue }
+    problem.start[id] = false
+    problem.is_fixed[id] = rng.chance(0.3)
+    if problem.is_fixed[id] { kept_open.push(id) }
+  }
+
+  wanted = List.filled_by(network.parts.size, part => part).filter(part => problem.is_wanted[part])
+  answers = model.safe_settings(network, kept_open)
+    .filter(setting => wanted.all(part => setting.state.sources[part] is not none))
+  match any_setting(network, problem, 1_000_000) {
+    :found(closed) => {
+      settled = demand.assess(network, closed, problem.is_wanted).settle(network, problem.start)
+      expect answers.any(setting => setting.closed == settled)
+    }
+    outcome => expect outcome == :impossible and answers.is_empty()
+  }
+}
