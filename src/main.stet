@@ -6,6 +6,7 @@ import ./network { Network }
 import ./network_file
 import ./planner
 import ./report
+import ./search { Effort }
 import ./section { Section }
 import ./supply
 
@@ -15,6 +16,7 @@ data Options {
   network: cli.FileOrDash,  // the network's file, or - for standard input
   cable: Text?,             // the cable that needs repair
   full: Bool,               // show every load after each step, and not just those that changed
+  effort: Effort = 20_000,  // give up on a search after trying about this many settings
 }
 
 Options is cli.Cli { network as "NETWORK", cable as "CABLE" }
@@ -45,7 +47,7 @@ fn answer(network: Network, options: Options) -> Text {
   }
 
   cable = options.cable else return report.state(network, start)
-  plan = planner.plan(network, repair_section(network, cable))
+  plan = planner.plan(network, repair_section(network, cable), options.effort)
   report.switching_order(network, plan, if options.full { :everything } else { :changes })
 }
 

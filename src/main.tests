@@ -50,6 +50,7 @@ test "an order shows the loads and the dark buildings after each step" with scen
           Repair section: Shed, C
           Isolated at: S
           Left dark: Shed
+            Shed: it's in the repair section
 
         Before switching
           Source or cable  Load kW  Limit kW  Fed by

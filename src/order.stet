@@ -11,6 +11,8 @@ pub data Stage { closed: List<Bool>, supply: Supply }
 // The first stage is the start, and each step leads to the next.
 pub type Order { pub readonly steps: List<Step>, pub readonly stages: List<Stage> }
 
+pub fn Order.last_supply(self) -> read Supply { @stages[@steps.size].supply }
+
 pub type Fault = impossible_step | unsafe_stage | still_live
 
 // The step moves one switch that isn't locked, and nothing else changes.

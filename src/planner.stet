@@ -1,18 +1,66 @@
 // Drafts the switching order for a repair.
-import ./network { Network }
+import graph
+import ./demand
+import ./network { Network, PartId }
 import ./order { Order, Step }
+import ./search { Effort, Problem }
 import ./section { Section }
+import ./shedding { Reason }
 
-pub data Plan { section: Section, order: Order }
+pub data Plan {
+  section: Section,
+  order: Order,
+  left_dark: List<(PartId, Reason)>,  // the buildings that are dark at the end
+}
 
 // The network has to be safe as it stands.
-pub fn plan(network: Network, section: Section) -> Plan {
-  steps = section.boundary
-    .filter(link => network.links[link].starts_closed())
-    .map(link => Step { link, closes: false })
-  rehearsed = order.rehearse(network, steps, section.parts) catch fault {
+pub fn plan(network: Network, section: Section, effort: Effort) -> Plan {
+  problem = problem_for(network, section)
+  choice = shedding.choose(network, problem, effort)
+  target = demand.assess(network, choice.setting, choice.is_fed).settle(network, problem.start)
+  rehearsed = order.rehearse(network, steps_to(network, target), section.parts) catch fault {
     panic("the planned steps failed their rehearsal: {fault}")
   }
 
-  Plan { section, order: rehearsed }
+  left_dark = rehearsed.last_supply().dark_buildings(network).map(building => {
+    reason: Reason = if problem.is_wanted[building] {
+      choice.dropped.get(building) else panic("a building that was chosen is fed")
+    } else if section.parts.has(building) {
+      :in_section
+    } else {
+      :no_route
+    }
+
+    (building, reason)
+  })
+
+  Plan { section, order: rehearsed, left_dark }
+}
+
+// With the section isolated, feed every building that has a route to a source.
+fn problem_for(network: Network, section: Section) -> Problem {
+  start = section.isolated(network)
+  var is_fixed = network.links.map(link => not link.is_operable())
+  for link in section.boundary { is_fixed[link] = true }
+
+  routes = graph.Graph.filled_by(network.parts.size, (edges, part) => {
+    for link in network.links_at(part) {
+      if start[link] or not is_fixed[link] { edges.add(network.links[link].other_end(part)) }
+    }
+  })
+
+  has_route = routes.descendants(network.parts.map(part => part.is_source()))
+  is_wanted =
+    List.filled_by(has_route.size, id => has_route[id] and network.parts[id].is_building())
+  Problem { start, is_fixed, is_wanted }
+}
+
+// Opening comes first, so that every stage is part of either the start or the target.
+fn steps_to(network: Network, target: [Bool]) -> List<Step> {
+  var steps = List<Step>()
+  for id, link in network.links {
+    if link.starts_closed() != target[id] { steps.push(Step { link: id, closes: target[id] }) }
+  }
+
+  steps.sorted_by(step => step.closes)
 }

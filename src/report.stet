@@ -25,7 +25,7 @@ pub fn switching_order(network: Network, plan: Plan, detail: Detail) -> Text {
     blocks.push(block("Step {index + 1}: {instruction(network, step)}", "{body}Dark: {dark}"))
   }
 
-  blocks.push(block("After switching", state(network, stages[stages.size - 1].supply)))
+  blocks.push(block("After switching", state(network, plan.order.last_supply())))
   blocks.join("\n")
 }
 
@@ -48,17 +48,20 @@ pub fn hazard(network: Network, found: Hazard) -> Text {
 }
 
 fn summary(network: Network, plan: Plan) -> Text {
-  last = plan.order.stages[plan.order.steps.size].supply
   boundary = plan.section.boundary.map(link => switch_name(network, link))
-  block(
-    "DRAFT switching order to take {network.parts[plan.section.cable].name} out of service",
+  left_dark = plan.left_dark.map(((building, _)) => building)
+  var body = """
+    Steps: {plan.order.steps.size}
+    Repair section: {names(network, plan.section.parts)}
+    Isolated at: {list(boundary)}
+    Left dark: {names(network, left_dark)}
     """
-      Steps: {plan.order.steps.size}
-      Repair section: {names(network, plan.section.parts)}
-      Isolated at: {list(boundary)}
-      Left dark: {names(network, last.dark_buildings(network))}
-      """,
-  )
+  for (building, reason) in plan.left_dark {
+    body.add("\n  {network.parts[building].name}: {reason.text}")
+  }
+
+  cable = network.parts[plan.section.cable].name
+  block("DRAFT switching order to take {cable} out of service", body)
 }
 
 fn instruction(network: Network, step: Step) -> Text {

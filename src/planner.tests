@@ -1,0 +1,114 @@
+import ./model
+import ./network { Part }
+import ./network_file
+import ./samples { campus, campus_text, part_named }
+
+const plenty = 1_000_000
+
+fn plan_for(network: Network, cable: Str, effort: Effort = plenty) -> Plan {
+  plan(network, section.around(network, part_named(network, cable)), effort)
+}
+
+fn left_dark(text: Str, cable: Str, effort: Effort = plenty) -> Text {
+  network = network_file.parse(text)
+  plan_for(network, cable, effort).left_dark
+    .map(((building, reason)) => "{network.parts[building].name} {reason.name}")
+    .join(", ")
+}
+
+test "everyone is fed when there's room" { expect left_dark(campus_text(), "C3") == "" }
+
+test "the least important building makes room, though the repair didn't touch it" {
+  expect left_dark(campus_text(), "C2") == "Gym no_capacity"
+}
+
+test "a building with no other route stays dark" {
+  locked = campus_text().replace("at Yard  open", "at Yard open locked")
+  expect left_dark(locked, "C2") == "Hospital no_route, Labs no_route"
+}
+
+test "a search that gave up isn't reported as a lack of capacity" {
+  expect left_dark(campus_text(), "C3", effort: 1) == "Labs gave_up"
+}
+
+// Repairing C leaves one source of 10 kW. Old already has power from it, and A and B need it.
+fn who_is_dropped(old_priority: Int, a_priority: Int, a_load: Int, b_load: Int) -> Text {
+  left_dark(
+    """
+      source North capacity 99
+      source South capacity 10
+      bus Yard
+      building Old load 5 priority {old_priority}
+      building A load {a_load} priority {a_priority}
+      building B load {b_load} priority 2
+      cable C from North to Yard rating 99
+      switch C1 on C at North closed
+      switch C2 on C at Yard closed
+      switch Tie between Yard and South open
+      switch Old1 between South and Old closed
+      switch A1 between Yard and A closed
+      switch B1 between Yard and B closed
+      """,
+    "C",
+  ).replace(" no_capacity", "")
+}
+
+test who_is_dropped {
+  2, 2, 3, 2  => ""
+  3, 2, 3, 3  => "Old"
+  2, 1, 10, 1 => "Old, B"  // One important building outweighs two lesser ones.
+  2, 1, 11, 1 => "A"       // Nobody is dropped for a building that wouldn't fit anyway.
+  2, 2, 3, 3  => "B"       // Among equals, Old keeps its power, and then the file's order decides,
+  2, 2, 4, 3  => "A"       // unless one is smaller.
+  2, 2, 11, 0 => "A"
+}
+
+// Calls `check` for each cable of a random network that can be isolated.
+fn each_repair(seed: u32, effort: Effort, check: fn(Network, Plan)) {
+  network = model.small_network(seed)
+  for cable in network.parts_where(part => part.is_cable()) {
+    repair = section.around(network, cable) catch _ {
+      expect model.safe_settings(network, [])
+        .all(setting => setting.state.sources[cable] is not none)
+      continue
+    }
+
+    check(network, plan(network, repair, effort))
+  }
+}
+
+test "every stage is safe and truly reported, however little the search tries" (seed: u32) {
+  each_repair(seed, each(1, 5, plenty), (network, drafted) => {
+    var closed = network.starting_positions()
+    for index, stage in drafted.order.stages {
+      if drafted.order.steps.get(index - 1) is some(step) { closed[step.link] = step.closes }
+      sources =
+        List<Int?>.filled_by(network.parts.size, part => stage.supply.source_of(network, part))
+      expect model.state_of(network, closed)
+        == model.State { sources, carried: stage.supply.carried }
+    }
+
+    expect model.state_of(network, closed) is some(last)
+      and last.sources[drafted.section.cable] is none
+    expect drafted.section.boundary.all(link => not closed[link])
+  })
+}
+
+fn priority_of(part: Part) -> Int? {
+  if part.kind is :building(_, priority) { priority } else { none }
+}
+
+test "no dark building could be fed, even by dropping all that are less important" (seed: u32) {
+  each_repair(seed, plenty, (network, drafted) => {
+    dark = drafted.left_dark.map(((building, _)) => building)
+    fed = network.parts_where(part => part.is_building()).filter(id => not dark.has(id))
+    settings = model.safe_settings(network, drafted.section.boundary)
+    for (building, reason) in drafted.left_dark {
+      expect reason != :gave_up
+      priority = priority_of(network.parts[building]) else panic("it's a building")
+      wanted = fed.filter(id => priority_of(network.parts[id]) is some(other) and other <= priority)
+        + [building]
+      expect not settings.any(setting => wanted.all(id => setting.state.sources[id] is not none))
+    }
+  })
+}
