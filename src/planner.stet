@@ -17,7 +17,9 @@ pub data Plan {
 pub fn plan(network: Network, section: Section, effort: Effort) -> Plan {
   problem = problem_for(network, section)
   choice = shedding.choose(network, problem, effort)
-  target = demand.assess(network, choice.setting, choice.is_fed).settle(network, problem.start)
+  chosen = Problem { ..problem, is_wanted: choice.is_fed }
+  nearest = search.nearest_setting(network, chosen, choice.setting, effort)
+  target = demand.assess(network, nearest, choice.is_fed).settle(network, problem.start)
   rehearsed = order.rehearse(network, steps_to(network, target), section.parts) catch fault {
     panic("the planned steps failed their rehearsal: {fault}")
   }

@@ -112,3 +112,19 @@ test "no dark building could be fed, even by dropping all that are less importan
     }
   })
 }
+
+test "when everyone with a route can be fed, no order is shorter" (seed: u32) {
+  each_repair(seed, plenty, (network, drafted) => {
+    if drafted.left_dark.any(((_, reason)) => reason == :no_capacity) { return }
+    dark = drafted.order.last_supply().dark_buildings(network)
+    fed = network.parts_where(part => part.is_building()).filter(id => not dark.has(id))
+    for setting in model.safe_settings(network, drafted.section.boundary) {
+      if fed.any(id => setting.state.sources[id] is none) { continue }
+      moved = List.filled_by(
+        network.links.size,
+        id => setting.closed[id] != network.links[id].starts_closed(),
+      )
+      expect drafted.order.steps.size <= moved.count(is_moved => is_moved)
+    }
+  })
+}

@@ -26,36 +26,72 @@ data Decision { link: LinkId, is_closed: Bool, earlier: Chain }
 // The position of a chain's last decision, or none for the start.
 type Chain = Size?
 
-data Candidate { chain: Chain, shortfall: Int, moved: Int }
+// `least_steps` is the fewest switches that any answer which follows from it can have moved.
+data Candidate { chain: Chain, shortfall: Int, least_steps: Int }
+
+// `steps` counts the switches that differ from the start once the setting is settled.
+data Answer { closed: List<Bool>, steps: Int }
 
 type Search {
   decisions: List<Decision> = [],
   // Taking from each queue in turn follows a promising lead a long way, and still tries all the
   // small changes early, including those that only pay off later.
   by_shortfall: Heap<Candidate> = Heap.of([], has_less_shortfall),
-  by_moves: Heap<Candidate> = Heap.of([], has_fewer_moves),
+  by_steps: Heap<Candidate> = Heap.of([], has_fewer_steps),
   expanded: Set<Chain> = Set(),
   tried: Int = 0,
-  answer: List<Bool>? = none,
+  answer: Answer? = none,  // the shortest so far
 }
 
 fn has_less_shortfall(a: Candidate, b: Candidate) -> Bool {
-  (a.shortfall, a.moved) < (b.shortfall, b.moved)
+  (a.shortfall, a.least_steps) < (b.shortfall, b.least_steps)
 }
 
-fn has_fewer_moves(a: Candidate, b: Candidate) -> Bool {
-  (a.moved, a.shortfall) < (b.moved, b.shortfall)
+fn has_fewer_steps(a: Candidate, b: Candidate) -> Bool {
+  (a.least_steps, a.shortfall) < (b.least_steps, b.shortfall)
 }
 
 pub fn any_setting(network: Network, problem: Problem, effort: Effort) -> Outcome {
   var search = Search {}
   search.consider(network, problem, none)
   loop {
-    if search.answer is some(closed) { return :found(closed) }
+    if search.answer is some(answer) { return :found(answer.closed) }
     candidate = search.next_candidate() else return :impossible
     if search.tried >= effort { return :gave_up }
     search.expand(network, problem, candidate.chain)
   }
+}
+
+// Returns `known`, which meets the demand, or another such setting that takes fewer steps to reach.
+pub fn nearest_setting(
+  network: Network,
+  problem: Problem,
+  known: [Bool],
+  effort: Effort,
+) -> List<Bool> {
+  var search = Search {}
+  search.offer(network, problem, known, demand.assess(network, known, problem.is_wanted))
+  search.consider(network, problem, none)
+  while search.tried < effort and search.next_candidate() is some(candidate) {
+    if search.would_improve(candidate.least_steps) {
+      search.expand(network, problem, candidate.chain)
+    }
+  }
+
+  search.answer?.closed else panic("the known setting was an answer")
+}
+
+fn Search.would_improve(self, steps: Int) -> Bool {
+  if @answer is some(best) { steps < best.steps } else { true }
+}
+
+fn Search.offer(edit self, network: Network, problem: Problem, closed: [Bool], met: Assessment) {
+  var steps = 0
+  for link, is_closed in met.settle(network, problem.start) {
+    if is_closed != problem.start[link] { steps += 1 }
+  }
+
+  if @would_improve(steps) { @answer = Answer { closed, steps } }
 }
 
 fn Search.next_candidate(edit self) -> Candidate? {
@@ -63,7 +99,7 @@ fn Search.next_candidate(edit self) -> Candidate? {
     candidate = try if @expanded.size % 2 == 0 {
       @by_shortfall.pop(has_less_shortfall)
     } else {
-      @by_moves.pop(has_fewer_moves)
+      @by_steps.pop(has_fewer_steps)
     }
 
     if not @expanded.has(candidate.chain) {
@@ -73,25 +109,27 @@ fn Search.next_candidate(edit self) -> Candidate? {
   }
 }
 
-// Keeps a setting as the answer, or queues it to be improved.
+// Offers a setting as the answer, or queues it to be improved.
 fn Search.consider(edit self, network: Network, problem: Problem, chain: Chain) {
-  if @answer is not none { return }
-  @tried += 1
   var closed = copy problem.start, moved = 0
   @each_decision(chain, decision => {
     if closed[decision.link] != decision.is_closed { moved += 1 }
     closed[decision.link] = decision.is_closed
   })
 
-  assessment = demand.assess(network, closed, problem.is_wanted)
-  if assessment.is_met() {
-    @answer = closed
-    return
-  }
+  if not @would_improve(moved) { return }
 
-  candidate = Candidate { chain, shortfall: assessment.shortfall, moved }
+  @tried += 1
+  assessment = demand.assess(network, closed, problem.is_wanted)
+  if assessment.is_met() { return @offer(network, problem, closed, assessment) }
+
+  // Each dark tree needs a switch closed, and an overload needs one opened and another closed.
+  least_steps = moved
+    + assessment.dark_roots.size
+    + if assessment.overloaded.is_empty() { 0 } else { 2 }
+  candidate = Candidate { chain, shortfall: assessment.shortfall, least_steps }
   @by_shortfall.push(candidate, has_less_shortfall)
-  @by_moves.push(candidate, has_fewer_moves)
+  @by_steps.push(candidate, has_fewer_steps)
 }
 
 // Considers every move that could relieve one starved part.

@@ -59,3 +59,11 @@ test "a setting is found exactly when the model has one" (seed: u32) {
     outcome => expect outcome == :impossible and answers.is_empty()
   }
 }
+
+test "a long way round is traded for a short one" {
+  network = network_file.parse(chain + "\nswitch A3 between A and S3 open")
+  problem = problem_for(network, flags_for(network, ["A", "B", "C"]))
+  long_way = after_operating(network, ["A1", "B1", "B2", "C2", "C3"])
+  expect nearest_setting(network, problem, long_way, 100) == after_operating(network, ["A3"])
+  expect nearest_setting(network, problem, long_way, 1) == long_way
+}
