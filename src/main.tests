@@ -49,6 +49,7 @@ test "an order shows the loads and the dark buildings after each step" with scen
           Steps: 1
           Repair section: Shed, C
           Isolated at: S
+          Dark for a time: (none)
           Left dark: Shed
             Shed: it's in the repair section
 
@@ -78,6 +79,16 @@ test "an order shows the loads and the dark buildings after each step" with scen
     }
 
     expect run_command("campus C --full").stdout.contains("1  (dark)\n  Dark: Shed\n")
+  })
+}
+
+const example_order: [u8] = embed "../examples/campus-C2.txt"
+
+test "the example's order drops the gym, and moves the hospital after one dark step"
+    with scenarios {
+  with_tool(() => {
+    expect run_command("- C2", input: campus_text())
+      == CommandResult { stdout: example_order.utf8_lossy() }
   })
 }
 

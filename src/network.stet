@@ -30,6 +30,10 @@ pub fn Part.load(self) -> Kilowatts {
   if @kind is :building(load, _) { load } else { 0 }
 }
 
+pub fn Part.priority(self) -> Int? {
+  if @kind is :building(_, priority) { priority } else { none }
+}
+
 // The most that may flow through the part.
 pub fn Part.limit(self) -> Kilowatts? {
   match @kind {

@@ -2,9 +2,10 @@
 import graph
 import ./demand
 import ./network { Network, PartId }
-import ./order { Order, Step }
+import ./order { Order }
 import ./search { Effort, Problem }
 import ./section { Section }
+import ./sequence
 import ./shedding { Reason }
 
 pub data Plan {
@@ -20,7 +21,8 @@ pub fn plan(network: Network, section: Section, effort: Effort) -> Plan {
   chosen = Problem { ..problem, is_wanted: choice.is_fed }
   nearest = search.nearest_setting(network, chosen, choice.setting, effort)
   target = demand.assess(network, nearest, choice.is_fed).settle(network, problem.start)
-  rehearsed = order.rehearse(network, steps_to(network, target), section.parts) catch fault {
+  steps = sequence.steps_to(network, target)
+  rehearsed = order.rehearse(network, steps, section.parts) catch fault {
     panic("the planned steps failed their rehearsal: {fault}")
   }
 
@@ -55,14 +57,4 @@ fn problem_for(network: Network, section: Section) -> Problem {
   is_wanted =
     List.filled_by(has_route.size, id => has_route[id] and network.parts[id].is_building())
   Problem { start, is_fixed, is_wanted }
-}
-
-// Opening comes first, so that every stage is part of either the start or the target.
-fn steps_to(network: Network, target: [Bool]) -> List<Step> {
-  var steps = List<Step>()
-  for id, link in network.links {
-    if link.starts_closed() != target[id] { steps.push(Step { link: id, closes: target[id] }) }
-  }
-
-  steps.sorted_by(step => step.closes)
 }

@@ -128,3 +128,15 @@ test "when everyone with a route can be fed, no order is shorter" (seed: u32) {
     }
   })
 }
+
+test "no building loses power twice, and the section is never switched on" (seed: u32) {
+  each_repair(seed, each(1, plenty), (network, drafted) => {
+    for id, part in network.parts {
+      var is_live =
+        drafted.order.stages.map(stage => stage.supply.source_of(network, id) is not none)
+      is_live.dedup()
+      if part.is_building() { expect is_live.size <= 2 or is_live == [true, false, true] }
+      if drafted.section.parts.has(id) { expect is_live == [true, false] or is_live == [false] }
+    }
+  })
+}

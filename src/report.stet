@@ -50,10 +50,16 @@ pub fn hazard(network: Network, found: Hazard) -> Text {
 fn summary(network: Network, plan: Plan) -> Text {
   boundary = plan.section.boundary.map(link => switch_name(network, link))
   left_dark = plan.left_dark.map(((building, _)) => building)
+  interrupted = network.parts_where(part => part.is_building()).filter(building => {
+    is_fed = plan.order.stages.map(stage => stage.supply.source_of(network, building) is not none)
+    is_fed[0] and is_fed.has(false) and not left_dark.has(building)
+  })
+
   var body = """
     Steps: {plan.order.steps.size}
     Repair section: {names(network, plan.section.parts)}
     Isolated at: {list(boundary)}
+    Dark for a time: {names(network, interrupted)}
     Left dark: {names(network, left_dark)}
     """
   for (building, reason) in plan.left_dark {
