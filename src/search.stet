@@ -5,6 +5,7 @@
 // sources, open another on the same path. The search tries each such move, and repeats. A move also
 // fixes the switches that its elder siblings moved, so no setting is reached twice, and running out
 // of moves shows that there's no answer.
+import ./capacity
 import ./demand { Assessment }
 import ./network { LinkId, Network, PartId }
 
@@ -15,6 +16,11 @@ pub data Problem {
   start: List<Bool>,      // free of loops and joined sources
   is_fixed: List<Bool>,   // for each link, whether it has to stay as it starts
   is_wanted: List<Bool>,  // for each part
+}
+
+// For each link, whether some setting has it closed.
+pub fn Problem.usable_links(self) -> List<Bool> {
+  List.filled_by(@start.size, link => @start[link] or not @is_fixed[link])
 }
 
 // A setting that's found meets the demand, but has yet to be settled.
@@ -54,6 +60,11 @@ fn has_fewer_steps(a: Candidate, b: Candidate) -> Bool {
 pub fn any_setting(network: Network, problem: Problem, effort: Effort) -> Outcome {
   var search = Search {}
   search.consider(network, problem, none)
+  if search.answer is none
+      and not capacity.might_suffice(network, problem.usable_links(), problem.is_wanted) {
+    return :impossible
+  }
+
   loop {
     if search.answer is some(answer) { return :found(answer.closed) }
     candidate = search.next_candidate() else return :impossible
