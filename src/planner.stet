@@ -47,6 +47,13 @@ fn problem_for(network: Network, section: Section) -> Problem {
   var is_fixed = network.links.map(link => not link.is_operable())
   for link in section.boundary { is_fixed[link] = true }
 
+  // Opening either end of a cable moves the same loads, so the search only needs one of them.
+  for cable in network.parts_where(part => part.is_cable()) {
+    [first, second] = network.links_at(cable) else panic("a cable has two ends")
+    if is_fixed[first] or is_fixed[second] { continue }
+    if start[second] { is_fixed[second] = true } else if start[first] { is_fixed[first] = true }
+  }
+
   routes = graph.Graph.filled_by(network.parts.size, (edges, part) => {
     for link in network.links_at(part) {
       if start[link] or not is_fixed[link] { edges.add(network.links[link].other_end(part)) }
