@@ -1,10 +1,11 @@
 // Searches for a setting of the switches that feeds the wanted buildings.
 //
 // Take a part of the network that's starved, because it's dark or its feed is overloaded. Any
-// answer has to close one of the open switches around it, and if that makes a loop or joins two
-// sources, open another on the same path. The search tries each such move, and repeats. A move also
-// fixes the switches that its elder siblings moved, so no setting is reached twice, and running out
-// of moves shows that there's no answer.
+// answer has to bring power into it through a switch that's now open, called a tie. If closing that
+// makes a loop or joins two sources, the answer also opens a switch further along, and feeds all
+// that's between the two from the tie. The search tries each such move, and repeats. A move also
+// rules out its elder siblings, so no answer is reached twice, and running out of moves shows that
+// there's none.
 import ./capacity
 import ./demand { Assessment }
 import ./network { LinkId, Network, PartId }
@@ -26,11 +27,25 @@ pub fn Problem.usable_links(self) -> List<Bool> {
 // A setting that's found meets the demand, but has yet to be settled.
 pub type Outcome = found(List<Bool>) | impossible | gave_up
 
-// Fixes one switch. Decisions form chains, each of which stands for a setting.
-data Decision { link: LinkId, is_closed: Bool, earlier: Chain }
+// A link, in the direction that brings power into one of its ends.
+data Inlet { link: LinkId, into: PartId }
+
+type Ruling = feeds(Inlet) | never_feeds(Inlet) | opens(LinkId)
+
+// Decisions form chains, each of which stands for a setting and the answers that can follow from
+// it.
+data Decision { ruling: Ruling, earlier: Chain }
 
 // The position of a chain's last decision, or none for the start.
 type Chain = Size?
+
+// What a chain has decided.
+type Branch {
+  closed: List<Bool>,
+  is_fixed: List<Bool>,
+  feeds: Map<PartId, LinkId> = Map(),
+  refused: Set<Inlet> = Set(),
+}
 
 // `least_steps` is the fewest switches that any answer which follows from it can have moved.
 data Candidate { chain: Chain, shortfall: Int, least_steps: Int }
@@ -123,9 +138,15 @@ fn Search.next_candidate(edit self) -> Candidate? {
 // Offers a setting as the answer, or queues it to be improved.
 fn Search.consider(edit self, network: Network, problem: Problem, chain: Chain) {
   var closed = copy problem.start, moved = 0
-  @each_decision(chain, decision => {
-    if closed[decision.link] != decision.is_closed { moved += 1 }
-    closed[decision.link] = decision.is_closed
+  @each_ruling(chain, ruling => {
+    (link, is_closed) = match ruling {
+      :feeds(inlet) => (inlet.link, true)
+      :opens(opened) => (opened, false)
+      :never_feeds(_) => return
+    }
+
+    if closed[link] != is_closed { moved += 1 }
+    closed[link] = is_closed
   })
 
   if not @would_improve(moved) { return }
@@ -145,62 +166,84 @@ fn Search.consider(edit self, network: Network, problem: Problem, chain: Chain) 
 
 // Considers every move that could relieve one starved part.
 fn Search.expand(edit self, network: Network, problem: Problem, chain: Chain) {
-  var closed = copy problem.start, is_fixed = copy problem.is_fixed
-  @each_decision(chain, decision => {
-    closed[decision.link] = decision.is_closed
-    is_fixed[decision.link] = true
-  })
-
-  assessment = demand.assess(network, closed, problem.is_wanted)
-  forest = assessment.forest
-  var ties_refused = chain
-  for tie in fewest_ties(network, assessment, closed, is_fixed) {
-    (a, b) = (network.links[tie].a, network.links[tie].b)
-    var tie_closed = @decide(ties_refused, tie, is_closed: true)
-    if forest.is_unsafe_to_join(network, a, b) {
-      for link in forest.path_between(a, b) {
-        if is_fixed[link] { continue }
-        @consider(network, problem, @decide(tie_closed, link, is_closed: false))
-        tie_closed = @decide(tie_closed, link, is_closed: true)
-      }
-    } else {
-      @consider(network, problem, tie_closed)
+  branch = @branch(problem, chain)
+  assessment = demand.assess(network, branch.closed, problem.is_wanted)
+  var without_ties = chain
+  for tie in branch.fewest_ties(network, assessment) {
+    var with_tie = @decide(without_ties, :feeds(tie))
+    without_ties = @decide(without_ties, :never_feeds(tie))
+    outside = network.links[tie.link].other_end(tie.into)
+    if not assessment.forest.is_unsafe_to_join(network, tie.into, outside) {
+      @consider(network, problem, with_tie)
+      continue
     }
 
-    ties_refused = @decide(ties_refused, tie, is_closed: false)
+    // Follow the power from the tie. Each link on its way is either opened, or passes it on.
+    var reached = tie.into
+    for link in assessment.forest.path_between(tie.into, outside) {
+      if not branch.is_fixed[link] { @consider(network, problem, @decide(with_tie, :opens(link))) }
+      reached = network.links[link].other_end(reached)
+      inlet = Inlet { link, into: reached }
+      if not branch.allows(network, inlet) { break }
+      with_tie = @decide(with_tie, :feeds(inlet))
+    }
   }
 }
 
-// The open switches around the starved part that has the fewest, so that dead ends show early.
-fn fewest_ties(
-  network: Network,
-  assessment: Assessment,
-  closed: [Bool],
-  is_fixed: [Bool],
-) -> List<LinkId> {
-  is_tie = List.filled_by(closed.size, link => not closed[link] and not is_fixed[link])
-  tie_counts = assessment.forest.carried(part => network.links_at(part).count(link => is_tie[link]))
+fn Search.branch(self, problem: Problem, chain: Chain) -> Branch {
+  var branch = Branch { closed: problem.start, is_fixed: problem.is_fixed }
+  @each_ruling(chain, ruling => match ruling {
+    :feeds(inlet) => {
+      branch.closed[inlet.link] = true
+      branch.is_fixed[inlet.link] = true
+      branch.feeds[inlet.into] = inlet.link
+    }
+    :opens(link) => {
+      branch.closed[link] = false
+      branch.is_fixed[link] = true
+    }
+    :never_feeds(inlet) => branch.refused.add(inlet)
+  })
+
+  branch
+}
+
+// A source is never fed, and any other part is fed in just one way.
+fn Branch.allows(self, network: Network, inlet: Inlet) -> Bool {
+  not network.parts[inlet.into].is_source()
+    and not @refused.has(inlet)
+    and (@feeds.get(inlet.into) else inlet.link) == inlet.link
+}
+
+// The ties into the starved part that has the fewest, so that dead ends show early.
+fn Branch.fewest_ties(self, network: Network, assessment: Assessment) -> List<Inlet> {
+  var ties = List<Inlet>(), ties_into = List.filled(network.parts.size, 0)
+  for id, link in network.links {
+    if @closed[id] or @is_fixed[id] { continue }
+    for into in [link.a, link.b] {
+      tie = Inlet { link: id, into }
+      if not @allows(network, tie) { continue }
+      ties.push(tie)
+      ties_into[into] += 1
+    }
+  }
+
+  tie_counts = assessment.forest.carried(part => ties_into[part])
   starved: PartId = (assessment.dark_roots + assessment.overloaded).min_by(part => tie_counts[part])
     else panic("only a setting that falls short is expanded")
-
   is_starved = assessment.forest.fed_through(starved)
-  var ties = List<LinkId>()
-  for id, link in network.links {
-    if is_tie[id] and (is_starved[link.a] or is_starved[link.b]) { ties.push(id) }
-  }
-
-  ties
+  ties.filter(tie => is_starved[tie.into])
 }
 
-fn Search.decide(edit self, earlier: Chain, link: LinkId, is_closed: Bool) -> Chain {
-  @decisions.push(Decision { link, is_closed, earlier })
+fn Search.decide(edit self, earlier: Chain, ruling: Ruling) -> Chain {
+  @decisions.push(Decision { ruling, earlier })
   @decisions.size - 1
 }
 
-fn Search.each_decision(self, chain: Chain, visit: fn(Decision)) {
+fn Search.each_ruling(self, chain: Chain, visit: fn(Ruling)) {
   var rest = chain
   while rest is some(last) {
-    visit(@decisions[last])
+    visit(@decisions[last].ruling)
     rest = @decisions[last].earlier
   }
 }

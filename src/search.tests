@@ -67,3 +67,21 @@ test "a long way round is traded for a short one" {
   expect nearest_setting(network, problem, long_way, 100) == after_operating(network, ["A3"])
   expect nearest_setting(network, problem, long_way, 1) == long_way
 }
+
+// A building on the way can only be dropped by going round it, within the overloaded part itself.
+test "a spare link can bypass a building that isn't wanted" {
+  network = network_file.parse("""
+    source S capacity 10
+    bus Yard
+    building Lesser load 6 priority 2
+    building Wanted load 6 priority 1
+    switch Main between S and Yard closed
+    switch In between Yard and Lesser closed
+    switch Out between Lesser and Wanted closed
+    switch Bypass between Yard and Wanted open
+    """)
+  problem = problem_for(network, flags_for(network, ["Wanted"]))
+  :found(closed) = any_setting(network, problem, 100) else panic("there's a way")
+  expect demand.assess(network, closed, problem.is_wanted).settle(network, problem.start)
+    == after_operating(network, ["In", "Out", "Bypass"])
+}

@@ -107,17 +107,23 @@ fn Forest.parts_on_loop(self, network: Network, last_link: LinkId) -> List<PartI
   parts
 }
 
-// The links between two parts of one tree. For parts of two trees, the links from each to its root.
-pub fn Forest.path_between(self, a: PartId, b: PartId) -> List<LinkId> {
-  var links = List<LinkId>(), deeper = a, other = b
-  while deeper != other {
-    if @positions[deeper].depth < @positions[other].depth { swap(edit deeper, edit other) }
-    feed = @positions[deeper].feed else break
-    links.push(feed.link)
-    deeper = feed.from
+// The links that lead from one part to another, in order. If they're in different trees, the path
+// goes up to one root, and comes down from the other.
+pub fn Forest.path_between(self, from: PartId, to: PartId) -> List<LinkId> {
+  var up = List<LinkId>(), down = List<LinkId>(), first = from, last = to
+  while first != last {
+    if @positions[first].depth >= @positions[last].depth {
+      feed = @positions[first].feed else break
+      up.push(feed.link)
+      first = feed.from
+    } else {
+      feed = @positions[last].feed else panic("a part below its root has a feed")
+      down.push(feed.link)
+      last = feed.from
+    }
   }
 
-  links
+  up + down.reversed()
 }
 
 // For each part, the total of `draw` over that part and all that it feeds.
