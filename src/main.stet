@@ -42,17 +42,20 @@ fn repair_section(network: Network, name: Str) -> Section {
 }
 
 fn answer(network: Network, options: Options) -> Text {
-  start = supply.of(network, network.starting_positions()) catch hazard {
-    fail Failure.unsafe("the network is unsafe as it stands: {report.hazard(network, hazard)}")
+  if options.cable is some(cable) {
+    plan = planner.plan(network, repair_section(network, cable), options.effort)
+    report.switching_order(network, plan, if options.full { :everything } else { :changes })
+  } else {
+    report.state(network, supply.of(network, network.starting_positions()))
   }
-
-  cable = options.cable else return report.state(network, start)
-  plan = planner.plan(network, repair_section(network, cable), options.effort)
-  report.switching_order(network, plan, if options.full { :everything } else { :changes })
 }
 
 fn run(options: Options) {
-  output = answer(read_network(options.network), options)
+  network = read_network(options.network)
+  output = answer(network, options) catch supply.Hazard(hazard) {
+    fail Failure.unsafe("the network is unsafe as it stands: {report.hazard(network, hazard)}")
+  }
+
   io.with_stdout(add => add(output)) catch e {
     fail Failure.output_lost("the output is incomplete: {e.text()}")
   }

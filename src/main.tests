@@ -102,6 +102,7 @@ test "a cable that's unknown, or can't be isolated, is refused" with scenarios {
 }
 
 test "a network that's already unsafe is refused" with scenarios {
+  arguments = each("-", "- C2")
   (extra, reason) = each(
     ("switch X between Labs and Gym closed", "the sources North and South are joined"),
     ("switch X between Dorms and Gym closed", "there's a closed loop through Yard, Dorms, Gym, C5"),
@@ -111,7 +112,7 @@ test "a network that's already unsafe is refused" with scenarios {
     ),
   )
   with_tool(() => {
-    expect run_command("-", input: campus_text() + extra)
+    expect run_command(arguments, input: campus_text() + extra)
       == refusal(1, "the network is unsafe as it stands: {reason}")
   })
 }

@@ -3,10 +3,12 @@ import graph
 import ./demand
 import ./network { Network, PartId }
 import ./order { Order }
+import ./safety
 import ./search { Effort, Problem }
 import ./section { Section }
 import ./sequence
 import ./shedding { Reason }
+import ./supply
 
 pub data Plan {
   section: Section,
@@ -14,8 +16,23 @@ pub data Plan {
   left_dark: List<(PartId, Reason)>,  // the buildings that are dark at the end
 }
 
-// The network has to be safe as it stands.
+// Fails with the hazard if the network is unsafe as it stands.
 pub fn plan(network: Network, section: Section, effort: Effort) -> Plan {
+  claim if succeeds {
+    order.follows_steps(network, result.order.steps, result.order.stages)
+  }
+
+  claim if succeeds {
+    every stage in result.order.stages { safety.is_safe(network, stage.closed, stage.supply) }
+  }
+
+  claim if succeeds {
+    every part in section.parts {
+      order.is_isolated(network, result.order.stages[result.order.steps.size].closed, part)
+    }
+  }
+
+  _ = supply.of(network, network.starting_positions())
   problem = problem_for(network, section)
   choice = shedding.choose(network, problem, effort)
   chosen = Problem { ..problem, is_wanted: choice.is_fed }

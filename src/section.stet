@@ -11,10 +11,16 @@ pub data Section {
 pub data TiedToSource { source: PartId }
 
 pub fn around(network: Network, cable: PartId) -> Section {
+  claim if succeeds { result.cable == cable and result.parts.has(cable) }
+
   var parts = Set.of([cable]), unvisited: List<PartId> = [cable], boundary = Set<LinkId>()
   while unvisited.pop() is some(part) {
+    invariant parts.has(cable)
+
     if network.parts[part].is_source() { fail TiedToSource { source: part } }
     for id in network.links_at(part) {
+      invariant parts.has(cable)
+
       link = network.links[id]
       next = link.other_end(part)
       if link.is_operable() or not link.starts_closed() {
