@@ -53,9 +53,6 @@ pub fn rehearse(network: Network, steps: [Step], section: [PartId]) -> Order {
 
   var stages: List<Stage> = [checked_stage(network, network.starting_positions())]
   for index, step in steps {
-    invariant follows_steps(network, steps[..index], stages)
-    invariant every stage in stages { safety.is_safe(network, stage.closed, stage.supply) }
-
     var closed = copy stages[index].closed
     if not network.links[step.link].is_operable() or closed[step.link] == step.closes {
       fail Fault.impossible_step

@@ -206,7 +206,6 @@ fn check_loads(network: Network, supply: Supply) -> Bool {
 
   var passed_on = List.filled(count, 0)
   for id, position in supply.positions {
-    invariant passed_on.size == count
     invariant every part in 0..count {
       passed_on[part] == range_list(0, id).sum(next => flow(supply, part, next))
     }

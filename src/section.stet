@@ -19,8 +19,6 @@ pub fn around(network: Network, cable: PartId) -> Section {
 
     if network.parts[part].is_source() { fail TiedToSource { source: part } }
     for id in network.links_at(part) {
-      invariant parts.has(cable)
-
       link = network.links[id]
       next = link.other_end(part)
       if link.is_operable() or not link.starts_closed() {

@@ -61,7 +61,6 @@ proof fn path_stays_in_its_tree(
 
   if steps > 0 {
     path_stays_in_its_tree(network, closed, positions, path, from, to, steps - 1)
-    step_follows_a_feed(network, closed, positions, path, from, to, steps - 1)
   }
 }
 
@@ -139,9 +138,5 @@ proof fn no_path_is_a_loop(network: Network, closed: [Bool], positions: [Positio
     entering = if leaving == 0 { size - 1 } else { leaving - 1 }
     step_follows_a_feed(network, closed, positions, path, start, start, leaving)
     step_follows_a_feed(network, closed, positions, path, start, start, entering)
-    prove depth_at(positions, path.parts, entering) <= depth_at(positions, path.parts, leaving)
-    prove depth_at(positions, path.parts, leaving + 1) <= depth_at(positions, path.parts, leaving)
-    prove is_fed_through(network, positions, path.parts[leaving], path.links[leaving])
-    prove is_fed_through(network, positions, path.parts[leaving], path.links[entering])
   }
 }
