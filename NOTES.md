@@ -16,3 +16,14 @@
 4. After each step, every building is reported as dark or as fed by exactly one source, and that's
    the truth.
 5. No building is left dark to make room for a less important one.
+
+## Other rules
+- Rule 5 may not hold for a building that the search gave up on, and the order names each of those.
+- Among buildings of one priority, those that still have power once the section is isolated are kept
+  first, then smaller loads, and then those earlier in the file.
+- A lesser building keeps its power while a more important one is dark if dropping it wouldn't help,
+  or if it can't be switched off without a building that was kept.
+- A closed loop is refused even if it's dead. A load that equals its limit is allowed.
+- A network that starts with a loop, joined sources or an overload gets no order.
+- The repair section goes on through a switch that's locked closed.
+- A load, rating or capacity is at most 4,294,967,295 kW. Names are case-sensitive.
