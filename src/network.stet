@@ -62,10 +62,38 @@ pub type Network {
   pub readonly links: List<Link>,
   links_by_part: List<List<LinkId>>,
 }
+  claim @links_by_part.size == @parts.size
+
+  // Each part lists exactly the links that end at it.
+  claim every id, link in @links {
+    link.a < @links_by_part.size
+      and link.b < @links_by_part.size
+      and @links_by_part[link.a].has(id)
+      and @links_by_part[link.b].has(id)
+  }
+
+  claim every part, ids in @links_by_part {
+    every id in ids {
+      id < @links.size and (@links[id].a == part or @links[id].b == part)
+    }
+  }
 
 pub fn Network.new(take parts: List<Part>, take links: List<Link>) -> Network {
   var links_by_part = List.filled(parts.size, List<LinkId>())
   for id, link in links {
+    invariant every done in 0..id {
+      links[done].a < parts.size
+        and links[done].b < parts.size
+        and links_by_part[links[done].a].has(done)
+        and links_by_part[links[done].b].has(done)
+    }
+
+    invariant every part, ids in links_by_part {
+      every done in ids {
+        done < id and (links[done].a == part or links[done].b == part)
+      }
+    }
+
     links_by_part[link.a].push(id)
     links_by_part[link.b].push(id)
   }

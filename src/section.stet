@@ -1,5 +1,7 @@
 // Finds what has to be switched off together with the cable that needs repair.
-import ./network { LinkId, Network, PartId }
+import ./network { Link, LinkId, Network, PartId }
+import ./reach
+import ./safety
 
 pub data Section {
   cable: PartId,
@@ -10,27 +12,93 @@ pub data Section {
 // No switch that may be operated lies between the cable and this source.
 pub data TiedToSource { source: PartId }
 
+// A permanent joint, or a switch that's locked closed.
+pub spec fn is_always_closed(link: Link) -> Bool {
+  if link.switch is some(switch) { switch.is_locked and switch.starts_closed } else { true }
+}
+
+// They'd still be connected with every switch open, apart from those that are locked closed.
+pub spec fn cannot_be_parted(network: Network, from: Int, to: Int) -> Bool {
+  reach.is_connected(network, network.links.map(link => is_always_closed(link)), from, to)
+}
+
+// The parts are all that no switch can part from the cable, and none of them is a source. The
+// boundary is every other link that touches them.
+pub spec fn is_around(network: Network, cable: Int, section: Section) -> Bool {
+  section.cable == cable
+    and section.parts.has(section.cable)
+    and (every part in section.parts {
+      part < network.parts.size and not safety.is_source(network, part)
+    })
+    and (every part in 0..network.parts.size {
+      section.parts.has(part) == cannot_be_parted(network, cable, part)
+    })
+    and (every id in section.boundary { id < network.links.size })
+    and every id, link in network.links {
+      section.boundary.has(id)
+        == (not is_always_closed(link) and (section.parts.has(link.a) or section.parts.has(link.b)))
+    }
+}
+
 pub fn around(network: Network, cable: PartId) -> Section {
-  claim if succeeds { result.cable == cable and result.parts.has(cable) }
+  claim if succeeds { is_around(network, cable, result) }
+  claim if fails TiedToSource { source } {
+    safety.is_source(network, source) and cannot_be_parted(network, cable, source)
+  }
 
-  var parts = Set.of([cable]), unvisited: List<PartId> = [cable], boundary = Set<LinkId>()
-  while unvisited.pop() is some(part) {
-    invariant parts.has(cable)
+  stays_closed = network.links.map(link => link.starts_closed() and not link.is_operable())
+  prove stays_closed == network.links.map(link => is_always_closed(link))
+  is_inside = reach.from(network, stays_closed, [cable])
+  proof reach.connects_to_itself(network, stays_closed, cable)
+  var parts = List<PartId>(), boundary = List<LinkId>()
+  for id, part in network.parts {
+    invariant every found in parts { found < id and not safety.is_source(network, found) }
+    invariant every other in 0..id { parts.has(other) == is_inside[other] }
 
-    if network.parts[part].is_source() { fail TiedToSource { source: part } }
-    for id in network.links_at(part) {
-      link = network.links[id]
-      next = link.other_end(part)
-      if link.is_operable() or not link.starts_closed() {
-        boundary.add(id)
-      } else if not parts.has(next) {
-        parts.add(next)
-        unvisited.push(next)
-      }
+    if not is_inside[id] { continue }
+    if part.is_source() { fail TiedToSource { source: id } }
+    parts.push(id)
+  }
+
+  for id, link in network.links {
+    invariant every found in boundary { found < id }
+    invariant every other in 0..id {
+      boundary.has(other)
+        == (not stays_closed[other]
+          and (is_inside[network.links[other].a] or is_inside[network.links[other].b]))
+    }
+
+    if not stays_closed[id] and (is_inside[link.a] or is_inside[link.b]) { boundary.push(id) }
+  }
+
+  Section { cable, parts, boundary }
+}
+
+// With the boundary open, the section is dead however the other switches are set, then or later.
+pub proof fn open_boundary_isolates(network: Network, section: Section, closed: [Bool]) {
+  require is_around(network, section.cable, section), closed.size == network.links.size
+  require every link in section.boundary { not closed[link] }
+  claim every part in section.parts {
+    every source in 0..network.parts.size { not safety.reaches(network, closed, source, part) }
+  }
+
+  is_inside =
+    range_list(0, network.parts.size).map(part => cannot_be_parted(network, section.cable, part))
+  always_closed = network.links.map(link => is_always_closed(link))
+  prove every id, link in network.links {
+    if closed[id] { is_inside[link.a] == is_inside[link.b] }
+  } by {
+    if always_closed[id] {
+      reach.connects_through(network, always_closed, section.cable, link.a, id, link.b)
+      reach.connects_through(network, always_closed, section.cable, link.b, id, link.a)
     }
   }
 
-  Section { cable, parts: parts.keys().sorted(), boundary: boundary.keys().sorted() }
+  prove every part in section.parts {
+    every source in 0..network.parts.size { not safety.reaches(network, closed, source, part) }
+  } by {
+    reach.stays_on_one_side(network, closed, is_inside, source, part)
+  }
 }
 
 // The starting positions, with the whole boundary open.

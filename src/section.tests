@@ -29,3 +29,15 @@ test "a section can't hold a source" {
   network = chain("closed locked", "closed")
   expect around(network, part_named(network, "C2")) fails TiedToSource { source: 0 }
 }
+
+test "a switch across the section is on its boundary, and is listed once" {
+  network = network_file.parse("""
+    source S capacity 9
+    bus A
+    bus B
+    cable C from A to B rating 9
+    switch Main between S and A closed
+    switch Across between A and B open
+    """)
+  expect around(network, part_named(network, "C")).boundary == [2, 3]
+}
