@@ -2,6 +2,7 @@
 // an Order, so the search that chooses the steps needs no proof of its own.
 import ./network { LinkId, Network, PartId }
 import ./safety
+import ./section { Section }
 import ./supply { Supply }
 
 pub data Step { link: LinkId, closes: Bool }
@@ -13,7 +14,12 @@ pub type Order { pub readonly steps: List<Step>, pub readonly stages: List<Stage
 
 pub fn Order.last_supply(self) -> read Supply { @stages[@steps.size].supply }
 
-pub type Fault = impossible_step | unsafe_stage | still_live
+pub type Fault =
+  | impossible_step
+  | unsafe_stage
+  | still_live
+  | boundary_closed  // a step closes a switch around the section, or none opens it
+  | fed_for_a_time   // a part is switched on, and later loses power
 
 // The step moves one switch that isn't locked, and nothing else changes.
 pub spec fn leads_to(network: Network, before: [Bool], step: Step, after: [Bool]) -> Bool {
@@ -34,25 +40,60 @@ pub spec fn follows_steps(network: Network, steps: [Step], stages: [Stage]) -> B
 
 // Every path from a source to the part has an open switch.
 pub spec fn is_isolated(network: Network, closed: [Bool], part: Int) -> Bool {
+  opaque
   every source in 0..network.parts.size { not safety.reaches(network, closed, source, part) }
 }
 
-// Takes the steps on paper, and fails unless they safely isolate all of `section`.
-pub fn rehearse(network: Network, steps: [Step], section: [PartId]) -> Order {
+// The section ends dead with its whole boundary open, and no step works against that.
+pub spec fn isolates(network: Network, order: Order, section: Section) -> Bool {
+  order.stages.last() is some(last)
+    and (every part in section.parts { is_isolated(network, last.closed, part) })
+    and (every link in section.boundary { link < last.closed.size and not last.closed[link] })
+    and (every step in order.steps { not (step.closes and section.boundary.has(step.link)) })
+    and every part in section.parts { is_never_switched_on(network, order.stages, part) }
+}
+
+pub spec fn is_never_switched_on(network: Network, stages: [Stage], part: Int) -> Bool {
+  every later, stage in stages {
+    every earlier in 0..later {
+      if is_isolated(network, stages[earlier].closed, part) {
+        is_isolated(network, stage.closed, part)
+      }
+    }
+  }
+}
+
+// Once a part has been switched on it keeps its power, so nothing loses power twice.
+pub spec fn restores_for_good(network: Network, stages: [Stage], part: Int) -> Bool {
+  every later, stage in stages {
+    every earlier in 0..later {
+      if is_isolated(network, stages[earlier].closed, part)
+          and not is_isolated(network, stage.closed, part) {
+        every after in later..stages.size { not is_isolated(network, stages[after].closed, part) }
+      }
+    }
+  }
+}
+
+pub spec fn is_safe_throughout(network: Network, order: Order) -> Bool {
+  follows_steps(network, order.steps, order.stages)
+    and (every stage in order.stages { safety.is_safe(network, stage.closed, stage.supply) })
+    and every part in 0..network.parts.size { restores_for_good(network, order.stages, part) }
+}
+
+// Takes the steps on paper, and fails unless they safely isolate the section.
+pub fn rehearse(network: Network, steps: [Step], section: Section) -> Order {
   claim if succeeds {
-    result.steps == steps and follows_steps(network, steps, result.stages)
+    result.steps == steps and is_safe_throughout(network, result)
   }
 
-  claim if succeeds {
-    every stage in result.stages { safety.is_safe(network, stage.closed, stage.supply) }
-  }
-
-  claim if succeeds {
-    every part in section { is_isolated(network, result.stages[steps.size].closed, part) }
-  }
+  claim if succeeds { isolates(network, result, section) }
 
   var stages: List<Stage> = [checked_stage(network, network.starting_positions())]
   for index, step in steps {
+    invariant follows_steps(network, steps[..index], stages)
+    invariant every stage in stages { safety.is_safe(network, stage.closed, stage.supply) }
+
     var closed = copy stages[index].closed
     if not network.links[step.link].is_operable() or closed[step.link] == step.closes {
       fail Fault.impossible_step
@@ -62,11 +103,62 @@ pub fn rehearse(network: Network, steps: [Step], section: [PartId]) -> Order {
     stages.push(checked_stage(network, closed))
   }
 
-  for part in section {
-    if stages[steps.size].supply.source_of(network, part) is not none { fail Fault.still_live }
+  last = stages[steps.size]
+  for index, part in section.parts {
+    invariant every done in section.parts[..index] {
+      done < network.parts.size and is_isolated(network, last.closed, done)
+    }
+
+    if not last.is_dead(network, part) { fail Fault.still_live }
+  }
+
+  for index, link in section.boundary {
+    invariant every done in section.boundary[..index] {
+      done < last.closed.size
+        and not last.closed[done]
+        and not steps.has(Step { link: done, closes: true })
+    }
+
+    if last.closed[link] or steps.has(Step { link, closes: true }) { fail Fault.boundary_closed }
+  }
+
+  for part in 0..network.parts.size {
+    invariant every done in 0..part { restores_for_good(network, stages, done) }
+
+    if is_fed_for_a_time(network, stages, part) { fail Fault.fed_for_a_time }
+  }
+
+  // The section ends dead, so if it had been switched on, that would only have been for a time.
+  prove every part in section.parts { is_never_switched_on(network, stages, part) } by {
+    prove restores_for_good(network, stages, part) and is_isolated(network, last.closed, part)
   }
 
   Order { steps, stages }
+}
+
+pub fn Stage.is_dead(self, network: Network, part: PartId) -> Bool {
+  proved require safety.is_safe(network, @closed, @supply)
+  claim result == is_isolated(network, @closed, part)
+
+  @supply.source_of(network, part) is none
+}
+
+fn is_fed_for_a_time(network: Network, stages: [Stage], part: PartId) -> Bool {
+  proved require every stage in stages { safety.is_safe(network, stage.closed, stage.supply) }
+  claim result == not restores_for_good(network, stages, part)
+
+  is_dead = stages.map(stage => stage.is_dead(network, part))
+  went_dead = is_dead.find(true) else return false
+  for index in went_dead + 1..stages.size {
+    invariant every i in went_dead..index { is_dead[i] or not is_dead[index - 1] }
+    invariant every i in went_dead + 1..index {
+      every j in i..index { is_dead[i] or not is_dead[j] }
+    }
+
+    if is_dead[index] and not is_dead[index - 1] { return true }
+  }
+
+  false
 }
 
 fn checked_stage(network: Network, closed: [Bool]) -> Stage {

@@ -3,7 +3,6 @@ import graph
 import ./demand
 import ./network { Network, PartId }
 import ./order { Order }
-import ./safety
 import ./search { Effort, Problem }
 import ./section { Section }
 import ./sequence
@@ -18,19 +17,8 @@ pub data Plan {
 
 // Fails with the hazard if the network is unsafe as it stands.
 pub fn plan(network: Network, section: Section, effort: Effort) -> Plan {
-  claim if succeeds {
-    order.follows_steps(network, result.order.steps, result.order.stages)
-  }
-
-  claim if succeeds {
-    every stage in result.order.stages { safety.is_safe(network, stage.closed, stage.supply) }
-  }
-
-  claim if succeeds {
-    every part in section.parts {
-      order.is_isolated(network, result.order.stages[result.order.steps.size].closed, part)
-    }
-  }
+  claim if succeeds { order.is_safe_throughout(network, result.order) }
+  claim if succeeds { order.isolates(network, result.order, section) }
 
   _ = supply.of(network, network.starting_positions())
   problem = problem_for(network, section)
@@ -39,7 +27,7 @@ pub fn plan(network: Network, section: Section, effort: Effort) -> Plan {
   nearest = search.nearest_setting(network, chosen, choice.setting, effort)
   target = demand.assess(network, nearest, choice.is_fed).settle(network, problem.start)
   steps = sequence.steps_to(network, target)
-  rehearsed = order.rehearse(network, steps, section.parts) catch fault {
+  rehearsed = order.rehearse(network, steps, section) catch fault {
     panic("the planned steps failed their rehearsal: {fault}")
   }
 
