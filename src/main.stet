@@ -2,12 +2,13 @@
 import cli
 import io
 import system
-import ./network { Network }
+import ./network { Network, Part }
 import ./network_file
-import ./planner
+import ./order
+import ./planner { Plan }
 import ./report
 import ./search { Effort }
-import ./section { Section }
+import ./section
 import ./supply
 
 // Drafts the switch operations that take a cable out of service, and feed its buildings from other
@@ -32,10 +33,15 @@ fn read_network(file: cli.FileOrDash) -> Network {
   }
 }
 
-fn repair_section(network: Network, name: Str) -> Section {
+fn plan_repair(network: Network, name: Str, effort: Effort) -> Plan {
+  claim if succeeds { planner.is_sound(network, result) }
+  claim if succeeds {
+    network.parts[result.section.cable] is Part { name: cable, kind: :cable(_) } and cable == name
+  }
+
   cable = network.parts.find_where(part => part.is_cable() and part.name == name)
     else fail Failure.bad_input("there's no cable named {name}")
-  section.around(network, cable) catch tied {
+  planner.plan(network, cable, effort) catch section.TiedToSource(tied) {
     source = network.parts[tied.source].name
     fail Failure.unsafe("{name} can't be isolated: no switch can part it from {source}")
   }
@@ -43,10 +49,10 @@ fn repair_section(network: Network, name: Str) -> Section {
 
 fn answer(network: Network, options: Options) -> Text {
   if options.cable is some(cable) {
-    plan = planner.plan(network, repair_section(network, cable), options.effort)
+    plan = plan_repair(network, cable, options.effort)
     report.switching_order(network, plan, if options.full { :everything } else { :changes })
   } else {
-    report.state(network, supply.of(network, network.starting_positions()))
+    report.state(network, order.starting_stage(network).supply)
   }
 }
 

@@ -108,8 +108,14 @@ pub fn Network.starting_positions(self) -> List<Bool> { @links.map(link => link.
 
 // The parts that pass a test, in the order of the file.
 pub fn Network.parts_where(self, is_wanted: fn(Part) -> Bool) -> List<PartId> {
+  claim every id in result { id < @parts.size }
+  claim every id, part in @parts { result.has(id) == is_wanted(part) }
+
   var found = List<PartId>()
   for id, part in @parts {
+    invariant every listed in found { listed < id }
+    invariant every done in 0..id { found.has(done) == is_wanted(@parts[done]) }
+
     if is_wanted(part) { found.push(id) }
   }
 

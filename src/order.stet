@@ -30,9 +30,13 @@ pub spec fn leads_to(network: Network, before: [Bool], step: Step, after: [Bool]
     and after == before.with_item_at(step.link, step.closes)
 }
 
+pub spec fn starting_positions(network: Network) -> [Bool] {
+  network.links.map(link => link.switch?.starts_closed else true)
+}
+
 pub spec fn follows_steps(network: Network, steps: [Step], stages: [Stage]) -> Bool {
   stages.size == steps.size + 1
-    and stages[0].closed == network.links.map(link => link.switch?.starts_closed else true)
+    and stages[0].closed == starting_positions(network)
     and every i, step in steps {
       leads_to(network, stages[i].closed, step, stages[i + 1].closed)
     }
@@ -159,6 +163,22 @@ fn is_fed_for_a_time(network: Network, stages: [Stage], part: PartId) -> Bool {
   }
 
   false
+}
+
+// Fails with the hazard if the network is unsafe as it stands.
+pub fn starting_stage(network: Network) -> Stage {
+  claim if succeeds {
+    result.closed == starting_positions(network)
+      and safety.is_safe(network, result.closed, result.supply)
+  }
+
+  closed = network.starting_positions()
+  traced = supply.of(network, closed)
+  if not safety.check_supply(network, closed, traced) {
+    panic("the traced supply failed its check")
+  }
+
+  Stage { closed, supply: traced }
 }
 
 fn checked_stage(network: Network, closed: [Bool]) -> Stage {

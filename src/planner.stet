@@ -1,56 +1,197 @@
 // Drafts the switching order for a repair.
-import graph
 import ./demand
 import ./network { Network, PartId }
 import ./order { Order }
+import ./reach
 import ./search { Effort, Problem }
 import ./section { Section }
 import ./sequence
-import ./shedding { Reason }
-import ./supply
+import ./shedding { Choice, Reason }
 
 pub data Plan {
   section: Section,
   order: Order,
+  interrupted: List<PartId>,          // the buildings that lose power, and get it back
   left_dark: List<(PartId, Reason)>,  // the buildings that are dark at the end
 }
 
-// Fails with the hazard if the network is unsafe as it stands.
-pub fn plan(network: Network, section: Section, effort: Effort) -> Plan {
-  claim if succeeds { order.is_safe_throughout(network, result.order) }
-  claim if succeeds { order.isolates(network, result.order, section) }
+// All that the summary says is true of the stages that were checked.
+pub spec fn is_sound(network: Network, plan: Plan) -> Bool {
+  section.is_around(network, plan.section.cable, plan.section)
+    and order.is_safe_throughout(network, plan.order)
+    and order.isolates(network, plan.order, plan.section)
+    and lists_interrupted(network, plan.order, plan.interrupted)
+    and lists_left_dark(network, plan.order, plan.left_dark)
+    and every (building, reason) in plan.left_dark {
+      is_true_reason(network, plan.section, building, reason)
+    }
+}
 
-  _ = supply.of(network, network.starting_positions())
-  problem = problem_for(network, section)
+pub spec fn ends_dark(network: Network, drafted: Order, part: Int) -> Bool {
+  drafted.stages.last() is some(last) and order.is_isolated(network, last.closed, part)
+}
+
+pub spec fn is_interrupted(network: Network, drafted: Order, part: Int) -> Bool {
+  drafted.stages.first() is some(first)
+    and not order.is_isolated(network, first.closed, part)
+    and (any stage in drafted.stages { order.is_isolated(network, stage.closed, part) })
+    and not ends_dark(network, drafted, part)
+}
+
+pub spec fn lists_interrupted(network: Network, drafted: Order, listed: [PartId]) -> Bool {
+  (every id in listed { id < network.parts.size }) and every id, part in network.parts {
+    listed.has(id) == (part.kind is :building(_, _) and is_interrupted(network, drafted, id))
+  }
+}
+
+pub spec fn lists_left_dark(network: Network, drafted: Order, listed: [(PartId, Reason)]) -> Bool {
+  (every (id, _) in listed { id < network.parts.size }) and every id, part in network.parts {
+    (any (building, _) in listed { building == id })
+      == (part.kind is :building(_, _) and ends_dark(network, drafted, id))
+  }
+}
+
+// For each link, whether it may be closed while the section is under repair.
+pub spec fn closable_links(network: Network, repair: Section) -> [Bool] {
+  range_list(0, network.links.size).map(id => {
+    not repair.boundary.has(id)
+      and not (network.links[id].switch is some(switch)
+        and switch.is_locked
+        and not switch.starts_closed)
+  })
+}
+
+pub spec fn is_true_reason(
+  network: Network,
+  repair: Section,
+  building: PartId,
+  reason: Reason,
+) -> Bool {
+  is_inside = repair.parts.has(building)
+  has_route = not order.is_isolated(network, closable_links(network, repair), building)
+  match reason {
+    :in_section => is_inside
+    :no_route => not is_inside and not has_route
+    :no_capacity | :gave_up => not is_inside and has_route
+  }
+}
+
+// Fails if the cable can't be isolated, or else with the hazard if the network is unsafe as it
+// stands.
+pub fn plan(network: Network, cable: PartId, effort: Effort) -> Plan {
+  claim if succeeds { result.section.cable == cable and is_sound(network, result) }
+
+  repair = section.around(network, cable)
+  _ = order.starting_stage(network)
+  problem = problem_for(network, repair)
   choice = shedding.choose(network, problem, effort)
   chosen = Problem { ..problem, is_wanted: choice.is_fed }
   nearest = search.nearest_setting(network, chosen, choice.setting, effort)
   target = demand.assess(network, nearest, choice.is_fed).settle(network, problem.start)
   steps = sequence.steps_to(network, target)
-  rehearsed = order.rehearse(network, steps, section) catch fault {
+  rehearsed = order.rehearse(network, steps, repair) catch fault {
     panic("the planned steps failed their rehearsal: {fault}")
   }
 
-  left_dark = rehearsed.last_supply().dark_buildings(network).map(building => {
-    reason: Reason = if problem.is_wanted[building] {
-      choice.dropped.get(building) else panic("a building that was chosen is fed")
-    } else if section.parts.has(building) {
+  Plan {
+    section: repair,
+    order: rehearsed,
+    interrupted: interrupted_buildings(network, rehearsed),
+    left_dark: left_dark_buildings(network, repair, rehearsed, problem, choice),
+  }
+}
+
+fn interrupted_buildings(network: Network, rehearsed: Order) -> List<PartId> {
+  proved require order.is_safe_throughout(network, rehearsed)
+  claim lists_interrupted(network, rehearsed, result)
+
+  var buildings = List<PartId>()
+  for id, part in network.parts {
+    invariant every listed in buildings { listed < id }
+    invariant every done in 0..id {
+      buildings.has(done)
+        == (network.parts[done].is_building() and is_interrupted(network, rehearsed, done))
+    }
+
+    if not part.is_building() { continue }
+    is_dark = rehearsed.stages.map(stage => stage.is_dead(network, id))
+    if not is_dark[0] and is_dark.has(true) and not is_dark[rehearsed.steps.size] {
+      buildings.push(id)
+    }
+  }
+
+  buildings
+}
+
+fn left_dark_buildings(
+  network: Network,
+  repair: Section,
+  rehearsed: Order,
+  problem: Problem,
+  choice: Choice,
+) -> List<(PartId, Reason)> {
+  proved require order.is_safe_throughout(network, rehearsed)
+  proved require wants_all_with_a_route(network, repair, problem.is_wanted)
+  proved require every _, reason in choice.dropped { reason is :no_capacity | :gave_up }
+  claim lists_left_dark(network, rehearsed, result)
+  claim every (building, reason) in result { is_true_reason(network, repair, building, reason) }
+
+  var buildings = List<(PartId, Reason)>()
+  for id, part in network.parts {
+    invariant every (building, reason) in buildings {
+      building < id and is_true_reason(network, repair, building, reason)
+    }
+
+    invariant every done in 0..id {
+      (any (building, _) in buildings { building == done })
+        == (network.parts[done].is_building() and ends_dark(network, rehearsed, done))
+    }
+
+    if not part.is_building() or not rehearsed.stages[rehearsed.steps.size].is_dead(network, id) {
+      continue
+    }
+
+    reason: Reason = if repair.parts.has(id) {
       :in_section
+    } else if problem.is_wanted[id] {
+      choice.dropped.get(id) else panic("a building that was chosen is fed")
     } else {
       :no_route
     }
 
-    (building, reason)
-  })
+    buildings.push((id, reason))
+  }
 
-  Plan { section, order: rehearsed, left_dark }
+  buildings
+}
+
+spec fn wants_all_with_a_route(network: Network, repair: Section, is_wanted: [Bool]) -> Bool {
+  is_wanted.size == network.parts.size and every id, part in network.parts {
+    is_wanted[id]
+      == (part.kind is :building(_, _)
+        and not order.is_isolated(network, closable_links(network, repair), id))
+  }
 }
 
 // With the section isolated, feed every building that has a route to a source.
-fn problem_for(network: Network, section: Section) -> Problem {
-  start = section.isolated(network)
+fn problem_for(network: Network, repair: Section) -> Problem {
+  claim wants_all_with_a_route(network, repair, result.is_wanted)
+
+  start = repair.isolated(network)
   var is_fixed = network.links.map(link => not link.is_operable())
-  for link in section.boundary { is_fixed[link] = true }
+  for index, link in repair.boundary {
+    invariant every id in 0..is_fixed.size {
+      is_fixed[id] == (not network.links[id].is_operable() or repair.boundary[..index].has(id))
+    }
+
+    is_fixed[link] = true
+  }
+
+  usable = List.filled_by(start.size, link => start[link] or not is_fixed[link])
+  prove usable == closable_links(network, repair)
+  has_route = reach.from_sources(network, usable)
+  is_wanted =
+    List.filled_by(has_route.size, id => has_route[id] and network.parts[id].is_building())
 
   // Opening either end of a cable moves the same loads, so the search only needs one of them.
   for cable in network.parts_where(part => part.is_cable()) {
@@ -59,14 +200,5 @@ fn problem_for(network: Network, section: Section) -> Problem {
     if start[second] { is_fixed[second] = true } else if start[first] { is_fixed[first] = true }
   }
 
-  routes = graph.Graph.filled_by(network.parts.size, (edges, part) => {
-    for link in network.links_at(part) {
-      if start[link] or not is_fixed[link] { edges.add(network.links[link].other_end(part)) }
-    }
-  })
-
-  has_route = routes.descendants(network.parts.map(part => part.is_source()))
-  is_wanted =
-    List.filled_by(has_route.size, id => has_route[id] and network.parts[id].is_building())
   Problem { start, is_fixed, is_wanted }
 }

@@ -6,7 +6,7 @@ import ./samples { campus, campus_text, part_named }
 const plenty = 1_000_000
 
 fn plan_for(network: Network, cable: Str, effort: Effort = plenty) -> Plan {
-  plan(network, section.around(network, part_named(network, cable)), effort)
+  plan(network, part_named(network, cable), effort)
 }
 
 fn left_dark(text: Str, cable: Str, effort: Effort = plenty) -> Text {
@@ -25,6 +25,13 @@ test "the least important building makes room, though the repair didn't touch it
 test "a building with no other route stays dark" {
   locked = campus_text().replace("at Yard  open", "at Yard open locked")
   expect left_dark(locked, "C2") == "Hospital no_route, Labs no_route"
+}
+
+test "a building is only dark for a time if it starts and ends with power" {
+  network = network_file.parse(campus_text().replace("Gym closed", each("Gym closed", "Gym open")))
+  expect plan_for(network, "C2").interrupted
+    == ["Hospital", "Labs"].map(name => part_named(network, name))
+  expect plan_for(network, "C3").interrupted == [part_named(network, "Labs")]
 }
 
 test "a search that gave up isn't reported as a lack of capacity" {
@@ -67,13 +74,13 @@ test who_is_dropped {
 fn each_repair(seed: u32, effort: Effort, check: fn(Network, Plan)) {
   network = model.small_network(seed)
   for cable in network.parts_where(part => part.is_cable()) {
-    repair = section.around(network, cable) catch _ {
+    drafted = plan(network, cable, effort) catch section.TiedToSource(_) {
       expect model.safe_settings(network, [])
         .all(setting => setting.state.sources[cable] is not none)
       continue
     }
 
-    check(network, plan(network, repair, effort))
+    check(network, drafted)
   }
 }
 

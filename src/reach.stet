@@ -80,6 +80,17 @@ pub fn from(network: Network, closed: [Bool], starts: [PartId]) -> List<Bool> {
   is_reached
 }
 
+// For each part, whether a closed path leads to it from a source.
+pub fn from_sources(network: Network, closed: [Bool]) -> List<Bool> {
+  claim result.size == network.parts.size
+  claim every part, is_reached in result {
+    is_reached
+      == any source in 0..network.parts.size { safety.reaches(network, closed, source, part) }
+  }
+
+  from(network, closed, network.parts_where(part => part.is_source()))
+}
+
 // The links that are closed all have both ends on the same side.
 pub spec fn is_sealed(network: Network, closed: [Bool], is_inside: [Bool]) -> Bool {
   closed.size == network.links.size

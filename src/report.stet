@@ -9,6 +9,8 @@ import ./supply { Hazard, Supply }
 pub type Detail = changes | everything
 
 pub fn switching_order(network: Network, plan: Plan, detail: Detail) -> Text {
+  proved require planner.is_sound(network, plan)
+
   stages = plan.order.stages
   var blocks: List<Text> = [
     summary(network, plan),
@@ -50,16 +52,11 @@ pub fn hazard(network: Network, found: Hazard) -> Text {
 fn summary(network: Network, plan: Plan) -> Text {
   boundary = plan.section.boundary.map(link => switch_name(network, link))
   left_dark = plan.left_dark.map(((building, _)) => building)
-  interrupted = network.parts_where(part => part.is_building()).filter(building => {
-    is_fed = plan.order.stages.map(stage => stage.supply.source_of(network, building) is not none)
-    is_fed[0] and is_fed.has(false) and not left_dark.has(building)
-  })
-
   var body = """
     Steps: {plan.order.steps.size}
     Repair section: {names(network, plan.section.parts)}
     Isolated at: {list(boundary)}
-    Dark for a time: {names(network, interrupted)}
+    Dark for a time: {names(network, plan.interrupted)}
     Left dark: {names(network, left_dark)}
     """
   for (building, reason) in plan.left_dark {

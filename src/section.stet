@@ -103,6 +103,11 @@ pub proof fn open_boundary_isolates(network: Network, section: Section, closed: 
 
 // The starting positions, with the whole boundary open.
 pub fn Section.isolated(self, network: Network) -> List<Bool> {
+  claim result.size == network.links.size
+  claim every id, link in network.links {
+    result[id] == (link.starts_closed() and not @boundary.has(id))
+  }
+
   var closed = network.starting_positions()
   for link in @boundary { closed[link] = false }
   closed

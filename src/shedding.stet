@@ -19,6 +19,8 @@ pub data Choice {
 // `problem` wants every building that has a route to a source. If they don't all fit, each is taken
 // in turn, and is kept if some setting feeds it together with all that were kept before it.
 pub fn choose(network: Network, problem: Problem, effort: Effort) -> Choice {
+  claim every _, reason in result.dropped { reason is :no_capacity | :gave_up }
+
   if search.any_setting(network, problem, effort) is :found(setting) {
     return Choice { is_fed: problem.is_wanted, setting, dropped: Map() }
   }
