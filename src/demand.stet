@@ -5,18 +5,33 @@ import ./supply { Forest }
 
 pub data Assessment {
   forest: Forest,
-  is_needed: List<Bool>,     // for each part, whether it has to be live for the wanted buildings
-  dark_roots: List<PartId>,  // of the dead trees that hold a wanted building
-  overloaded: List<PartId>,  // those that would still be over if all below them were in limits
-  shortfall: Int,            // the kW that are needed and can't be delivered
+  is_on_the_way: List<Bool>,  // for each part, whether it's a wanted building or feeds one
+  is_needed: List<Bool>,      // for each part, whether it has to be live for the wanted buildings
+  dark_roots: List<PartId>,   // of the dead trees that hold a wanted building
+  overloaded: List<PartId>,   // those that would still be over if all below them were in limits
+  shortfall: Int,             // the kW that are needed and can't be delivered
 }
 
 pub fn Assessment.is_met(self) -> Bool { @dark_roots.is_empty() and @overloaded.is_empty() }
 
+// The parts that any answer has to bring power into by a new way, or into something that they feed.
+// An overloaded part that feeds no wanted building is only live because no switch can part it from
+// one that does. Going round that one would also help, so it takes the overloaded part's place.
+pub fn Assessment.starved(self) -> List<PartId> {
+  @dark_roots + @overloaded.map(part => @nearest_on_the_way(part))
+}
+
+fn Assessment.nearest_on_the_way(self, part: PartId) -> PartId {
+  var at = part
+  while not @is_on_the_way[at] and @forest.positions[at].feed is some(feed) { at = feed.from }
+  at
+}
+
 // The setting has to be free of loops and joined sources.
 pub fn assess(network: Network, closed: [Bool], is_wanted: [Bool]) -> Assessment {
   forest = trace(network, closed)
-  is_needed = needed_parts(network, forest, is_wanted)
+  is_on_the_way = parts_on_the_way(forest, is_wanted)
+  is_needed = needed_parts(network, forest, is_on_the_way)
   var flows = List.filled(network.parts.size, 0), shortfall = 0
   var dark_roots = List<PartId>(), overloaded = List<PartId>()
   for _, id in reverse forest.order {
@@ -37,16 +52,23 @@ pub fn assess(network: Network, closed: [Bool], is_wanted: [Bool]) -> Assessment
     if position.feed is some(feed) { flows[feed.from] += flow }
   }
 
-  Assessment { forest, is_needed, dark_roots, overloaded, shortfall }
+  Assessment { forest, is_on_the_way, is_needed, dark_roots, overloaded, shortfall }
+}
+
+fn parts_on_the_way(forest: Forest, is_wanted: [Bool]) -> List<Bool> {
+  var is_on_the_way = copy is_wanted
+  for _, part in reverse forest.order {
+    if is_on_the_way[part] and forest.positions[part].feed is some(feed) {
+      is_on_the_way[feed.from] = true
+    }
+  }
+
+  is_on_the_way
 }
 
 // The sources, the wanted buildings, the paths to them, and whatever can't be parted from those.
-fn needed_parts(network: Network, forest: Forest, is_wanted: [Bool]) -> List<Bool> {
-  var is_needed = copy is_wanted
-  for _, part in reverse forest.order {
-    if is_needed[part] and forest.positions[part].feed is some(feed) { is_needed[feed.from] = true }
-  }
-
+fn needed_parts(network: Network, forest: Forest, is_on_the_way: [Bool]) -> List<Bool> {
+  var is_needed = copy is_on_the_way
   for part in forest.order {
     if forest.positions[part].feed is some(feed) {
       if is_needed[feed.from] and not network.links[feed.link].is_operable() {

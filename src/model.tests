@@ -70,18 +70,26 @@ pub fn safe_settings(network: Network, kept_open: [Size]) -> List<Setting> {
   settings.filter_map(closed => Setting { closed, state: try state_of(network, closed) })
 }
 
+// The chances that a link is a bare switch, and that a closed cable has no switch. With one feeder,
+// a single repair can leave every building to be fed through the spare links.
+data Style { bare_switch: F64, joint: F64, has_one_feeder: Bool }
+
+const switched = Style { bare_switch: 0.15, joint: 0.1, has_one_feeder: false }
+const jointed = Style { bare_switch: 0.5, joint: 0.6, has_one_feeder: true }
+
 // A network that's safe as it stands, with few enough switches to try every setting.
 pub fn small_network(seed: u32) -> Network {
   var rng = random.new(seed)
+  style = if rng.chance(0.5) { switched } else { jointed }
   loop {
-    network = network_file.parse(random_text(edit rng))
+    network = network_file.parse(random_text(edit rng, style))
     is_small = network.links.count(link => link.is_operable()) <= 11
     if is_small and state_of(network, network.starting_positions()) is not none { return network }
   }
 }
 
 // Places named P0, P1 and so on, each fed from an earlier one, and then a few spare links.
-fn random_text(edit rng: random.Rng) -> Text {
+fn random_text(edit rng: random.Rng, style: Style) -> Text {
   source_count = rng.between(1, 3)
   place_count = source_count + rng.between(3, 6)
   var text = ""
@@ -98,29 +106,41 @@ fn random_text(edit rng: random.Rng) -> Text {
         "building P{place} load {rng.below(6)} priority {rng.between(1, 3)}\n"
       }
     )
-    feeder = rng.below(place)
+    feeder = if style.has_one_feeder and place > source_count {
+      rng.between(source_count, place - 1)
+    } else {
+      rng.below(place)
+    }
+
     is_closed = rng.chance(0.95)
-    text.add(random_link(edit rng, "F{place}", feeder, place, is_closed))
+    text.add(random_link(edit rng, style, "F{place}", feeder, place, is_closed))
   }
 
   for spare in 0..rng.between(1, 4) {
     from = rng.between(source_count, place_count - 1)
     to = (from + rng.between(1, place_count - 1)) % place_count
-    text.add(random_link(edit rng, "T{spare}", from, to, false))
+    text.add(random_link(edit rng, style, "T{spare}", from, to, false))
   }
 
   text
 }
 
-fn random_link(edit rng: random.Rng, name: Str, from: Int, to: Int, is_closed: Bool) -> Text {
+fn random_link(
+  edit rng: random.Rng,
+  style: Style,
+  name: Str,
+  from: Int,
+  to: Int,
+  is_closed: Bool,
+) -> Text {
   position =
     (if is_closed { "closed" } else { "open" }) + (if rng.chance(0.07) { " locked" } else { "" })
-  if rng.chance(0.15) {
+  if rng.chance(style.bare_switch) {
     return "switch {name} between P{from} and P{to} {position}\n"
   }
 
   var text = "cable {name} from P{from} to P{to} rating {rng.between(2, 14)}\n"
-  if is_closed and rng.chance(0.1) { return text }
+  if is_closed and rng.chance(style.joint) { return text }
   (first, second) = if rng.chance(0.8) { (from, to) } else { (to, from) }
   text.add("switch {name}a on {name} at P{first} {position}\n")
   if rng.chance(0.5) {

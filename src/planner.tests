@@ -38,6 +38,28 @@ test "a search that gave up isn't reported as a lack of capacity" {
   expect left_dark(campus_text(), "C3", effort: 1) == "Labs gave_up"
 }
 
+// Once First is fed, the way on to Second is through Yard, which can't be live without Big.
+test "a building is fed from elsewhere if its way in would bring an overload with it" {
+  text = """
+    source Old capacity 99
+    source North capacity 99
+    source South capacity 99
+    building First load 1 priority 1
+    building Second load 1 priority 2
+    building Big load 10 priority 3
+    bus Yard
+    cable C from Old to Big rating 99
+    cable Thin from Big to Yard rating 5
+    switch C1 on C at Old closed
+    switch C2 on C at Big closed
+    switch Y1 between Yard and First closed
+    switch Y2 between Yard and Second closed
+    switch T1 between North and First open
+    switch T2 between South and Second open
+    """
+  expect left_dark(text, "C") == "Big no_capacity"
+}
+
 // Repairing C leaves one source of 10 kW. Old already has power from it, and A and B need it.
 fn who_is_dropped(old_priority: Int, a_priority: Int, a_load: Int, b_load: Int) -> Text {
   left_dark(
@@ -106,6 +128,14 @@ fn priority_of(part: Part) -> Int? {
 }
 
 test "no dark building could be fed, even by dropping all that are less important" (seed: u32) {
+  expect_no_dark_building_could_be_fed(seed)
+}
+
+test "the same holds on a random network that once had an overload behind a joint" {
+  expect_no_dark_building_could_be_fed(3975214918)
+}
+
+fn expect_no_dark_building_could_be_fed(seed: u32) {
   each_repair(seed, plenty, (network, drafted) => {
     dark = drafted.left_dark.map(((building, _)) => building)
     fed = network.parts_where(part => part.is_building()).filter(id => not dark.has(id))

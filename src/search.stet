@@ -229,7 +229,7 @@ fn Branch.fewest_ties(self, network: Network, assessment: Assessment) -> List<In
   }
 
   tie_counts = assessment.forest.carried(part => ties_into[part])
-  starved: PartId = (assessment.dark_roots + assessment.overloaded).min_by(part => tie_counts[part])
+  starved: PartId = assessment.starved().min_by(part => tie_counts[part])
     else panic("only a setting that falls short is expanded")
   is_starved = assessment.forest.fed_through(starved)
   ties.filter(tie => is_starved[tie.into])
