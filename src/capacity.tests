@@ -23,3 +23,17 @@ test might_feed {
   4, [true, true, false]         => false
   4294967295, [true, true, true] => true  // This is too much to judge.
 }
+
+test "an area is only a bottleneck if every way into it has a limit, and they're too small" {
+  network = network_file.parse("""
+    source S capacity 9
+    building A load 5 priority 1
+    cable C from S to A rating 4
+    """)
+  wanted = flags_for(network, ["A"])
+  expect is_bottlenecked(network, [true, true], wanted, flags_for(network, ["A", "C"]))
+  for area in ["A", "C", "S A C"] {
+    names = area.words().list()
+    expect not is_bottlenecked(network, [true, true], wanted, flags_for(network, names))
+  }
+}
