@@ -1,6 +1,9 @@
 // Works out where the power goes for one setting of the switches. Here and elsewhere, `closed` has
 // an entry for each link of the network.
 import ./network { LinkId, Network, PartId }
+import ./safety
+
+part proofs/supply
 
 // The link that leads one step nearer to the root, and the part that it leads to.
 pub data Feed { link: LinkId, from: PartId }
@@ -52,8 +55,30 @@ pub fn Supply.dark_buildings(self, network: Network) -> List<PartId> {
   network.parts_where(part => part.is_building()).filter(id => @source_of(network, id) is none)
 }
 
+// No part comes twice in the order, or before the one that feeds it.
+pub spec fn Forest.is_in_order(self) -> Bool {
+  every i, part in @order {
+    part < @positions.size
+      and (every j in 0..i { @order[j] != part })
+      and if @positions[part].feed is some(feed) {
+        any j in 0..i { @order[j] == feed.from }
+      } else {
+        @positions[part].depth == 0
+      }
+  }
+}
+
+pub spec fn Forest.is_trace_of(self, network: Network, closed: [Bool]) -> Bool {
+  safety.follows_switches(network, closed, @positions)
+    and @is_in_order()
+    and every part in 0..@positions.size { @order.has(part) }
+}
+
 // Fails if the closed links form a loop or join two sources.
 pub fn trace(network: Network, closed: [Bool]) -> Forest {
+  require closed.size == network.links.size
+  claim if succeeds { result.is_trace_of(network, closed) }
+
   count = network.parts.size
   var forest = Forest {
     positions: List.filled_by(count, part => Position { root: part, depth: 0, feed: none }),
@@ -63,10 +88,24 @@ pub fn trace(network: Network, closed: [Bool]) -> Forest {
   forest.order.reserve(count)
 
   for id, part in network.parts {
+    invariant forest.is_grown(network, closed, forest.order.size)
+    invariant every other in 0..count {
+      if forest.positions[other].feed is none {
+        forest.order.has(other) == (other < id and safety.is_source(network, other))
+      }
+    }
+
     if part.is_source() { forest.grow_tree(network, closed, id) }
   }
 
   for id, part in network.parts {
+    invariant forest.is_grown(network, closed, forest.order.size)
+    invariant every other in 0..count {
+      if forest.positions[other].feed is none {
+        forest.order.has(other) == (other < id or safety.is_source(network, other))
+      }
+    }
+
     if not part.is_source() and forest.positions[id].feed is none {
       forest.grow_tree(network, closed, id)
     }
@@ -76,13 +115,38 @@ pub fn trace(network: Network, closed: [Bool]) -> Forest {
 }
 
 fn Forest.grow_tree(edit self, network: Network, closed: [Bool], root: PartId) {
+  proved require @is_grown(network, closed, @order.size)
+  proved require root < @positions.size and not @order.has(root)
+  claim if succeeds {
+    @is_grown(network, closed, @order.size) and @has_one_more_root(old self, root)
+  }
+
   var visited = @order.size
   @order.push(root)
   while visited < @order.size {
+    invariant @is_grown(network, closed, visited) and @has_one_more_root(old self, root)
+    invariant every i in visited..@order.size {
+      @order[i] == root or @positions[@order[i]].feed is not none
+    }
+
+    invariant every i in visited..@order.size { @positions[@order[i]].root == root }
+
     part = @order[visited]
     visited += 1
     here = @positions[part]
-    for link in network.links_at(part) {
+    for index, link in network.links_at(part) {
+      invariant 1 <= visited <= @order.size and @order[visited - 1] == part
+      invariant @is_grown(network, closed, visited - 1) and @has_one_more_root(old self, root)
+      invariant @positions[part] == here
+      invariant every i in visited - 1..@order.size {
+        @order[i] == root or @positions[@order[i]].feed is not none
+      }
+
+      invariant every i in visited - 1..@order.size { @positions[@order[i]].root == root }
+      invariant every done in network.links_at(part)[..index] {
+        @accounts_for(network, closed, done)
+      }
+
       if not closed[link] or here.feed?.link == link { continue }
       next = network.links[link].other_end(part)
       if next == root or @positions[next].feed is not none {
@@ -90,6 +154,7 @@ fn Forest.grow_tree(edit self, network: Network, closed: [Bool], root: PartId) {
       }
 
       if network.parts[next].is_source() { fail Hazard.sources_joined(root, next) }
+      prove not @order.has(next)
       @positions[next] = Position { root, depth: here.depth + 1, feed: Feed { link, from: part } }
       @order.push(next)
     }
