@@ -1,7 +1,11 @@
 // Judges how well a setting of the switches feeds the buildings that are wanted. Other buildings
 // count only where no switch could cut them off, so a setting may be unsafe until it's settled.
 import ./network { Network, PartId }
+import ./routing { Routing }
+import ./safety
 import ./supply { Forest }
+
+part proofs/demand
 
 pub data Assessment {
   forest: Forest,
@@ -14,27 +18,100 @@ pub data Assessment {
 
 pub fn Assessment.is_met(self) -> Bool { @dark_roots.is_empty() and @overloaded.is_empty() }
 
-// The parts that any answer has to bring power into by a new way, or into something that they feed.
 // An overloaded part that feeds no wanted building is only live because no switch can part it from
-// one that does. Going round that one would also help, so it takes the overloaded part's place.
-pub fn Assessment.starved(self) -> List<PartId> {
-  @dark_roots + @overloaded.map(part => @nearest_on_the_way(part))
+// one that does. Going round that one would also help, so it's that one which counts as starved.
+pub spec fn Assessment.is_starved(self, top: Int) -> Bool {
+  0 <= top < min(@is_on_the_way.size, @forest.positions.size)
+    and (@is_on_the_way[top] or @forest.positions[top].feed is none)
+    and ((any root in @dark_roots { root == top })
+      or any part in @overloaded { @forest.is_below(top, part) })
 }
 
-fn Assessment.nearest_on_the_way(self, part: PartId) -> PartId {
-  var at = part
-  while not @is_on_the_way[at] and @forest.positions[at].feed is some(feed) { at = feed.from }
-  at
+// The routing brings power into `top`, or into a part that it feeds, by a link that's now open.
+pub spec fn has_tie_into(routing: Routing, closed: [Bool], forest: Forest, top: Int) -> Bool {
+  any part, route in routing.routes {
+    forest.is_below(top, part)
+      and route.feed is some(feed)
+      and feed.link < closed.size
+      and not closed[feed.link]
+  }
+}
+
+pub spec fn Assessment.is_for(self, network: Network, closed: [Bool]) -> Bool {
+  @forest.is_trace_of(network, closed)
+    and @is_on_the_way.size == network.parts.size
+    and (every root in @dark_roots {
+      root < network.parts.size and @forest.positions[root].feed is none
+    })
+}
+
+// Any routing that meets the demand has a tie into each starved part.
+pub spec fn Assessment.demands_ties(
+  self,
+  network: Network,
+  closed: [Bool],
+  is_wanted: [Bool],
+) -> Bool {
+  every routing: Routing {
+    if routing.meets(network, is_wanted) and routing.keeps_joints(network, closed) {
+      every top in 0..network.parts.size {
+        if @is_starved(top) { has_tie_into(routing, closed, @forest, top) }
+      }
+    }
+  }
+}
+
+pub fn Assessment.starved(self) -> List<PartId> {
+  proved require @forest.leads_down() and @is_on_the_way.size == @forest.positions.size
+  proved require every root in @dark_roots {
+    root < @forest.positions.size and @forest.positions[root].feed is none
+  }
+
+  claim every top in result { @is_starved(top) }
+
+  var starved = copy @dark_roots
+  for part in @overloaded {
+    invariant every top in starved { @is_starved(top) }
+
+    var top = part
+    while not @is_on_the_way[top] and @forest.positions[top].feed is some(feed) {
+      invariant every above in 0..@forest.positions.size {
+        if @forest.is_below(above, top) { @forest.is_below(above, part) }
+      }
+
+      top = feed.from
+    }
+
+    prove @forest.is_below(top, top)
+    starved.push(top)
+  }
+
+  starved
 }
 
 // The setting has to be free of loops and joined sources.
 pub fn assess(network: Network, closed: [Bool], is_wanted: [Bool]) -> Assessment {
+  require is_wanted.size == network.parts.size
+  claim result.is_for(network, closed) and result.demands_ties(network, closed, is_wanted)
+
   forest = trace(network, closed)
   is_on_the_way = parts_on_the_way(forest, is_wanted)
   is_needed = needed_parts(network, forest, is_on_the_way)
   var flows = List.filled(network.parts.size, 0), shortfall = 0
   var dark_roots = List<PartId>(), overloaded = List<PartId>()
-  for _, id in reverse forest.order {
+  spec var taken = range_list(0, network.parts.size).map(_ => 0)  // by each part, through its feed
+  for index, id in reverse forest.order {
+    invariant are_needed_flows(network, forest, is_needed, flows, taken)
+    invariant every waiting in 0..index { taken[forest.order[waiting]] == 0 }
+    invariant every root in dark_roots {
+      root < network.parts.size
+        and is_needed[root]
+        and forest.positions[root].feed is none
+        and not safety.is_source(network, root)
+    }
+
+    invariant every over in overloaded { is_overloaded(network, is_needed, flows, over) }
+
     if not is_needed[id] { continue }
     (part, position) = (network.parts[id], forest.positions[id])
     var flow = flows[id] + part.load()
@@ -50,14 +127,22 @@ pub fn assess(network: Network, closed: [Bool], is_wanted: [Bool]) -> Assessment
     }
 
     if position.feed is some(feed) { flows[feed.from] += flow }
+    proof taking_adds_to_one_flow(forest, taken, id, flow)
+    spec taken = taken.with_item_at(id, flow)
   }
 
-  Assessment { forest, is_on_the_way, is_needed, dark_roots, overloaded, shortfall }
+  assessment = Assessment { forest, is_on_the_way, is_needed, dark_roots, overloaded, shortfall }
+  proof starved_parts_need_ties(network, closed, is_wanted, assessment, flows, taken)
+  assessment
 }
 
 fn parts_on_the_way(forest: Forest, is_wanted: [Bool]) -> List<Bool> {
+  claim lead_to_wanted(forest, is_wanted, result)
+
   var is_on_the_way = copy is_wanted
   for _, part in reverse forest.order {
+    invariant lead_to_wanted(forest, is_wanted, is_on_the_way)
+
     if is_on_the_way[part] and forest.positions[part].feed is some(feed) {
       is_on_the_way[feed.from] = true
     }
@@ -68,8 +153,12 @@ fn parts_on_the_way(forest: Forest, is_wanted: [Bool]) -> List<Bool> {
 
 // The sources, the wanted buildings, the paths to them, and whatever can't be parted from those.
 fn needed_parts(network: Network, forest: Forest, is_on_the_way: [Bool]) -> List<Bool> {
+  claim are_needed(network, forest, is_on_the_way, result)
+
   var is_needed = copy is_on_the_way
   for part in forest.order {
+    invariant are_needed(network, forest, is_on_the_way, is_needed)
+
     if forest.positions[part].feed is some(feed) {
       if is_needed[feed.from] and not network.links[feed.link].is_operable() {
         is_needed[part] = true

@@ -70,3 +70,10 @@ pub spec fn Routing.meets(self, network: Network, is_wanted: [Bool]) -> Bool {
       if wanted { @is_live(part) }
     }
 }
+
+// A closed link that can't be operated takes the power on from either end.
+pub spec fn Routing.keeps_joints(self, network: Network, closed: [Bool]) -> Bool {
+  closed.size == network.links.size and every id, link in network.links {
+    if closed[id] and not link.is_operable() { @is_live(link.a) == @is_live(link.b) }
+  }
+}

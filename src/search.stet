@@ -217,6 +217,8 @@ fn Branch.allows(self, network: Network, inlet: Inlet) -> Bool {
 
 // The ties into the starved part that has the fewest, so that dead ends show early.
 fn Branch.fewest_ties(self, network: Network, assessment: Assessment) -> List<Inlet> {
+  proved require assessment.is_for(network, @closed)
+
   var ties = List<Inlet>(), ties_into = List.filled(network.parts.size, 0)
   for id, link in network.links {
     if @closed[id] or @is_fixed[id] { continue }

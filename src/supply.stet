@@ -202,10 +202,40 @@ pub fn Forest.carried(self, draw: fn(PartId) -> Int) -> List<Int> {
   carried
 }
 
+pub spec fn Forest.leads_down(self) -> Bool {
+  every position in @positions {
+    if position.feed is some(feed) {
+      feed.from < @positions.size and @positions[feed.from].depth < position.depth
+    }
+  }
+}
+
+// Whether the part is `top`, or is fed through it.
+pub spec fn Forest.is_below(self, top: Int, part: Int) -> Bool {
+  decreases if 0 <= part < @positions.size { @positions[part].depth } else { 0 }
+
+  0 <= part < @positions.size
+    and (part == top
+      or (@positions[part].feed is some(feed)
+        and feed.from < @positions.size
+        and @positions[feed.from].depth < @positions[part].depth
+        and @is_below(top, feed.from)))
+}
+
 // For each part, whether it's `top` or is fed through it.
 pub fn Forest.fed_through(self, top: PartId) -> List<Bool> {
+  proved require @is_in_order()
+  claim result.size == @positions.size
+  claim every part in @order {
+    if @is_below(top, part) { result[part] }
+  }
+
   var is_below = List.filled(@positions.size, false)
-  for part in @order {
+  for index, part in @order {
+    invariant every done in 0..index {
+      if @is_below(top, @order[done]) { is_below[@order[done]] }
+    }
+
     is_below[part] = part == top or (@positions[part].feed is some(feed) and is_below[feed.from])
   }
 
