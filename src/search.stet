@@ -9,6 +9,7 @@
 import ./capacity
 import ./demand { Assessment }
 import ./network { LinkId, Network, PartId }
+import ./supply { Inlet }
 
 // How many settings one search may try.
 pub type Effort = Int where it >= 1
@@ -26,9 +27,6 @@ pub fn Problem.usable_links(self) -> List<Bool> {
 
 // A setting that's found meets the demand, but has yet to be settled.
 pub type Outcome = found(List<Bool>) | impossible | gave_up
-
-// A link, in the direction that brings power into one of its ends.
-data Inlet { link: LinkId, into: PartId }
 
 type Ruling = feeds(Inlet) | never_feeds(Inlet) | opens(LinkId)
 
@@ -179,11 +177,11 @@ fn Search.expand(edit self, network: Network, problem: Problem, chain: Chain) {
     }
 
     // Follow the power from the tie. Each link on its way is either opened, or passes it on.
-    var reached = tie.into
-    for link in assessment.forest.path_between(tie.into, outside) {
-      if not branch.is_fixed[link] { @consider(network, problem, @decide(with_tie, :opens(link))) }
-      reached = network.links[link].other_end(reached)
-      inlet = Inlet { link, into: reached }
+    for inlet in assessment.forest.path_between(tie.into, outside) {
+      if not branch.is_fixed[inlet.link] {
+        @consider(network, problem, @decide(with_tie, :opens(inlet.link)))
+      }
+
       if not branch.allows(network, inlet) { break }
       with_tie = @decide(with_tie, :feeds(inlet))
     }

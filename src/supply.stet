@@ -8,6 +8,9 @@ part proofs/supply
 // The link that leads one step nearer to the root, and the part that it leads to.
 pub data Feed { link: LinkId, from: PartId }
 
+// A link, in the direction that brings power into one of its ends.
+pub data Inlet { link: LinkId, into: PartId }
+
 // Closed links group the parts into trees. A live tree's root is its source, and a dead tree's root
 // is any of its parts.
 pub data Position { root: PartId, depth: Size, feed: Feed? }
@@ -162,28 +165,53 @@ fn Forest.grow_tree(edit self, network: Network, closed: [Bool], root: PartId) {
 }
 
 fn Forest.parts_on_loop(self, network: Network, last_link: LinkId) -> List<PartId> {
-  var parts = List<PartId>()
-  for link in @path_between(network.links[last_link].a, network.links[last_link].b) {
-    parts.extend([network.links[link].a, network.links[link].b])
-  }
-
-  parts.sort()
-  parts.dedup()
-  parts
+  link = network.links[last_link]
+  ([link.a] + @path_between(link.a, link.b).map(step => step.into)).sorted()
 }
 
-// The links that lead from one part to another, in order. If they're in different trees, the path
-// goes up to one root, and comes down from the other.
-pub fn Forest.path_between(self, from: PartId, to: PartId) -> List<LinkId> {
-  var up = List<LinkId>(), down = List<LinkId>(), first = from, last = to
+// Where a path is after this many steps.
+pub spec fn part_after(from: PartId, path: [Inlet], steps: Int) -> PartId {
+  if 0 < steps <= path.size { path[steps - 1].into } else { from }
+}
+
+pub spec fn Forest.has_feed(self, part: PartId, link: LinkId, from: PartId) -> Bool {
+  part < @positions.size and @positions[part].feed == Feed { link, from }
+}
+
+// Each step goes up or down a feed, and none goes straight back.
+pub spec fn Forest.has_path(self, from: PartId, path: [Inlet]) -> Bool {
+  every i, step in path {
+    here = part_after(from, path, i)
+    (@has_feed(here, step.link, step.into) or @has_feed(step.into, step.link, here))
+      and (i == 0 or step.into != part_after(from, path, i - 1))
+  }
+}
+
+// The steps that lead from one part to another. If they're in different trees, the path ends at the
+// first one's root.
+pub fn Forest.path_between(self, from: PartId, to: PartId) -> List<Inlet> {
+  require from < @positions.size, to < @positions.size
+  claim if @leads_down() {
+    @has_path(from, result)
+      and part_after(from, result, result.size)
+        == if @positions[from].root == @positions[to].root { to } else { @positions[from].root }
+  }
+
+  var up = List<Inlet>(), down = List<Inlet>(), first = from, last = to
   while first != last {
+    invariant if @leads_down() {
+      @climbs(from, up, first)
+        and @descends(last, down, to)
+        and @meet_head_on(from, up, down, first, last)
+    }
+
     if @positions[first].depth >= @positions[last].depth {
-      feed = @positions[first].feed else break
-      up.push(feed.link)
+      feed = @positions[first].feed else return up
+      up.push(Inlet { link: feed.link, into: feed.from })
       first = feed.from
     } else {
       feed = @positions[last].feed else panic("a part below its root has a feed")
-      down.push(feed.link)
+      down.push(Inlet { link: feed.link, into: last })
       last = feed.from
     }
   }
@@ -203,9 +231,13 @@ pub fn Forest.carried(self, draw: fn(PartId) -> Int) -> List<Int> {
 }
 
 pub spec fn Forest.leads_down(self) -> Bool {
-  every position in @positions {
+  every part, position in @positions {
     if position.feed is some(feed) {
-      feed.from < @positions.size and @positions[feed.from].depth < position.depth
+      feed.from < @positions.size
+        and @positions[feed.from].depth + 1 == position.depth
+        and @positions[feed.from].root == position.root
+    } else {
+      position.root == part and position.depth == 0
     }
   }
 }

@@ -68,3 +68,16 @@ test "any setting is traced as the model says" (seed: u32) {
     expect expected == model.State { sources, carried: supply.carried }
   }
 }
+
+test "a path goes up to where two parts meet and down again, or else ends at a root" {
+  network = campus()
+  forest = trace(network, network.starting_positions())
+  (from, to, expected) = each(
+    ("Library", "Hospital", "C2 Hospital"),
+    ("Hospital", "Library", "C2 Library"),
+    ("Library", "Gym", "C1 North"),
+    ("Gym", "Gym", ""),
+  )
+  path = forest.path_between(part_named(network, from), part_named(network, to))
+  expect path.map(step => network.parts[step.into].name).join(" ") == expected
+}

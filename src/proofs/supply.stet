@@ -41,3 +41,37 @@ spec fn Forest.has_one_more_root(self, before: Forest, root: PartId) -> Bool {
     }
   }
 }
+
+spec fn Forest.climbs(self, from: PartId, up: [Inlet], to: PartId) -> Bool {
+  max(from, to) < @positions.size
+    and @positions[from].root == @positions[to].root
+    and to == part_after(from, up, up.size)
+    and every i, step in up { @has_feed(part_after(from, up, i), step.link, step.into) }
+}
+
+// `down` is still in reverse order.
+spec fn Forest.descends(self, from: PartId, down: [Inlet], to: PartId) -> Bool {
+  max(from, to) < @positions.size
+    and @positions[from].root == @positions[to].root
+    and to == (if down.is_empty() { from } else { down[0].into })
+    and every i, step in down {
+      @has_feed(step.into, step.link, if i + 1 < down.size { down[i + 1].into } else { from })
+    }
+}
+
+// The deeper end always moves first, so the two can't pass through the same part before they meet.
+spec fn Forest.meet_head_on(
+  self,
+  from: PartId,
+  up: [Inlet],
+  down: [Inlet],
+  first: PartId,
+  last: PartId,
+) -> Bool {
+  left = part_after(from, up, up.size - 1)
+  max(first, last) < @positions.size
+    and (up.is_empty() or (left != last and @positions[first].depth + 1 >= @positions[last].depth))
+    and if down.last() is some(step) {
+      @positions[last].depth >= @positions[first].depth and (up.is_empty() or step.into != left)
+    }
+}
