@@ -45,6 +45,17 @@ pub spec fn Assessment.is_for(self, network: Network, closed: [Bool]) -> Bool {
     })
 }
 
+pub spec fn Assessment.has_ties_in(
+  self,
+  network: Network,
+  closed: [Bool],
+  routing: Routing,
+) -> Bool {
+  every top in 0..network.parts.size {
+    if @is_starved(top) { has_tie_into(routing, closed, @forest, top) }
+  }
+}
+
 // Any routing that meets the demand has a tie into each starved part.
 pub spec fn Assessment.demands_ties(
   self,
@@ -54,9 +65,7 @@ pub spec fn Assessment.demands_ties(
 ) -> Bool {
   every routing: Routing {
     if routing.meets(network, is_wanted) and routing.keeps_joints(network, closed) {
-      every top in 0..network.parts.size {
-        if @is_starved(top) { has_tie_into(routing, closed, @forest, top) }
-      }
+      @has_ties_in(network, closed, routing)
     }
   }
 }

@@ -77,3 +77,17 @@ pub spec fn Routing.keeps_joints(self, network: Network, closed: [Bool]) -> Bool
     if closed[id] and not link.is_operable() { @is_live(link.a) == @is_live(link.b) }
   }
 }
+
+// The fixed links include all that can't be operated, and each carries power just when it's closed
+// and has a live end.
+pub spec fn Routing.obeys(self, network: Network, closed: [Bool], is_fixed: [Bool]) -> Bool {
+  closed.size == network.links.size
+    and is_fixed.size == closed.size
+    and every id, link in network.links {
+      if is_fixed[id] {
+        @carries_power(network, id) == (closed[id] and (@is_live(link.a) or @is_live(link.b)))
+      } else {
+        link.is_operable()
+      }
+    }
+}

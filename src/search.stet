@@ -9,7 +9,11 @@
 import ./capacity
 import ./demand { Assessment }
 import ./network { LinkId, Network, PartId }
-import ./supply { Inlet }
+import ./routing { Routing }
+import ./safety
+import ./supply { Forest, Inlet }
+
+part proofs/search
 
 // How many settings one search may try.
 pub type Effort = Int where it >= 1
@@ -23,6 +27,10 @@ pub data Problem {
 // For each link, whether some setting has it closed.
 pub fn Problem.usable_links(self) -> List<Bool> {
   List.filled_by(@start.size, link => @start[link] or not @is_fixed[link])
+}
+
+pub spec fn Problem.is_solved_by(self, network: Network, routing: Routing) -> Bool {
+  routing.meets(network, @is_wanted) and routing.obeys(network, @start, @is_fixed)
 }
 
 // A setting that's found meets the demand, but has yet to be settled.
@@ -61,6 +69,10 @@ type Search {
   tried: Int = 0,
   answer: Answer? = none,  // the shortest so far
 }
+  claim every id, decision in @decisions { is_among(decision.earlier, id) }
+  claim every chain in @expanded { is_among(chain, @decisions.size) }
+  claim every candidate in @by_shortfall.items() { is_among(candidate.chain, @decisions.size) }
+  claim every candidate in @by_steps.items() { is_among(candidate.chain, @decisions.size) }
 
 fn has_less_shortfall(a: Candidate, b: Candidate) -> Bool {
   (a.shortfall, a.least_steps) < (b.shortfall, b.least_steps)
@@ -71,6 +83,10 @@ fn has_fewer_steps(a: Candidate, b: Candidate) -> Bool {
 }
 
 pub fn any_setting(network: Network, problem: Problem, effort: Effort) -> Outcome {
+  claim if result is :impossible {
+    every routing: Routing { not problem.is_solved_by(network, routing) }
+  }
+
   var search = Search {}
   search.consider(network, problem, none)
   if search.answer is none
@@ -79,6 +95,10 @@ pub fn any_setting(network: Network, problem: Problem, effort: Effort) -> Outcom
   }
 
   loop {
+    invariant every routing: Routing {
+      if problem.is_solved_by(network, routing) { search.leads_to(routing) }
+    }
+
     if search.answer is some(answer) { return :found(answer.closed) }
     candidate = search.next_candidate() else return :impossible
     if search.tried >= effort { return :gave_up }
@@ -110,6 +130,8 @@ fn Search.would_improve(self, steps: Int) -> Bool {
 }
 
 fn Search.offer(edit self, network: Network, problem: Problem, closed: [Bool], met: Assessment) {
+  claim @answer is not none and identical(self, Search { ..old self, answer: @answer })
+
   var steps = 0
   for link, is_closed in met.settle(network, problem.start) {
     if is_closed != problem.start[link] { steps += 1 }
@@ -119,7 +141,22 @@ fn Search.offer(edit self, network: Network, problem: Problem, closed: [Bool], m
 }
 
 fn Search.next_candidate(edit self) -> Candidate? {
+  claim if result is some(candidate) { is_among(candidate.chain, @decisions.size) }
+  claim every chain: Chain {
+    if (old self).is_waiting(chain) {
+      @is_waiting(chain) or (result is some(candidate) and candidate.chain == chain)
+    }
+  }
+
+  claim if result is none {
+    every chain: Chain { not (old self).is_waiting(chain) }
+  }
+
   loop {
+    invariant every chain: Chain {
+      if (old self).is_waiting(chain) { @is_waiting(chain) }
+    }
+
     candidate = try if @expanded.size % 2 == 0 {
       @by_shortfall.pop(has_less_shortfall)
     } else {
@@ -135,17 +172,21 @@ fn Search.next_candidate(edit self) -> Candidate? {
 
 // Offers a setting as the answer, or queues it to be improved.
 fn Search.consider(edit self, network: Network, problem: Problem, chain: Chain) {
+  proved require is_among(chain, @decisions.size)
+  claim @builds_on(old self) and @decisions == old @decisions
+  claim @answer is not none or @is_waiting(chain) or @expanded.has(chain)
+
   var closed = copy problem.start, moved = 0
-  @each_ruling(chain, ruling => {
+  for ruling in @rulings(chain) {
     (link, is_closed) = match ruling {
       :feeds(inlet) => (inlet.link, true)
       :opens(opened) => (opened, false)
-      :never_feeds(_) => return
+      :never_feeds(_) => continue
     }
 
     if closed[link] != is_closed { moved += 1 }
     closed[link] = is_closed
-  })
+  }
 
   if not @would_improve(moved) { return }
 
@@ -164,50 +205,130 @@ fn Search.consider(edit self, network: Network, problem: Problem, chain: Chain) 
 
 // Considers every move that could relieve one starved part.
 fn Search.expand(edit self, network: Network, problem: Problem, chain: Chain) {
-  branch = @branch(problem, chain)
+  proved require is_among(chain, @decisions.size)
+  claim @builds_on(old self)
+  claim every routing: Routing {
+    if problem.is_solved_by(network, routing) and (old self).describes(chain, routing) {
+      @leads_to(routing)
+    }
+  }
+
+  branch = @branch(proof_only(network), problem, chain)
   assessment = demand.assess(network, branch.closed, problem.is_wanted)
+  ties = branch.fewest_ties(network, assessment)
   var without_ties = chain
-  for tie in branch.fewest_ties(network, assessment) {
-    var with_tie = @decide(without_ties, :feeds(tie))
-    without_ties = @decide(without_ties, :never_feeds(tie))
-    outside = network.links[tie.link].other_end(tie.into)
-    if not assessment.forest.is_unsafe_to_join(network, tie.into, outside) {
-      @consider(network, problem, with_tie)
-      continue
+  for index, tie in ties {
+    invariant @builds_on(old self) and is_among(without_ties, @decisions.size)
+    invariant every routing: Routing {
+      if problem.is_solved_by(network, routing) and (old self).describes(chain, routing) {
+        @leads_to(routing)
+          or (@describes(without_ties, routing)
+            and any i in index..ties.size { routing.feeds(ties[i].link, ties[i].into) })
+      }
     }
 
-    // Follow the power from the tie. Each link on its way is either opened, or passes it on.
-    for inlet in assessment.forest.path_between(tie.into, outside) {
-      if not branch.is_fixed[inlet.link] {
-        @consider(network, problem, @decide(with_tie, :opens(inlet.link)))
-      }
-
-      if not branch.allows(network, inlet) { break }
-      with_tie = @decide(with_tie, :feeds(inlet))
+    with_tie = @decide(without_ties, :feeds(tie))
+    without_ties = @decide(without_ties, :never_feeds(tie))
+    outside = network.links[tie.link].other_end(tie.into)
+    if assessment.forest.is_unsafe_to_join(network, tie.into, outside) {
+      @consider_openings(network, problem, branch, assessment.forest, tie, with_tie)
+    } else {
+      @consider(network, problem, with_tie)
     }
   }
 }
 
-fn Search.branch(self, problem: Problem, chain: Chain) -> Branch {
+// Follows the power from a tie that can't just be closed. Each link on its way is either opened, or
+// passes it on.
+fn Search.consider_openings(
+  edit self,
+  network: Network,
+  problem: Problem,
+  branch: Branch,
+  forest: Forest,
+  tie: Inlet,
+  with_tie: Chain,
+) {
+  proved require is_among(with_tie, @decisions.size) and forest.is_trace_of(network, branch.closed)
+  proved require is_tie(network, branch.closed, tie)
+  proved require forest.is_unsafe_to_join(
+    network,
+    tie.into,
+    network.links[tie.link].other_end(tie.into),
+  )
+  claim @builds_on(old self)
+  claim every routing: Routing {
+    if branch.describes(network, routing)
+        and (old self).describes(with_tie, routing)
+        and routing.feeds(tie.link, tie.into) {
+      @leads_to(routing)
+    }
+  }
+
+  path = forest.path_between(tie.into, network.links[tie.link].other_end(tie.into))
+  var passed_on = with_tie
+  for index, inlet in path {
+    invariant @builds_on(old self) and is_among(passed_on, @decisions.size)
+    invariant every routing: Routing {
+      if branch.describes(network, routing)
+          and (old self).describes(with_tie, routing)
+          and routing.feeds(tie.link, tie.into) {
+        @leads_to(routing)
+          or (@describes(passed_on, routing) and follows_path(routing, tie, path, index))
+      }
+    }
+
+    proof link_is_open_or_passes_power_on(network, branch, forest, tie, path, index)
+    if not branch.is_fixed[inlet.link] {
+      @consider(network, problem, @decide(passed_on, :opens(inlet.link)))
+    }
+
+    if not branch.allows(network, inlet) { return }
+    passed_on = @decide(passed_on, :feeds(inlet))
+  }
+
+  proof power_never_gets_to_the_end(network, branch, tie, path)
+}
+
+fn Search.branch(self, network: ProofOnly<Network>, problem: Problem, chain: Chain) -> Branch {
+  proved require is_among(chain, @decisions.size)
+  claim every routing: Routing {
+    if problem.is_solved_by(network, routing) and @describes(chain, routing) {
+      result.describes(network, routing)
+    }
+  }
+
   var branch = Branch { closed: problem.start, is_fixed: problem.is_fixed }
-  @each_ruling(chain, ruling => match ruling {
-    :feeds(inlet) => {
-      branch.closed[inlet.link] = true
-      branch.is_fixed[inlet.link] = true
-      branch.feeds[inlet.into] = inlet.link
+  for ruling in @rulings(chain) {
+    invariant every routing: Routing {
+      if problem.is_solved_by(network, routing) and @describes(chain, routing) {
+        branch.describes(network, routing)
+      }
     }
-    :opens(link) => {
-      branch.closed[link] = false
-      branch.is_fixed[link] = true
+
+    match ruling {
+      :feeds(inlet) => {
+        branch.closed[inlet.link] = true
+        branch.is_fixed[inlet.link] = true
+        branch.feeds[inlet.into] = inlet.link
+      }
+      :opens(link) => {
+        branch.closed[link] = false
+        branch.is_fixed[link] = true
+      }
+      :never_feeds(inlet) => branch.refused.add(inlet)
     }
-    :never_feeds(inlet) => branch.refused.add(inlet)
-  })
+  }
 
   branch
 }
 
 // A source is never fed, and any other part is fed in just one way.
 fn Branch.allows(self, network: Network, inlet: Inlet) -> Bool {
+  claim every routing: Routing {
+    if @describes(network, routing) and routing.feeds(inlet.link, inlet.into) { result }
+  }
+
   not network.parts[inlet.into].is_source()
     and not @refused.has(inlet)
     and (@feeds.get(inlet.into) else inlet.link) == inlet.link
@@ -216,9 +337,21 @@ fn Branch.allows(self, network: Network, inlet: Inlet) -> Bool {
 // The ties into the starved part that has the fewest, so that dead ends show early.
 fn Branch.fewest_ties(self, network: Network, assessment: Assessment) -> List<Inlet> {
   proved require assessment.is_for(network, @closed)
+  claim every tie in result { is_tie(network, @closed, tie) }
+  claim every routing: Routing {
+    if @describes(network, routing) and assessment.has_ties_in(network, @closed, routing) {
+      any tie in result { routing.feeds(tie.link, tie.into) }
+    }
+  }
 
   var ties = List<Inlet>(), ties_into = List.filled(network.parts.size, 0)
   for id, link in network.links {
+    invariant every tie in ties { is_tie(network, @closed, tie) }
+    invariant every done in 0..id {
+      @has_listed(network, ties, done, network.links[done].a)
+        and @has_listed(network, ties, done, network.links[done].b)
+    }
+
     if @closed[id] or @is_fixed[id] { continue }
     for into in [link.a, link.b] {
       tie = Inlet { link: id, into }
@@ -232,18 +365,43 @@ fn Branch.fewest_ties(self, network: Network, assessment: Assessment) -> List<In
   starved: PartId = assessment.starved().min_by(part => tie_counts[part])
     else panic("only a setting that falls short is expanded")
   is_starved = assessment.forest.fed_through(starved)
+  proof @one_of_the_ties_is_used(network, assessment.forest, ties, starved)
   ties.filter(tie => is_starved[tie.into])
 }
 
 fn Search.decide(edit self, earlier: Chain, ruling: Ruling) -> Chain {
+  proved require is_among(earlier, @decisions.size)
+  claim @builds_on(old self) and is_among(result, @decisions.size) and not @expanded.has(result)
+  claim every routing: Routing {
+    if (old self).describes(earlier, routing) and ruling.holds(routing) {
+      @describes(result, routing)
+    }
+  }
+
+  proof chains_are_kept(@decisions, Decision { ruling, earlier })
   @decisions.push(Decision { ruling, earlier })
   @decisions.size - 1
 }
 
-fn Search.each_ruling(self, chain: Chain, visit: fn(Ruling)) {
-  var rest = chain
+// The latest comes first.
+fn Search.rulings(self, chain: Chain) -> List<Ruling> {
+  claim every routing: Routing {
+    if @describes(chain, routing) {
+      every ruling in result { ruling.holds(routing) }
+    }
+  }
+
+  var rulings = List<Ruling>(), rest = chain
   while rest is some(last) {
-    visit(@decisions[last].ruling)
+    invariant every routing: Routing {
+      if @describes(chain, routing) {
+        @describes(rest, routing) and every ruling in rulings { ruling.holds(routing) }
+      }
+    }
+
+    rulings.push(@decisions[last].ruling)
     rest = @decisions[last].earlier
   }
+
+  rulings
 }

@@ -1,0 +1,161 @@
+// Shows that the search loses no answer. For any routing that solves the problem, either some
+// answer has been found, or a chain whose rulings are all true of that routing is still waiting.
+part of search
+
+spec fn is_among(chain: Chain, decision_count: Int) -> Bool {
+  if chain is some(last) { last < decision_count }
+}
+
+spec fn Ruling.holds(self, routing: Routing) -> Bool {
+  match self {
+    :feeds(inlet) => routing.feeds(inlet.link, inlet.into)
+    :never_feeds(inlet) => not routing.feeds(inlet.link, inlet.into)
+    :opens(link) => every part in 0..routing.routes.size { not routing.feeds(link, part) }
+  }
+}
+
+spec fn all_hold(decisions: [Decision], chain: Chain, routing: Routing) -> Bool {
+  decreases if chain is some(last) { last + 1 } else { 0 }
+
+  last = chain else return true
+  last < decisions.size
+    and decisions[last].ruling.holds(routing)
+    and is_among(decisions[last].earlier, last)
+    and all_hold(decisions, decisions[last].earlier, routing)
+}
+
+spec fn Search.describes(self, chain: Chain, routing: Routing) -> Bool {
+  all_hold(@decisions, chain, routing)
+}
+
+spec fn Search.is_waiting(self, chain: Chain) -> Bool {
+  not @expanded.has(chain)
+    and (any candidate in @by_shortfall.items() { candidate.chain == chain })
+    and any candidate in @by_steps.items() { candidate.chain == chain }
+}
+
+spec fn Search.leads_to(self, routing: Routing) -> Bool {
+  @answer is not none or any chain: Chain { @is_waiting(chain) and @describes(chain, routing) }
+}
+
+spec fn Search.builds_on(self, before: Search) -> Bool {
+  @decisions.size >= before.decisions.size
+    and identical(@expanded, before.expanded)
+    and (before.answer is none or @answer is not none)
+    and (every chain: Chain {
+      if before.is_waiting(chain) { @is_waiting(chain) }
+    })
+    and every routing: Routing {
+      every chain: Chain {
+        if before.describes(chain, routing) { @describes(chain, routing) }
+      }
+    }
+}
+
+proof fn chains_are_kept(decisions: [Decision], added: Decision) {
+  claim every routing: Routing {
+    every chain: Chain {
+      if all_hold(decisions, chain, routing) { all_hold(decisions + [added], chain, routing) }
+    }
+  } by {
+    chain_is_kept(decisions, added, chain, routing)
+  }
+}
+
+proof fn chain_is_kept(decisions: [Decision], added: Decision, chain: Chain, routing: Routing) {
+  claim if all_hold(decisions, chain, routing) { all_hold(decisions + [added], chain, routing) }
+  decreases if chain is some(last) { last + 1 } else { 0 }
+
+  if chain is some(last) and all_hold(decisions, chain, routing) {
+    chain_is_kept(decisions, added, decisions[last].earlier, routing)
+  }
+}
+
+spec fn Branch.describes(self, network: Network, routing: Routing) -> Bool {
+  routing.leads_from_sources(network)
+    and routing.obeys(network, @closed, @is_fixed)
+    and (every into, link in @feeds { routing.feeds(link, into) })
+    and every inlet in @refused { not routing.feeds(inlet.link, inlet.into) }
+}
+
+spec fn is_tie(network: Network, closed: [Bool], tie: Inlet) -> Bool {
+  tie.link < min(closed.size, network.links.size)
+    and not closed[tie.link]
+    and (tie.into == network.links[tie.link].a or tie.into == network.links[tie.link].b)
+}
+
+spec fn Branch.has_listed(
+  self,
+  network: Network,
+  ties: [Inlet],
+  link: LinkId,
+  into: PartId,
+) -> Bool {
+  ties.has(Inlet { link, into })
+    or (link < @closed.size and @closed[link])
+    or every routing: Routing {
+      not (@describes(network, routing) and routing.feeds(link, into))
+    }
+}
+
+proof fn Branch.one_of_the_ties_is_used(
+  self,
+  network: Network,
+  forest: Forest,
+  ties: [Inlet],
+  top: Int,
+) {
+  require every id, link in network.links {
+    @has_listed(network, ties, id, link.a) and @has_listed(network, ties, id, link.b)
+  }
+
+  claim every routing: Routing {
+    if @describes(network, routing) and demand.has_tie_into(routing, @closed, forest, top) {
+      any tie in ties {
+        forest.is_below(top, tie.into) and routing.feeds(tie.link, tie.into)
+      }
+    }
+  }
+}
+
+// The power from the tie has come this many steps along the path.
+spec fn follows_path(routing: Routing, tie: Inlet, path: [Inlet], steps: Int) -> Bool {
+  here = supply.part_after(tie.into, path, steps)
+  routing.feeds(tie.link, tie.into)
+    and here < routing.routes.size
+    and routing.routes[here].depth >= routing.routes[tie.into].depth
+    and routing.routes[here].feed is some(feed)
+    and (steps == 0 or feed.from == supply.part_after(tie.into, path, steps - 1))
+}
+
+proof fn link_is_open_or_passes_power_on(
+  network: Network,
+  branch: Branch,
+  forest: Forest,
+  tie: Inlet,
+  path: [Inlet],
+  steps: Int,
+) {
+  require forest.is_trace_of(network, branch.closed), is_tie(network, branch.closed, tie)
+  require forest.has_path(tie.into, path), 0 <= steps < path.size
+  claim every routing: Routing {
+    if branch.describes(network, routing) and follows_path(routing, tie, path, steps) {
+      inlet = path[steps]
+      if routing.feeds(inlet.link, inlet.into) {
+        follows_path(routing, tie, path, steps + 1)
+      } else {
+        not branch.is_fixed[inlet.link] and Ruling.opens(inlet.link).holds(routing)
+      }
+    }
+  }
+}
+
+// The path ends at a source, which is never fed, or else at the part that feeds the tie.
+proof fn power_never_gets_to_the_end(network: Network, branch: Branch, tie: Inlet, path: [Inlet]) {
+  require is_tie(network, branch.closed, tie)
+  require safety.is_source(network, supply.part_after(tie.into, path, path.size))
+    or supply.part_after(tie.into, path, path.size) == network.links[tie.link].other_end(tie.into)
+  claim every routing: Routing {
+    not (branch.describes(network, routing) and follows_path(routing, tie, path, path.size))
+  }
+}
