@@ -29,8 +29,30 @@ pub fn Problem.usable_links(self) -> List<Bool> {
   List.filled_by(@start.size, link => @start[link] or not @is_fixed[link])
 }
 
+pub fn Problem.leaves_fixed_links(self, setting: [Bool]) -> Bool {
+  claim if result {
+    setting.size == @start.size and every link, is_fixed in @is_fixed {
+      if is_fixed and link < setting.size { setting[link] == @start[link] }
+    }
+  }
+
+  if setting.size != @start.size { return false }
+  for link, is_closed in setting {
+    if @is_fixed[link] and is_closed != @start[link] { return false }
+  }
+
+  true
+}
+
 pub spec fn Problem.is_solved_by(self, network: Network, routing: Routing) -> Bool {
   routing.meets(network, @is_wanted) and routing.obeys(network, @start, @is_fixed)
+}
+
+// The routing is safe and moves no fixed link, though it may not feed all that's wanted.
+pub spec fn Problem.permits(self, network: Network, routing: Routing) -> Bool {
+  routing.leads_from_sources(network)
+    and routing.fits_limits(network)
+    and routing.obeys(network, @start, @is_fixed)
 }
 
 // A setting that's found meets the demand, but has yet to be settled.
@@ -251,11 +273,7 @@ fn Search.consider_openings(
 ) {
   proved require is_among(with_tie, @decisions.size) and forest.is_trace_of(network, branch.closed)
   proved require is_tie(network, branch.closed, tie)
-  proved require forest.is_unsafe_to_join(
-    network,
-    tie.into,
-    network.links[tie.link].other_end(tie.into),
-  )
+  proved require would_form_a_circuit(network, forest, tie.link)
   claim @builds_on(old self)
   claim every routing: Routing {
     if branch.describes(network, routing)

@@ -1,7 +1,9 @@
 // Chooses which buildings to feed when there isn't room for them all.
 import ./network { Network, PartId }
+import ./order
+import ./reach
+import ./routing { Routing }
 import ./search { Effort, Problem }
-import ./supply
 
 pub table Reason | text: Str {
   in_section     | "it's in the repair section"
@@ -16,10 +18,40 @@ pub data Choice {
   dropped: Map<PartId, Reason>,
 }
 
+// The more important building goes first. Among equals, one that still has power at `start` isn't
+// dropped for one that has lost it, smaller loads go first so that more fit, and then the file
+// decides.
+pub spec fn ranks_ahead(network: Network, start: [Bool], first: Int, second: Int) -> Bool {
+  if not (0 <= first < network.parts.size and 0 <= second < network.parts.size) { return false }
+  :building(first_load, first_priority) = network.parts[first].kind else return false
+  :building(second_load, second_priority) = network.parts[second].kind else return false
+  if first_priority != second_priority { return first_priority < second_priority }
+
+  second_is_dark = order.is_isolated(network, start, second)
+  if order.is_isolated(network, start, first) != second_is_dark { return second_is_dark }
+  if first_load != second_load { first_load < second_load } else { first < second }
+}
+
+// There's no way to feed the building along with the chosen ones that rank ahead of it.
+pub spec fn has_no_room(network: Network, problem: Problem, is_fed: [Bool], building: Int) -> Bool {
+  every routing: Routing {
+    if problem.permits(network, routing) and routing.is_live(building) {
+      any rival, is_chosen in is_fed {
+        is_chosen
+          and ranks_ahead(network, problem.start, rival, building)
+          and not routing.is_live(rival)
+      }
+    }
+  }
+}
+
 // `problem` wants every building that has a route to a source. If they don't all fit, each is taken
 // in turn, and is kept if some setting feeds it together with all that were kept before it.
 pub fn choose(network: Network, problem: Problem, effort: Effort) -> Choice {
   claim every _, reason in result.dropped { reason is :no_capacity | :gave_up }
+  claim every building, reason in result.dropped {
+    if reason is :no_capacity { has_no_room(network, problem, result.is_fed, building) }
+  }
 
   if search.any_setting(network, problem, effort) is :found(setting) {
     return Choice { is_fed: problem.is_wanted, setting, dropped: Map() }
@@ -28,11 +60,40 @@ pub fn choose(network: Network, problem: Problem, effort: Effort) -> Choice {
   // Each search starts from the last one's answer, which usually feeds the next building too.
   var kept = Problem { ..problem, is_wanted: List.filled(network.parts.size, false) }
   var dropped = Map<PartId, Reason>()
-  for building in ranked_buildings(network, problem) {
+  ranked = ranked_buildings(network, problem)
+  for index, building in ranked {
+    invariant kept.is_fixed == problem.is_fixed and kept.is_wanted.size == network.parts.size
+    invariant kept.start.size == problem.start.size and every link, closed in problem.start {
+      if link < problem.is_fixed.size and problem.is_fixed[link] { kept.start[link] == closed }
+    }
+
+    invariant every rival, is_chosen in kept.is_wanted {
+      if is_chosen { ranked[..index].has(rival) }
+    }
+
+    invariant every _, reason in dropped { reason is :no_capacity | :gave_up }
+    invariant every other, reason in dropped {
+      if reason is :no_capacity { has_no_room(network, problem, kept.is_wanted, other) }
+    }
+
+    spec rivals = kept.is_wanted
+    prove not rivals[building]
     kept.is_wanted[building] = true
     match search.any_setting(network, kept, effort) {
-      :found(setting) => kept.start = setting
-      :impossible => dropped[building] = :no_capacity
+      :found(setting) => {
+        if not problem.leaves_fixed_links(setting) { panic("a search never moves a fixed link") }
+        kept.start = setting
+      }
+      :impossible => {
+        prove every routing: Routing {
+          if problem.permits(network, routing) {
+            kept.permits(network, routing) and not kept.is_solved_by(network, routing)
+          }
+        }
+
+        prove has_no_room(network, problem, rivals, building)
+        dropped[building] = :no_capacity
+      }
       :gave_up => dropped[building] = :gave_up
     }
 
@@ -42,14 +103,31 @@ pub fn choose(network: Network, problem: Problem, effort: Effort) -> Choice {
   Choice { is_fed: take kept.is_wanted, setting: take kept.start, dropped }
 }
 
-// The most important first. Among equals, one that still has power isn't dropped for one that has
-// lost it, and smaller loads go first so that more buildings fit.
 fn ranked_buildings(network: Network, problem: Problem) -> List<PartId> {
-  forest = supply.trace(network, problem.start) catch _ { panic("a problem starts with no loop") }
+  claim every building in result { building < network.parts.size }
+  claim every later, building in result {
+    every earlier in 0..later {
+      ranks_ahead(network, problem.start, result[earlier], building)
+    }
+  }
+
+  has_power = reach.from_sources(network, problem.start)
   var ranks = List<(Int, Bool, Int, PartId)>()
   for id, part in network.parts {
+    invariant every rank in ranks {
+      rank.3 < id
+        and network.parts[rank.3].kind is :building(load, priority)
+        and rank.0 == priority
+        and rank.1 == order.is_isolated(network, problem.start, rank.3)
+        and rank.2 == load
+    }
+
+    invariant every later, rank in ranks {
+      every earlier in 0..later { ranks[earlier].3 != rank.3 }
+    }
+
     if problem.is_wanted[id] and part.kind is :building(load, priority) {
-      ranks.push((priority, not forest.positions[id].is_live(network), load, id))
+      ranks.push((priority, not has_power[id], load, id))
     }
   }
 

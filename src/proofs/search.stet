@@ -118,6 +118,14 @@ proof fn Branch.one_of_the_ties_is_used(
   }
 }
 
+// Its ends are in the same tree, or are both live.
+spec fn would_form_a_circuit(network: Network, forest: Forest, link: LinkId) -> Bool {
+  if link >= network.links.size or forest.positions.size != network.parts.size { return false }
+  first = forest.positions[network.links[link].a].root
+  second = forest.positions[network.links[link].b].root
+  first == second or (safety.is_source(network, first) and safety.is_source(network, second))
+}
+
 // The power from the tie has come this many steps along the path.
 spec fn follows_path(routing: Routing, tie: Inlet, path: [Inlet], steps: Int) -> Bool {
   here = supply.part_after(tie.into, path, steps)
