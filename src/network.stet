@@ -46,7 +46,7 @@ pub fn Part.limit(self) -> Kilowatts? {
 pub data Switch { name: Text, starts_closed: Bool, is_locked: Bool = false }
 
 // Where two parts meet. Without a switch it's a permanent joint, which counts as always closed.
-pub data Link { a: PartId, b: PartId, switch: Switch? = none }
+pub data Link { a: PartId, b: PartId, switch: Switch? = none } where a != b
 
 pub fn Link.starts_closed(self) -> Bool { @switch?.starts_closed else true }
 

@@ -1,12 +1,17 @@
 // Drafts the switching order for a repair.
 import ./demand
-import ./network { Network, PartId }
-import ./order { Order }
+import ./network { LinkId, Network, PartId }
+import ./order { Order, Stage }
 import ./reach
+import ./routing { Route, Routing }
+import ./safety
 import ./search { Effort, Problem }
 import ./section { Section }
 import ./sequence
 import ./shedding { Choice, Reason }
+import ./supply { Feed }
+
+part proofs/planner
 
 pub data Plan {
   section: Section,
@@ -24,6 +29,8 @@ pub spec fn is_sound(network: Network, plan: Plan) -> Bool {
     and lists_left_dark(network, plan.order, plan.left_dark)
     and every (building, reason) in plan.left_dark {
       is_true_reason(network, plan.section, building, reason)
+        and (reason is not :no_capacity
+          or is_crowded_out(network, plan.section, plan.order, building))
     }
 }
 
@@ -76,6 +83,46 @@ pub spec fn is_true_reason(
   }
 }
 
+// A way to leave the network during the repair: safe, with the boundary open, and with every joint
+// and locked switch as it was.
+pub spec fn is_alternative(network: Network, repair: Section, stage: Stage) -> Bool {
+  safety.is_safe(network, stage.closed, stage.supply) and every id, link in network.links {
+    if repair.boundary.has(id) {
+      not stage.closed[id]
+    } else if link.switch is some(switch) {
+      not switch.is_locked or stage.closed[id] == switch.starts_closed
+    } else {
+      stage.closed[id]
+    }
+  }
+}
+
+// The starting positions, with the boundary open.
+pub spec fn once_isolated(network: Network, repair: Section) -> [Bool] {
+  range_list(0, network.links.size)
+    .map(id => order.starting_positions(network)[id] and not repair.boundary.has(id))
+}
+
+// Any alternative that feeds the building darkens one that ranks ahead of it, which the order
+// feeds.
+pub spec fn is_crowded_out(
+  network: Network,
+  repair: Section,
+  drafted: Order,
+  building: Int,
+) -> Bool {
+  every other: Stage {
+    if is_alternative(network, repair, other)
+        and not order.is_isolated(network, other.closed, building) {
+      any rival in 0..network.parts.size {
+        shedding.ranks_ahead(network, once_isolated(network, repair), rival, building)
+          and not ends_dark(network, drafted, rival)
+          and order.is_isolated(network, other.closed, rival)
+      }
+    }
+  }
+}
+
 // Fails if the cable can't be isolated, or else with the hazard if the network is unsafe as it
 // stands.
 pub fn plan(network: Network, cable: PartId, effort: Effort) -> Plan {
@@ -91,6 +138,26 @@ pub fn plan(network: Network, cable: PartId, effort: Effort) -> Plan {
   steps = sequence.steps_to(network, target)
   rehearsed = order.rehearse(network, steps, repair) catch fault {
     panic("the planned steps failed their rehearsal: {fault}")
+  }
+
+  for part, is_chosen in choice.is_fed {
+    invariant every done in 0..part {
+      if choice.is_fed[done] { not ends_dark(network, rehearsed, done) }
+    }
+
+    if is_chosen and rehearsed.stages[steps.size].is_dead(network, part) {
+      panic("a building that was chosen is fed")
+    }
+  }
+
+  prove every building, reason in choice.dropped {
+    if reason is :no_capacity
+        and building < network.parts.size
+        and network.parts[building].is_building() {
+      is_crowded_out(network, repair, rehearsed, building)
+    }
+  } by {
+    no_room_means_crowded_out(network, repair, problem, choice.is_fed, rehearsed, building)
   }
 
   Plan {
@@ -135,11 +202,16 @@ fn left_dark_buildings(
   proved require every _, reason in choice.dropped { reason is :no_capacity | :gave_up }
   claim lists_left_dark(network, rehearsed, result)
   claim every (building, reason) in result { is_true_reason(network, repair, building, reason) }
+  claim every (building, reason) in result {
+    if reason is :no_capacity { choice.dropped.get(building) == reason }
+  }
 
   var buildings = List<(PartId, Reason)>()
   for id, part in network.parts {
     invariant every (building, reason) in buildings {
-      building < id and is_true_reason(network, repair, building, reason)
+      building < id
+        and is_true_reason(network, repair, building, reason)
+        and (reason is not :no_capacity or choice.dropped.get(building) == reason)
     }
 
     invariant every done in 0..id {
@@ -154,7 +226,7 @@ fn left_dark_buildings(
     reason: Reason = if repair.parts.has(id) {
       :in_section
     } else if problem.is_wanted[id] {
-      choice.dropped.get(id) else panic("a building that was chosen is fed")
+      choice.dropped.get(id) else panic("a building is either chosen or dropped")
     } else {
       :no_route
     }
@@ -176,6 +248,8 @@ spec fn wants_all_with_a_route(network: Network, repair: Section, is_wanted: [Bo
 // With the section isolated, feed every building that has a route to a source.
 fn problem_for(network: Network, repair: Section) -> Problem {
   claim wants_all_with_a_route(network, repair, result.is_wanted)
+  claim result.start == once_isolated(network, repair)
+    and covers_alternatives(network, repair, result.start, result.is_fixed)
 
   start = repair.isolated(network)
   var is_fixed = network.links.map(link => not link.is_operable())
@@ -193,12 +267,50 @@ fn problem_for(network: Network, repair: Section) -> Problem {
   is_wanted =
     List.filled_by(has_route.size, id => has_route[id] and network.parts[id].is_building())
 
+  proof alternatives_have_routings(network, repair, start, is_fixed)
+
   // Opening either end of a cable moves the same loads, so the search only needs one of them.
   for cable in network.parts_where(part => part.is_cable()) {
+    invariant covers_alternatives(network, repair, start, is_fixed)
+
     [first, second] = network.links_at(cable) else panic("a cable has two ends")
-    if is_fixed[first] or is_fixed[second] { continue }
-    if start[second] { is_fixed[second] = true } else if start[first] { is_fixed[first] = true }
+    if is_fixed[first] or is_fixed[second] or not (start[first] or start[second]) { continue }
+    (kept_closed, other) = if start[second] { (second, first) } else { (first, second) }
+    proof one_end_is_enough(network, repair, start, is_fixed, cable, kept_closed, other)
+    is_fixed[kept_closed] = true
   }
 
   Problem { start, is_fixed, is_wanted }
+}
+
+// The harm that must never be done: unless the search gave up on it, a building is only left dark
+// if feeding it would take the power from one that's at least as important.
+pub proof fn none_is_dark_for_a_lesser_one(
+  network: Network,
+  drafted: Plan,
+  building: PartId,
+  reason: Reason,
+  other: Stage,
+) {
+  require is_sound(network, drafted),
+    drafted.left_dark.has((building, reason)),
+    reason is not :gave_up
+  require is_alternative(network, drafted.section, other),
+    not order.is_isolated(network, other.closed, building)
+  claim network.parts[building].kind is :building(_, priority) and any id, rival in network.parts {
+    rival.kind is :building(_, rival_priority)
+      and rival_priority <= priority
+      and not ends_dark(network, drafted.order, id)
+      and order.is_isolated(network, other.closed, id)
+  }
+
+  section.open_boundary_isolates(network, drafted.section, other.closed)
+  closing_more_reaches_more(
+    network,
+    other.closed,
+    closable_links(network, drafted.section),
+    building,
+  )
+  prove reason is :no_capacity
+  prove is_crowded_out(network, drafted.section, drafted.order, building)
 }
