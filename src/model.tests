@@ -21,6 +21,16 @@ fn groups(network: Network, closed: [Bool], removed: Int? = none) -> List<Int> {
   group
 }
 
+// Whether closed links lead to the part from any source, safely or not.
+pub fn is_reached(network: Network, closed: [Bool], part: Int) -> Bool {
+  group = groups(network, closed)
+  for id, other in network.parts {
+    if other.kind is :source(_) and group[id] == group[part] { return true }
+  }
+
+  false
+}
+
 // Returns none if the setting is unsafe.
 pub fn state_of(network: Network, closed: [Bool]) -> State? {
   group = groups(network, closed)

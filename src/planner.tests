@@ -150,9 +150,50 @@ fn expect_no_dark_building_could_be_fed(seed: u32) {
   })
 }
 
-test "when everyone with a route can be fed, no order is shorter" (seed: u32) {
+// The buildings that end dark and why, by the rules in NOTES.md.
+fn modeled_left_dark(network: Network, repair: Section) -> List<(PartId, Reason)> {
+  var settings = model.safe_settings(network, repair.boundary)
+  var isolated = network.links.map(link => link.starts_closed())
+  var closable = network.links.map(
+    link => link.switch is not some(switch) or switch.starts_closed or not switch.is_locked
+  )
+  for link in repair.boundary {
+    isolated[link] = false
+    closable[link] = false
+  }
+
+  var queue = List<(Int, Int, Int, PartId)>()
+  for id, part in network.parts {
+    :building(load, priority) = part.kind else continue
+    queue.push((priority, if model.is_reached(network, isolated, id) { 0 } else { 1 }, load, id))
+  }
+
+  var dark = List<(PartId, Reason)>()
+  for (_, _, _, building) in queue.sorted() {
+    if repair.parts.has(building) {
+      dark.push((building, :in_section))
+    } else if not model.is_reached(network, closable, building) {
+      dark.push((building, :no_route))
+    } else if settings.any(setting => setting.state.sources[building] is not none) {
+      settings.retain(setting => setting.state.sources[building] is not none)
+    } else {
+      dark.push((building, :no_capacity))
+    }
+  }
+
+  dark.sorted_by(((building, _)) => building)
+}
+
+test "the same buildings end dark as in the model, for the same reasons" (seed: u32) {
   each_repair(seed, plenty, (network, drafted) => {
-    if drafted.left_dark.any(((_, reason)) => reason == :no_capacity) { return }
+    expect drafted.left_dark == modeled_left_dark(network, drafted.section)
+  })
+}
+
+test "no order that feeds the same buildings is shorter, whether or not some are dropped" (
+  seed: u32,
+) {
+  each_repair(seed, plenty, (network, drafted) => {
     dark = drafted.order.last_supply().dark_buildings(network)
     fed = network.parts_where(part => part.is_building()).filter(id => not dark.has(id))
     for setting in model.safe_settings(network, drafted.section.boundary) {
