@@ -1,0 +1,114 @@
+import ./model { State }
+import ./network { Part }
+import ./planner
+
+// Calls `check` with the target and the steps for each repair of a random network.
+fn each_sequence(seed: u32, check: fn(Network, [Bool], [Step])) {
+  network = model.small_network(seed)
+  for cable in network.parts_where(part => part.is_cable()) {
+    drafted = planner.plan(network, cable, 1_000_000) catch _ { continue }
+    check(network, drafted.order.stages[drafted.order.steps.size].closed, drafted.order.steps)
+  }
+}
+
+fn state_at(network: Network, closed: [Bool]) -> State {
+  model.state_of(network, closed) else panic("the setting is safe")
+}
+
+// The settings that are one step nearer to the target, are safe, and switch nothing on through a
+// switch that has yet to be opened.
+fn next_settings(network: Network, closed: [Bool], target: [Bool]) -> List<List<Bool>> {
+  var settings = List<List<Bool>>()
+  before = state_at(network, closed)
+  for link, is_closed in closed {
+    if is_closed == target[link] { continue }
+    var next = copy closed
+    next[link] = target[link]
+    after = model.state_of(network, next) else continue
+    lasting = state_at(network, List.filled_by(next.size, id => next[id] and target[id]))
+    is_for_good = List.filled_by(network.parts.size, part => {
+      before.sources[part] is not none or after.sources[part] == lasting.sources[part]
+    })
+
+    if not is_for_good.has(false) { settings.push(next) }
+  }
+
+  settings
+}
+
+// The dark buildings of each priority that the random networks use.
+fn dark_counts(network: Network, closed: [Bool]) -> List<Int> {
+  var counts = List.filled(3, 0)
+  for id, source in state_at(network, closed).sources {
+    if source is none and network.parts[id].kind is :building(_, priority) {
+      counts[priority - 1] += 1
+    }
+  }
+
+  counts
+}
+
+test "no other step could have come next and left less important buildings dark instead" (
+  seed: u32,
+) {
+  each_sequence(seed, (network, target, steps) => {
+    var closed = network.starting_positions()
+    for step in steps {
+      choices = next_settings(network, closed, target)
+      closed[step.link] = step.closes
+      expect choices.has(closed)
+      expect dark_counts(network, closed) == choices.map(next => dark_counts(network, next)).min()
+    }
+  })
+}
+
+// The fewest steps that the building can be dark for, in any order of the steps that are left.
+fn shortest_outage(
+  network: Network,
+  closed: [Bool],
+  target: [Bool],
+  building: PartId,
+  edit known: Map<List<Bool>, Int>,
+) -> Int {
+  if known.get(closed) is some(steps) { return steps }
+  var outages = List<Int>()
+  for next in next_settings(network, closed, target) {
+    outages.push(shortest_outage(network, next, target, building, edit known))
+  }
+
+  steps = (outages.min() else 0)
+    + if state_at(network, closed).sources[building] is none { 1 } else { 0 }
+  known[copy closed] = steps
+  steps
+}
+
+// The seeds are fixed because this isn't promised. Choosing a step at a time misses the shortest
+// outage in a few such repairs out of 100,000.
+test "the most important building that's interrupted is dark for as few steps as it can be" {
+  var compared = 0
+  for seed in 0..1000 {
+    each_sequence(u32(seed), (network, target, steps) => {
+      var closed = network.starting_positions(), outages = Map<PartId, Int>()
+      if dark_counts(network, closed).sum() > 0 { return }
+      for step in steps {
+        closed[step.link] = step.closes
+        for id, source in state_at(network, closed).sources {
+          if source is none and network.parts[id].is_building() { outages.increment(id) }
+        }
+      }
+
+      ranked = outages.keys().sorted_by(id => network.parts[id].priority() else 0)
+      first = ranked.first() else return
+      is_tied = ranked.get(1) is some(second)
+        and network.parts[second].priority() == network.parts[first].priority()
+      if is_tied or state_at(network, target).sources[first] is none { return }
+
+      var known = Map<List<Bool>, Int>()
+      expect outages[first]
+        == shortest_outage(network, network.starting_positions(), target, first, edit known)
+      compared += 1
+    })
+  }
+
+  expect compared >= 200
+}
