@@ -1,0 +1,109 @@
+#!/usr/bin/env python3
+"""Replays the order for every cable of many untidy campuses.
+
+They have permanent joints, locked switches, cables with one switch, and buildings that start dark
+or are inside the repair section.
+"""
+import random
+from collections import Counter
+
+from replay import GAVE_UP, IN_SECTION, NO_CAPACITY, NO_ROUTE
+from replay import Network, Unsafe, listed, reasons_in, replay
+
+
+def add_link(network, rng, name, a, b, is_closed):
+    def position(state):
+        return state + (" locked" if rng.random() < 0.1 else "")
+
+    first = position("closed" if is_closed else "open")
+    if rng.random() < 0.2:
+        return network.add_switch(name, a, b, first)
+    if is_closed and rng.random() < 0.2:
+        first = None
+    second = rng.choice([None, position("closed"), position("closed" if is_closed else "open")])
+    network.add_cable(name, a, b, rng.randint(8, 45), rng.sample([first, second], 2))
+
+
+def campus(rng):
+    network, places = Network(), []
+    for number in range(rng.randint(1, 3)):
+        network.add_source(f"S{number}", rng.randint(15, 60))
+        places.append(f"S{number}")
+    for number in range(rng.randint(3, 14)):
+        name = f"P{number}"
+        if rng.random() < 0.25:
+            network.add_bus(name)
+        else:
+            network.add_building(name, rng.randint(0, 9), rng.randint(1, 4))
+        add_link(network, rng, f"F{number}", rng.choice(places), name, rng.random() < 0.95)
+        places.append(name)
+    for number in range(rng.randint(1, 5)):
+        add_link(network, rng, f"T{number}", *rng.sample(places, 2), rng.random() < 0.03)
+    rng.shuffle(network.lines)
+    return network
+
+
+def is_safe(network):
+    try:
+        network.state(network.links_where(lambda link: link.starts_closed))
+    except Unsafe:
+        return False
+    return True
+
+
+def check_refusal(network, cable, message):
+    result = network.run(cable)
+    assert (result.returncode, result.stdout) == (1, "") and message in result.stderr, result
+
+
+def check_repair(network, cable, options):
+    """Checks the order or the refusal, and returns the kinds of case that it was."""
+    section, boundary = network.section(cable)
+    if section & set(network.sources):
+        check_refusal(network, cable, f"{cable} can't be isolated")
+        return {"tied to a source"}
+    if not is_safe(network):
+        check_refusal(network, cable, "unsafe as it stands")
+        return {"unsafe at the start"}
+
+    summary = replay(network, cable, *options)
+    kinds = set(reasons_in(summary).values())
+    assert GAVE_UP not in kinds or "--effort" in options, summary
+    inside = [link for link in network.links.values() if {link.a, link.b} <= section]
+    if any(link.location is None for link in inside):
+        kinds.add("a joint inside")
+    if any(link.location and link.is_locked and link.starts_closed for link in inside):
+        kinds.add("a locked switch inside")
+    if any(network.links[name].is_locked for name in boundary):
+        kinds.add("a locked switch on the boundary")
+    if listed(summary, "Dark for a time"):
+        kinds.add("dark for a time")
+    return kinds
+
+
+seen = Counter()
+for seed in range(300):
+    rng = random.Random(seed)
+    network = campus(rng)
+    for cable in [name for name in network.limits if name not in network.sources]:
+        options = rng.choice([[], ["--full"], ["--effort", "1"]])
+        try:
+            seen.update(check_repair(network, cable, options))
+        except Exception:
+            print(f"Repairing {cable} with the options {options}, in:", *network.lines, sep="\n")
+            raise
+
+# The campuses have to go on reaching every kind of case.
+for kind in [
+    IN_SECTION,
+    NO_ROUTE,
+    NO_CAPACITY,
+    GAVE_UP,
+    "tied to a source",
+    "unsafe at the start",
+    "a joint inside",
+    "a locked switch inside",
+    "a locked switch on the boundary",
+    "dark for a time",
+]:
+    assert seen[kind] >= 20, (kind, seen)
