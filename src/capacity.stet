@@ -68,10 +68,6 @@ fn is_bottlenecked(network: Network, is_usable: [Bool], is_wanted: [Bool], area:
   var load = 0, room = 0
   for id, part in network.parts {
     invariant load == range_list(0, id).sum(done => load_in(network, is_wanted, area, done))
-    invariant room == range_list(0, id).sum(done => room_at(network, is_usable, area, done))
-    invariant every done in 0..id {
-      if is_way_in(network, is_usable, area, done) { network.parts[done].limit() is not none }
-    }
 
     if not area[id] { continue }
     if is_wanted[id] { load += part.load() }

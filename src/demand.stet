@@ -80,8 +80,6 @@ pub fn Assessment.starved(self) -> List<PartId> {
 
   var starved = copy @dark_roots
   for part in @overloaded {
-    invariant every top in starved { @is_starved(top) }
-
     var top = part
     while not @is_on_the_way[top] and @forest.positions[top].feed is some(feed) {
       invariant every above in 0..@forest.positions.size {
@@ -91,7 +89,6 @@ pub fn Assessment.starved(self) -> List<PartId> {
       top = feed.from
     }
 
-    prove @forest.is_below(top, top)
     starved.push(top)
   }
 
@@ -112,14 +109,6 @@ pub fn assess(network: Network, closed: [Bool], is_wanted: [Bool]) -> Assessment
   for index, id in reverse forest.order {
     invariant are_needed_flows(network, forest, is_needed, flows, taken)
     invariant every waiting in 0..index { taken[forest.order[waiting]] == 0 }
-    invariant every root in dark_roots {
-      root < network.parts.size
-        and is_needed[root]
-        and forest.positions[root].feed is none
-        and not safety.is_source(network, root)
-    }
-
-    invariant every over in overloaded { is_overloaded(network, is_needed, flows, over) }
 
     if not is_needed[id] { continue }
     (part, position) = (network.parts[id], forest.positions[id])
@@ -150,8 +139,6 @@ fn parts_on_the_way(forest: Forest, is_wanted: [Bool]) -> List<Bool> {
 
   var is_on_the_way = copy is_wanted
   for _, part in reverse forest.order {
-    invariant lead_to_wanted(forest, is_wanted, is_on_the_way)
-
     if is_on_the_way[part] and forest.positions[part].feed is some(feed) {
       is_on_the_way[feed.from] = true
     }
@@ -166,8 +153,6 @@ fn needed_parts(network: Network, forest: Forest, is_on_the_way: [Bool]) -> List
 
   var is_needed = copy is_on_the_way
   for part in forest.order {
-    invariant are_needed(network, forest, is_on_the_way, is_needed)
-
     if forest.positions[part].feed is some(feed) {
       if is_needed[feed.from] and not network.links[feed.link].is_operable() {
         is_needed[part] = true

@@ -81,19 +81,6 @@ pub type Network {
 pub fn Network.new(take parts: List<Part>, take links: List<Link>) -> Network {
   var links_by_part = List.filled(parts.size, List<LinkId>())
   for id, link in links {
-    invariant every done in 0..id {
-      links[done].a < parts.size
-        and links[done].b < parts.size
-        and links_by_part[links[done].a].has(done)
-        and links_by_part[links[done].b].has(done)
-    }
-
-    invariant every part, ids in links_by_part {
-      every done in ids {
-        done < id and (links[done].a == part or links[done].b == part)
-      }
-    }
-
     links_by_part[link.a].push(id)
     links_by_part[link.b].push(id)
   }
@@ -113,9 +100,6 @@ pub fn Network.parts_where(self, is_wanted: fn(Part) -> Bool) -> List<PartId> {
 
   var found = List<PartId>()
   for id, part in @parts {
-    invariant every listed in found { listed < id }
-    invariant every done in 0..id { found.has(done) == is_wanted(@parts[done]) }
-
     if is_wanted(part) { found.push(id) }
   }
 

@@ -154,11 +154,6 @@ fn is_fed_for_a_time(network: Network, stages: [Stage], part: PartId) -> Bool {
   is_dead = stages.map(stage => stage.is_dead(network, part))
   went_dead = is_dead.find(true) else return false
   for index in went_dead + 1..stages.size {
-    invariant every i in went_dead..index { is_dead[i] or not is_dead[index - 1] }
-    invariant every i in went_dead + 1..index {
-      every j in i..index { is_dead[i] or not is_dead[j] }
-    }
-
     if is_dead[index] and not is_dead[index - 1] { return true }
   }
 

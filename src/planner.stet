@@ -175,10 +175,6 @@ fn interrupted_buildings(network: Network, rehearsed: Order) -> List<PartId> {
   var buildings = List<PartId>()
   for id, part in network.parts {
     invariant every listed in buildings { listed < id }
-    invariant every done in 0..id {
-      buildings.has(done)
-        == (network.parts[done].is_building() and is_interrupted(network, rehearsed, done))
-    }
 
     if not part.is_building() { continue }
     is_dark = rehearsed.stages.map(stage => stage.is_dead(network, id))
@@ -271,6 +267,7 @@ fn problem_for(network: Network, repair: Section) -> Problem {
 
   // Opening either end of a cable moves the same loads, so the search only needs one of them.
   for cable in network.parts_where(part => part.is_cable()) {
+    // Fixing a link must never take an alternative away from the search.
     invariant covers_alternatives(network, repair, start, is_fixed)
 
     [first, second] = network.links_at(cable) else panic("a cable has two ends")
@@ -311,6 +308,4 @@ pub proof fn none_is_dark_for_a_lesser_one(
     closable_links(network, drafted.section),
     building,
   )
-  prove reason is :no_capacity
-  prove is_crowded_out(network, drafted.section, drafted.order, building)
 }

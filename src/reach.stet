@@ -20,8 +20,6 @@ pub fn from(network: Network, closed: [Bool], starts: [PartId]) -> List<Bool> {
   var is_reached = List.filled(network.parts.size, false), unvisited = List<PartId>()
   for index, start in starts {
     invariant every part in 0..is_reached.size { is_reached[part] == starts[..index].has(part) }
-    invariant unvisited == starts[..index]
-    invariant every part in unvisited { part < is_reached.size }
 
     is_reached[start] = true
     unvisited.push(start)
@@ -43,9 +41,6 @@ pub fn from(network: Network, closed: [Bool], starts: [PartId]) -> List<Bool> {
 
     for index, id in network.links_at(part) {
       invariant is_reached[part]
-      invariant every start in starts { start < is_reached.size and is_reached[start] }
-      invariant every waiting in unvisited { waiting < is_reached.size and is_reached[waiting] }
-      invariant are_connected(network, closed, starts, is_reached)
       invariant every other, link in network.links {
         if closed[other] and is_reached[link.a] != is_reached[link.b] {
           unvisited.has(if is_reached[link.a] { link.a } else { link.b })

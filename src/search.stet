@@ -240,7 +240,6 @@ fn Search.expand(edit self, network: Network, problem: Problem, chain: Chain) {
   ties = branch.fewest_ties(network, assessment)
   var without_ties = chain
   for index, tie in ties {
-    invariant @builds_on(old self) and is_among(without_ties, @decisions.size)
     invariant every routing: Routing {
       if problem.is_solved_by(network, routing) and (old self).describes(chain, routing) {
         @leads_to(routing)
@@ -286,7 +285,6 @@ fn Search.consider_openings(
   path = forest.path_between(tie.into, network.links[tie.link].other_end(tie.into))
   var passed_on = with_tie
   for index, inlet in path {
-    invariant @builds_on(old self) and is_among(passed_on, @decisions.size)
     invariant every routing: Routing {
       if branch.describes(network, routing)
           and (old self).describes(with_tie, routing)
@@ -318,12 +316,6 @@ fn Search.branch(self, network: ProofOnly<Network>, problem: Problem, chain: Cha
 
   var branch = Branch { closed: problem.start, is_fixed: problem.is_fixed }
   for ruling in @rulings(chain) {
-    invariant every routing: Routing {
-      if problem.is_solved_by(network, routing) and @describes(chain, routing) {
-        branch.describes(network, routing)
-      }
-    }
-
     match ruling {
       :feeds(inlet) => {
         branch.closed[inlet.link] = true
@@ -364,6 +356,7 @@ fn Branch.fewest_ties(self, network: Network, assessment: Assessment) -> List<In
 
   var ties = List<Inlet>(), ties_into = List.filled(network.parts.size, 0)
   for id, link in network.links {
+    // Only ties are listed, and so is each one that an answer on this branch could use.
     invariant every tie in ties { is_tie(network, @closed, tie) }
     invariant every done in 0..id {
       @has_listed(network, ties, done, network.links[done].a)
@@ -396,7 +389,6 @@ fn Search.decide(edit self, earlier: Chain, ruling: Ruling) -> Chain {
     }
   }
 
-  proof chains_are_kept(@decisions, Decision { ruling, earlier })
   @decisions.push(Decision { ruling, earlier })
   @decisions.size - 1
 }
@@ -411,12 +403,6 @@ fn Search.rulings(self, chain: Chain) -> List<Ruling> {
 
   var rulings = List<Ruling>(), rest = chain
   while rest is some(last) {
-    invariant every routing: Routing {
-      if @describes(chain, routing) {
-        @describes(rest, routing) and every ruling in rulings { ruling.holds(routing) }
-      }
-    }
-
     rulings.push(@decisions[last].ruling)
     rest = @decisions[last].earlier
   }

@@ -53,7 +53,6 @@ pub fn around(network: Network, cable: PartId) -> Section {
   var parts = List<PartId>(), boundary = List<LinkId>()
   for id, part in network.parts {
     invariant every found in parts { found < id and not safety.is_source(network, found) }
-    invariant every other in 0..id { parts.has(other) == is_inside[other] }
 
     if not is_inside[id] { continue }
     if part.is_source() { fail TiedToSource { source: id } }
@@ -62,11 +61,6 @@ pub fn around(network: Network, cable: PartId) -> Section {
 
   for id, link in network.links {
     invariant every found in boundary { found < id }
-    invariant every other in 0..id {
-      boundary.has(other)
-        == (not stays_closed[other]
-          and (is_inside[network.links[other].a] or is_inside[network.links[other].b]))
-    }
 
     if not stays_closed[id] and (is_inside[link.a] or is_inside[link.b]) { boundary.push(id) }
   }

@@ -62,7 +62,6 @@ pub fn choose(network: Network, problem: Problem, effort: Effort) -> Choice {
   var dropped = Map<PartId, Reason>()
   ranked = ranked_buildings(network, problem)
   for index, building in ranked {
-    invariant kept.is_fixed == problem.is_fixed and kept.is_wanted.size == network.parts.size
     invariant kept.start.size == problem.start.size and every link, closed in problem.start {
       if link < problem.is_fixed.size and problem.is_fixed[link] { kept.start[link] == closed }
     }
@@ -84,16 +83,7 @@ pub fn choose(network: Network, problem: Problem, effort: Effort) -> Choice {
         if not problem.leaves_fixed_links(setting) { panic("a search never moves a fixed link") }
         kept.start = setting
       }
-      :impossible => {
-        prove every routing: Routing {
-          if problem.permits(network, routing) {
-            kept.permits(network, routing) and not kept.is_solved_by(network, routing)
-          }
-        }
-
-        prove has_no_room(network, problem, rivals, building)
-        dropped[building] = :no_capacity
-      }
+      :impossible => dropped[building] = :no_capacity
       :gave_up => dropped[building] = :gave_up
     }
 

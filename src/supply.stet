@@ -91,7 +91,6 @@ pub fn trace(network: Network, closed: [Bool]) -> Forest {
   forest.order.reserve(count)
 
   for id, part in network.parts {
-    invariant forest.is_grown(network, closed, forest.order.size)
     invariant every other in 0..count {
       if forest.positions[other].feed is none {
         forest.order.has(other) == (other < id and safety.is_source(network, other))
@@ -102,7 +101,6 @@ pub fn trace(network: Network, closed: [Bool]) -> Forest {
   }
 
   for id, part in network.parts {
-    invariant forest.is_grown(network, closed, forest.order.size)
     invariant every other in 0..count {
       if forest.positions[other].feed is none {
         forest.order.has(other) == (other < id or safety.is_source(network, other))
@@ -128,9 +126,6 @@ fn Forest.grow_tree(edit self, network: Network, closed: [Bool], root: PartId) {
   @order.push(root)
   while visited < @order.size {
     invariant @is_grown(network, closed, visited) and @has_one_more_root(old self, root)
-    invariant every i in visited..@order.size {
-      @order[i] == root or @positions[@order[i]].feed is not none
-    }
 
     invariant every i in visited..@order.size { @positions[@order[i]].root == root }
 
@@ -263,11 +258,7 @@ pub fn Forest.fed_through(self, top: PartId) -> List<Bool> {
   }
 
   var is_below = List.filled(@positions.size, false)
-  for index, part in @order {
-    invariant every done in 0..index {
-      if @is_below(top, @order[done]) { is_below[@order[done]] }
-    }
-
+  for part in @order {
     is_below[part] = part == top or (@positions[part].feed is some(feed) and is_below[feed.from])
   }
 

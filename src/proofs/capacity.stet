@@ -50,8 +50,7 @@ spec fn received(routing: Routing, area: [Bool], part: Int) -> Int {
   }
 }
 
-// A part carries its load and what it sends on. It gets that from outside, or from another part in
-// the area, and what the area's parts send each other cancels out.
+// What the area's parts send each other cancels out, which leaves its loads and its ways in.
 proof fn loads_come_through_the_ways_in(
   network: Network,
   is_usable: [Bool],
@@ -71,11 +70,14 @@ proof fn loads_come_through_the_ways_in(
 
   parts = range_list(0, area.size)
   all_that_is_sent_is_received(routing, area)
+
+  // What a part carries covers its own load and what it sends on.
   prove every part in parts {
     load_in(network, is_wanted, area, part) + sent(routing, area, part)
       <= carried_in(routing, area, part)
   }
 
+  // That's within its limit if it's a way in, and otherwise comes from inside the area.
   prove every part in parts {
     carried_in(routing, area, part)
       <= room_at(network, is_usable, area, part) + received(routing, area, part)

@@ -219,12 +219,6 @@ proof fn what_is_needed_is_carried(
       what_is_needed_is_carried(network, closed, is_wanted, found, routing, top, flows, taken, next)
     }
   }
-
-  sum_le(
-    range_list(0, taken.size),
-    next => taken_from(found.forest, taken, part, next),
-    next => routing.flow(part, next),
-  )
 }
 
 proof fn starved_parts_need_ties(

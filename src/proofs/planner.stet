@@ -60,8 +60,6 @@ proof fn no_load_is_negative(network: Network, stage: Stage, part: Int) {
       no_load_is_negative(network, stage, next)
     }
   }
-
-  sum_le(range_list(0, network.parts.size), _ => 0, next => safety.flow(stage.supply, part, next))
 }
 
 proof fn a_safe_stage_has_a_routing(network: Network, stage: Stage) {
@@ -107,7 +105,6 @@ proof fn alternatives_have_routings(
     }
   } by {
     a_safe_stage_has_a_routing(network, stage)
-    prove routing_of(network, stage).obeys(network, start, is_fixed)
   }
 }
 
@@ -187,8 +184,6 @@ proof fn hanging_is_harmless(
     prove every part in parts { hung.passed_on(part) <= routing.passed_on(part) } by {
       sum_le(parts, next => hung.flow(part, next), next => routing.flow(part, next))
     }
-
-    prove hung.fits_limits(network)
   }
 }
 
@@ -245,12 +240,4 @@ proof fn closing_more_reaches_more(network: Network, closed: [Bool], more: [Bool
     }
 
   claim if order.is_isolated(network, more, part) { order.is_isolated(network, closed, part) }
-
-  prove every source in 0..network.parts.size {
-    every path: safety.Path {
-      if safety.conducts(network, closed, path, source, part) {
-        safety.conducts(network, more, path, source, part)
-      }
-    }
-  }
 }

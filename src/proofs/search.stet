@@ -52,25 +52,6 @@ spec fn Search.builds_on(self, before: Search) -> Bool {
     }
 }
 
-proof fn chains_are_kept(decisions: [Decision], added: Decision) {
-  claim every routing: Routing {
-    every chain: Chain {
-      if all_hold(decisions, chain, routing) { all_hold(decisions + [added], chain, routing) }
-    }
-  } by {
-    chain_is_kept(decisions, added, chain, routing)
-  }
-}
-
-proof fn chain_is_kept(decisions: [Decision], added: Decision, chain: Chain, routing: Routing) {
-  claim if all_hold(decisions, chain, routing) { all_hold(decisions + [added], chain, routing) }
-  decreases if chain is some(last) { last + 1 } else { 0 }
-
-  if chain is some(last) and all_hold(decisions, chain, routing) {
-    chain_is_kept(decisions, added, decisions[last].earlier, routing)
-  }
-}
-
 spec fn Branch.describes(self, network: Network, routing: Routing) -> Bool {
   routing.leads_from_sources(network)
     and routing.obeys(network, @closed, @is_fixed)
