@@ -190,21 +190,60 @@ test "the same buildings end dark as in the model, for the same reasons" (seed: 
   })
 }
 
-test "no order that feeds the same buildings is shorter, whether or not some are dropped" (
-  seed: u32,
-) {
-  each_repair(seed, plenty, (network, drafted) => {
-    dark = drafted.order.last_supply().dark_buildings(network)
-    fed = network.parts_where(part => part.is_building()).filter(id => not dark.has(id))
-    for setting in model.safe_settings(network, drafted.section.boundary) {
-      if fed.any(id => setting.state.sources[id] is none) { continue }
-      moved = List.filled_by(
-        network.links.size,
-        id => setting.closed[id] != network.links[id].starts_closed(),
-      )
-      expect drafted.order.steps.size <= moved.count(is_moved => is_moved)
-    }
-  })
+fn expect_no_shorter_order(network: Network, drafted: Plan) {
+  dark = drafted.order.last_supply().dark_buildings(network)
+  fed = network.parts_where(part => part.is_building()).filter(id => not dark.has(id))
+  for setting in model.safe_settings(network, drafted.section.boundary) {
+    if fed.any(id => setting.state.sources[id] is none) { continue }
+    moved = List.filled_by(
+      network.links.size,
+      id => setting.closed[id] != network.links[id].starts_closed(),
+    )
+    expect drafted.order.steps.size <= moved.count(is_moved => is_moved)
+  }
+}
+
+test "no order that feeds the same buildings is shorter" (seed: u32) {
+  each_repair(seed, plenty, expect_no_shorter_order)
+}
+
+// A run of the test above meets only a few of these.
+test "no order is shorter, in hundreds of repairs that drop a building for capacity" {
+  set_time_limit(120s)
+  var compared = 0
+  for seed in 0..3000 {
+    each_repair(u32(seed), plenty, (network, drafted) => {
+      if not drafted.left_dark.any(((_, reason)) => reason == :no_capacity) { return }
+      expect_no_shorter_order(network, drafted)
+      compared += 1
+    })
+  }
+
+  expect compared >= 500
+}
+
+// First is considered alone, and fits on Small. That's a waste of steps once Second is kept too.
+test "the buildings that are kept get the shortest order, and not the one that chose them" {
+  network = network_file.parse("""
+    source Old capacity 99
+    source Small capacity 5
+    source Large capacity 10
+    building First load 5 priority 1
+    building Second load 5 priority 2
+    building Big load 50 priority 3
+    cable C from Old to Big rating 99
+    switch C1 on C at Old closed
+    switch C2 on C at Big closed
+    switch BigOut between Big and First closed
+    switch Between between First and Second closed
+    switch T1 between Small and First open
+    cable Spare from Large to Second rating 99
+    switch T2 on Spare at Large open
+    switch T3 on Spare at Second open
+    """)
+  moved =
+    plan_for(network, "C").order.steps.filter_map(step => network.links[step.link].switch?.name)
+  expect moved.sorted().join(" ") == "BigOut C1 C2 T2 T3"
 }
 
 test "no building loses power twice, and the section is never switched on" (seed: u32) {
