@@ -8,14 +8,19 @@
   If it's off on purpose, the switches that keep it off have to be marked `locked`.
 - **Is one important building worth more than many lesser ones?** It's taken to be. Any number of
   lesser buildings are dropped to keep it, even ones that the repair wouldn't have touched.
+- **How short does an outage have to be?** The spec only asks for few steps. They're ordered one at a
+  time, so an outage can be longer than it has to be. That's mostly when a building starts dark, or
+  when several have to be moved.
 
 ## Rules that must always hold
 1. No step forms a loop or joins two sources.
 2. No step loads a cable past its rating, or a source past its capacity.
 3. When the order ends, there's an open switch on every path from the repair section to a source.
+   Every switch around the section is open, and no step closes one or switches the section back on.
 4. After each step, every building is reported as dark or as fed by exactly one source, and that's
    the truth.
 5. No building is left dark to make room for a less important one.
+6. No building loses power twice.
 
 ## Other rules
 - Rule 5 may not hold for a building that the search gave up on, and the order names each of those.
@@ -26,4 +31,6 @@
 - A closed loop is refused even if it's dead. A load that equals its limit is allowed.
 - A network that starts with a loop, joined sources or an overload gets no order.
 - The repair section goes on through a switch that's locked closed.
+- "Isolated at" includes switches that were already open or are locked open, and any that have both
+  ends in the section.
 - A load, rating or capacity is at most 4,294,967,295 kW. Names are case-sensitive.

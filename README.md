@@ -55,8 +55,9 @@ If the other buildings don't all fit, they're taken from the most important down
 some setting of the switches feeds it along with those already kept. The summary says why each dark
 building is dark.
 
-A building is moved by opening its old feed and then closing its new one, so it's **dark for at least
-one step**. The steps are ordered to keep that short, and no building loses power twice.
+A building is moved by opening its old feed and then closing its new one, so it's **dark for at
+least one step**. Each step is the one that leaves the fewest important buildings dark. That keeps
+outages short, though not always as short as they could be. No building loses power twice.
 
 On a heavily loaded network with many spare links, a search may **give up** on a building. The order
 is just as safe, but there might have been a way to feed that building, perhaps by dropping a lesser
@@ -66,6 +67,27 @@ On generated campuses of 250 buildings, most orders take under 3 seconds, and th
 A tight one of 1,000 buildings took 45 seconds, and a simpler one of 10,000 took half a minute.
 
 ## What's proved, and what's tested
+
+The proofs start from the network as it was read, and end at the plan that's handed over to be
+printed. `is_sound` in src/planner.stet says what holds of it, and no other plan can be printed. They
+don't say that a run ends with an order.
+
+**Proved, for every network:**
+
+- The repair section is the cable and all that no switch can part from it, and nothing more. A cable
+  is only said to be impossible to isolate if that takes in a source.
+- "Isolated at" is every switch that touches the section, apart from those that are locked closed.
+  While they're open the section is dead, however the other switches are set.
+- "Left dark" is exactly the buildings that no source reaches at the end. "Dark for a time" is
+  exactly those that are fed at the start and the end, and dark after some step.
+- A dark building is said to be in the repair section exactly when it is. Any other is said to have
+  no route exactly when it would stay dark with every switch closed that may be.
+- If "there isn't the capacity" for a building, then no safe setting of the switches feeds it
+  together with the buildings that rank ahead of it and end up fed. The ranking is by priority, and
+  then by the tie rule in NOTES.md. This relies on two checks in each run: that the search moved no
+  switch that it mustn't, and that the order does feed the buildings that were chosen.
+- So a building is only left dark if feeding it is impossible, or would darken one that's at least
+  as important. **That leaves out a building that the search gave up on.**
 
 **Checked on every run, by a check that's proved.** Before an order is printed, its steps are
 rehearsed from the starting positions, and the program stops if the rehearsal fails. For any order
@@ -77,19 +99,25 @@ that passes, it's proved that:
   to it, and a building that's worked out to be dark has no such path.
 - At each stage, a cable's or a source's load is the sum of the loads that it feeds, and is within
   its rating or capacity.
-- At the end, every path from a source to the repair section has an open switch. The section always
-  includes the cable.
+- At the end, every path from a source to the repair section has an open switch, and every "Isolated
+  at" switch is open. No step closes one of those, or switches any of the section back on.
+- Whatever is switched on keeps its power, so no building loses power twice.
 
-The definitions are in src/safety.stet and src/order.stet.
+The present loads, shown when no cable is named, get the same check as a stage.
 
 **Only tested:**
 
-- Reading the file, finding the rest of the section, and printing the results as text. A script
-  replays the printed orders for campuses of up to 2,000 buildings on a separate model.
-- That the planner's steps do pass their rehearsal.
-- That no dark building could be fed by dropping less important ones, unless the search gave up on
-  it. Small random networks are compared with a model that tries every setting.
-- That the order is the shortest possible when no building is dropped for capacity, against the same
-  model. On a large network this search also stops at `--effort`, and silently keeps the shortest
-  order that it has found.
-- That no building loses power twice, and that the section is never switched back on.
+- Reading the file, and printing the results as text, including the dark list after each step.
+  Scripts replay the printed orders on a separate model, and check each line of the summary. They
+  use campuses of up to 2,000 buildings, and 300 small ones with joints, locked switches and
+  buildings in the section.
+- That a safe network gets an order, which passes its rehearsal, and that the search doesn't give up
+  when it has effort to spare. Small random networks are compared with a model that tries every
+  setting.
+- That no order which feeds the same buildings is shorter, against the same model. On a large
+  network this search also stops at `--effort`, and silently keeps the shortest order that it has
+  found.
+- That each step leaves the fewest important buildings dark, among the steps that could come next.
+- That the most important building to lose power gets it back as soon as any order of those steps
+  allows. This is tried on a fixed sample, in which no building starts dark and no other of its
+  priority loses power. It isn't promised, and has rare exceptions even then.
