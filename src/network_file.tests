@@ -59,3 +59,8 @@ test mistake_in {
   "switch S3 on C1 at Yard"                => "a switch's position is open, closed, open locked or closed locked"
   "switch S3 between Yard and Moon closed" => "there's no source, bus or building named Moon"
 }
+
+test "a switch after a comment that ends with a lone CR isn't silently left out" {
+  expect mistake_in("# The new tie\rswitch S3 between North and Yard closed")
+    == "there's a line break that isn't LF or CR LF"
+}
