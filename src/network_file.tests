@@ -64,3 +64,14 @@ test "a switch after a comment that ends with a lone CR isn't silently left out"
   expect mistake_in("# The new tie\rswitch S3 between North and Yard closed")
     == "there's a line break that isn't LF or CR LF"
 }
+
+test "whatever an editor might end a line with, the next line is either read or refused" {
+  before = each("", "bus Shed", "bus Shed # a comment", "#", "# a comment ")
+  line_break = each("\n", "\r\n", "\r", "\u{b}", "\u{c}", "\u{85}", "\u{2028}", "\u{2029}")
+  network = parse("{before}{line_break}bus Yard") catch mistake {
+    expect mistake.line == 1 and not line_break.ends_with("\n")
+    return
+  }
+
+  expect network.parts.any(part => part.name == "Yard")
+}
