@@ -48,6 +48,10 @@ fn lines_of(text: Str) -> List<Line> {
   var lines = List<Line>()
   for index, content in text.trim_prefix("\u{feff}").lines() {
     var line = Line { number: index + 1, words: [] }
+    if content.trim().char_list().any(is_line_break) {
+      fail line.mistake("there's a line break that isn't LF or CR LF")
+    }
+
     for word in content.words() {
       if word.starts_with("#") { break }
       for char in word.chars {
@@ -62,6 +66,9 @@ fn lines_of(text: Str) -> List<Line> {
 
   lines
 }
+
+// An editor may start a new line at any of these, so a comment mustn't run on past one.
+fn is_line_break(char: Char) -> Bool { char is '\n'..='\r' | '\u{85}' | '\u{2028}' | '\u{2029}' }
 
 fn Line.mistake(self, message: Str) -> Mistake { Mistake { line: @number, message } }
 
