@@ -126,3 +126,11 @@ test "a file that can't be read is refused" with scenarios {
     expect run_command("binary") == refusal(2, "binary isn't UTF-8 text")
   })
 }
+
+test "a dark building can't be listed as Dark: (none)" with scenarios {
+  with_tool(() => {
+    write_file("campus", dead_end.replace("Shed", "(none)") + "\nswitch S on C at Main closed")
+    expect run_command("campus C")
+      == refusal(2, "campus:2: (none) can't be a name, since the output uses it")
+  })
+}
