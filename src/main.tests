@@ -134,3 +134,18 @@ test "a dark building can't be listed as Dark: (none)" with scenarios {
       == refusal(2, "campus:2: (none) can't be a name, since the output uses it")
   })
 }
+
+test "no word that the output puts in place of a name can be a name" with scenarios {
+  with_tool(() => {
+    output = run_command("- C2", input: campus_text()).stdout
+    markers = Set.of(
+      output.words()
+        .filter(word => word.starts_with("(") and word.ends_with(")"))
+        .map(word => "{word}")
+    )
+    expect markers.size >= 3
+    for marker in markers {
+      expect run_command("-", input: "source {marker} capacity 5").exit_code == 2
+    }
+  })
+}
