@@ -33,5 +33,6 @@
 - The repair section goes on through a switch that's locked closed.
 - "Isolated at" includes switches that were already open or are locked open, and any that have both
   ends in the section.
-- A load, rating or capacity is at most 4,294,967,295 kW. Names are case-sensitive.
+- A load, rating or capacity is at most 4,294,967,295 kW.
+- Names are case-sensitive, and can't be `(none)`, `(dark)` or `(dead)`, which the output uses.
 - A line ends with LF or CR LF. Any other line break inside a line is refused, even in a comment.

@@ -115,6 +115,10 @@ fn Line.switch(self) -> Switch {
 
 fn Draft.declare_name(edit self, line: Line) {
   name = line.words.get(1) else fail line.wrong_form()
+  if name is "(none)" | "(dark)" | "(dead)" {
+    fail line.mistake("{name} can't be a name, since the output uses it")
+  }
+
   if @line_by_name.get(name) is some(earlier) {
     fail line.mistake("the name {name} is already used on line {earlier}")
   }
