@@ -117,9 +117,9 @@ class Network:
             rows[name] = (load, self.priorities[name], fed_by.get(name, "(dark)"))
         return rows
 
-    def run(self, *arguments):
-        command = [os.environ["PROGRAM"], "-", *arguments]
-        return subprocess.run(command, input="\n".join(self.lines), text=True, capture_output=True)
+    def run(self, *arguments, timeout=None):
+        command, text = [os.environ["PROGRAM"], "-", *arguments], "\n".join(self.lines)
+        return subprocess.run(command, input=text, text=True, capture_output=True, timeout=timeout)
 
 
 def listed(text, label):
