@@ -17,7 +17,21 @@ def many_drops(count):
     return network, count + 3
 
 
-for shape in [many_drops]:
+def many_moves(count):
+    """The yard is in the repair section, so each building is moved to a link of its own."""
+    network = Network()
+    network.add_source("Old", count)
+    network.add_source("Spare", count)
+    network.add_bus("Yard")
+    network.add_cable("C", "Old", "Yard", count, ["closed", None])
+    for number in range(count):
+        network.add_building(f"B{number}", 1, 1 + number % 100)
+        network.add_switch(f"X{number}", "Yard", f"B{number}", "closed")
+        network.add_switch(f"Y{number}", "Spare", f"B{number}", "open")
+    return network, 2 * count + 1
+
+
+for shape in [many_drops, many_moves]:
     replay(shape(50)[0], "C")
     network, steps = shape(2000)
     result = network.run("C", timeout=20)
