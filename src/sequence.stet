@@ -6,8 +6,9 @@ import ./network { LinkId, Network, PartId }
 import ./order { Step }
 import ./supply { Supply }
 
-// Compared in this order, and less is better. Counting dead parts opens the far end of a cable
-// before the near one, since the buildings beyond can then be picked up a step sooner.
+// How many more are dark after a step, which is negative if it restores some. Compared in this
+// order, and less is better. Counting dead parts opens the far end of a cable before the near one,
+// since the buildings beyond can then be picked up a step sooner.
 type Harm { dark_by_priority: List<Int>, dead_parts: Int }
 
 Harm is Ordered
@@ -21,9 +22,11 @@ pub fn steps_to(network: Network, target: [Bool]) -> List<Step> {
     now = supply.of(network, closed) catch _ { panic("only safe steps are taken") }
     var options = List<(Harm, LinkId)>()
     for link, is_closed in closed {
-      if is_closed != target[link]
-          and supply_after(network, closed, now, link, target) is some(after) {
-        options.push((harm(network, after, priorities), link))
+      if is_closed == target[link] { continue }
+      if is_closed {
+        options.push((harm(network, fed_through(network, now, link), 1, priorities), link))
+      } else if restored_by(network, closed, now, link, target) is some(restored) {
+        options.push((harm(network, restored, -1, priorities), link))
       }
     }
 
@@ -33,26 +36,51 @@ pub fn steps_to(network: Network, target: [Bool]) -> List<Step> {
   }
 }
 
-// Returns none if it's too early to move this switch: it would be unsafe, or it would feed a part
-// through a switch that has yet to be opened, so that the part would lose power again.
-fn supply_after(
+// The parts that closing this switch would feed. Returns none if it's too early: it would be
+// unsafe, or it would feed a part through a switch that has yet to be opened, so that the part
+// would lose power again.
+fn restored_by(
   network: Network,
   closed: [Bool],
   now: Supply,
   link: LinkId,
   target: [Bool],
-) -> Supply? {
-  var next = copy closed
-  next[link] = target[link]
-  after = supply.of(network, next) catch _ { return none }
-  if not target[link] { return after }
+) -> List<PartId>? {
+  // Most switches wait with both sides live, which shows without tracing the network again.
+  ends = [network.links[link].a, network.links[link].b]
+  if ends.all(end => now.positions[end].is_live(network)) { return none }
 
-  for part, position in after.positions {
-    if now.positions[part].is_live(network) or not position.is_live(network) { continue }
-    if not is_fed_for_good(after, part, target) { return none }
+  var next = copy closed
+  next[link] = true
+  after = supply.of(network, next) catch _ { return none }
+  restored = fed_through(network, after, link)
+  if restored.any(part => after.positions[part].feed is some(feed) and not target[feed.link]) {
+    return none
   }
 
-  after
+  if restored.first() is some(nearest) and not is_fed_for_good(after, nearest, target) {
+    return none
+  }
+
+  restored
+}
+
+// The parts that get their power through a link, from the nearest.
+fn fed_through(network: Network, supply: Supply, link: LinkId) -> List<PartId> {
+  var parts = [network.links[link].a, network.links[link].b].filter(end => {
+    supply.positions[end].feed?.link == link and supply.positions[end].is_live(network)
+  })
+
+  var visited = 0
+  while parts.get(visited) is some(part) {
+    visited += 1
+    for onward in network.links_at(part) {
+      next = network.links[onward].other_end(part)
+      if supply.positions[next].feed?.link == onward { parts.push(next) }
+    }
+  }
+
+  parts
 }
 
 fn is_fed_for_good(supply: Supply, part: PartId, target: [Bool]) -> Bool {
@@ -70,15 +98,14 @@ fn priorities_in(network: Network) -> List<Int> {
   Set.of(network.parts.filter_map(part => part.priority())).keys().sorted()
 }
 
-fn harm(network: Network, supply: Supply, priorities: [Int]) -> Harm {
-  var total = Harm { dark_by_priority: List.filled(priorities.size, 0), dead_parts: 0 }
-  for id, part in network.parts {
-    if supply.positions[id].is_live(network) { continue }
-    total.dead_parts += 1
-    if part.priority() is some(priority) {
-      total.dark_by_priority[priorities.partition_point(other => other < priority)] += 1
+// `change` is 1 if the parts lose power, and -1 if they get it back.
+fn harm(network: Network, parts: [PartId], change: Int, priorities: [Int]) -> Harm {
+  var dark_by_priority = List.filled(priorities.size, 0)
+  for part in parts {
+    if network.parts[part].priority() is some(priority) {
+      dark_by_priority[priorities.partition_point(other => other < priority)] += change
     }
   }
 
-  total
+  Harm { dark_by_priority, dead_parts: change * parts.size }
 }
