@@ -246,6 +246,32 @@ test "the buildings that are kept get the shortest order, and not the one that c
   expect moved.sorted().join(" ") == "BigOut C1 C2 T2 T3"
 }
 
+test "a bus is bypassed if that's quicker than switching off each building on it" {
+  var text = """
+    source Old capacity 99
+    source Spare capacity 11
+    bus Yard
+    building Hospital load 10 priority 1
+    building Labs load 1 priority 2
+    cable C from Old to Hospital rating 99
+    switch C1 on C at Old closed
+    switch C2 on C at Hospital closed
+    switch Tie between Spare and Hospital open
+    switch In between Spare and Yard closed
+    switch Out between Yard and Labs closed
+    switch Bypass between Spare and Labs open
+    """
+  for hut in 0..10 {
+    text.add("\nbuilding Hut{hut} load 1 priority 3")
+    text.add("\nswitch X{hut} between Yard and Hut{hut} closed")
+  }
+
+  network = network_file.parse(text)
+  moved =
+    plan_for(network, "C").order.steps.filter_map(step => network.links[step.link].switch?.name)
+  expect moved.sorted().join(" ") == "Bypass C1 C2 In Out Tie"
+}
+
 test "no building loses power twice, and the section is never switched on" (seed: u32) {
   each_repair(seed, each(1, plenty), (network, drafted) => {
     for id, part in network.parts {
