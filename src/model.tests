@@ -160,3 +160,33 @@ fn random_link(
 
   text
 }
+
+// Five buildings share a bus, and repairing the cable C often leaves no room for most of them.
+pub fn crowded_bus(seed: u32) -> Network {
+  var rng = random.new(seed)
+  var text = """
+    source Old capacity 99
+    source Spare capacity {rng.between(11, 13)}
+    bus Yard
+    building Big load 10 priority 1
+    cable C from Old to Big rating 99
+    switch C1 on C at Old closed
+    switch C2 on C at Big closed
+
+    """
+  var places: List<Text> = ["Spare", "Big", "Yard"]
+  text.add("switch In between {places[rng.below(2)]} and Yard closed\n")
+  text.add("switch Tie between Spare and {places[rng.between(1, 2)]} open\n")
+  for number in 0..5 {
+    name = "B{number}"
+    text.add("building {name} load {rng.between(1, 2)} priority {number + rng.between(1, 2)}\n")
+    text.add("switch X{number} between Yard and {name} closed\n")
+    if number < 2 {
+      text.add("switch T{number} between {places[rng.below(places.size)]} and {name} open\n")
+    }
+
+    places.push(name)
+  }
+
+  network_file.parse(text)
+}

@@ -272,6 +272,11 @@ test "a bus is bypassed if that's quicker than switching off each building on it
   expect moved.sorted().join(" ") == "Bypass C1 C2 In Out Tie"
 }
 
+test "no order is shorter, when many of the buildings on a bus are dropped" (seed: u32) {
+  network = model.crowded_bus(seed)
+  expect_no_shorter_order(network, plan_for(network, "C"))
+}
+
 test "no building loses power twice, and the section is never switched on" (seed: u32) {
   each_repair(seed, each(1, plenty), (network, drafted) => {
     for id, part in network.parts {
