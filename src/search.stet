@@ -214,18 +214,25 @@ fn Search.consider(edit self, network: Network, problem: Problem, chain: Chain) 
 
   @tried += 1
   assessment = demand.assess(network, closed, problem.is_wanted)
-  if assessment.is_met() { return @offer(network, problem, closed, assessment) }
+  candidate = if assessment.is_met() {
+    @offer(network, problem, closed, assessment)
 
-  // Each dark tree needs a switch closed, and an overload needs one opened and another closed.
-  least_steps = moved
-    + assessment.dark_roots.size
-    + if assessment.overloaded.is_empty() { 0 } else { 2 }
-  candidate = Candidate { chain, shortfall: assessment.shortfall, least_steps }
+    // Going round a bus takes three steps, which can be fewer than switching off each unwanted
+    // building on it. That's rare, so it's the least promising of leads.
+    Candidate { chain, shortfall: Int.max_value(), least_steps: moved + 3 }
+  } else {
+    // Each dark tree needs a switch closed, and an overload needs one opened and another closed.
+    least_steps = moved
+      + assessment.dark_roots.size
+      + if assessment.overloaded.is_empty() { 0 } else { 2 }
+    Candidate { chain, shortfall: assessment.shortfall, least_steps }
+  }
+
   @by_shortfall.push(candidate, has_less_shortfall)
   @by_steps.push(candidate, has_fewer_steps)
 }
 
-// Considers every move that could relieve one starved part.
+// Considers every move that could relieve one starved part, or else could shorten an answer.
 fn Search.expand(edit self, network: Network, problem: Problem, chain: Chain) {
   proved require is_among(chain, @decisions.size)
   claim @builds_on(old self)
@@ -237,7 +244,12 @@ fn Search.expand(edit self, network: Network, problem: Problem, chain: Chain) {
 
   branch = @branch(proof_only(network), problem, chain)
   assessment = demand.assess(network, branch.closed, problem.is_wanted)
-  ties = branch.fewest_ties(network, assessment)
+  ties = if @answer is not none and assessment.is_met() {
+    branch.ties(network)
+  } else {
+    branch.fewest_ties(network, assessment)
+  }
+
   var without_ties = chain
   for index, tie in ties {
     invariant every routing: Routing {
@@ -344,6 +356,31 @@ fn Branch.allows(self, network: Network, inlet: Inlet) -> Bool {
     and (@feeds.get(inlet.into) else inlet.link) == inlet.link
 }
 
+// Each tie that an answer on this branch could use.
+fn Branch.ties(self, network: Network) -> List<Inlet> {
+  claim every tie in result { is_tie(network, @closed, tie) }
+  claim every id, link in network.links {
+    @has_listed(network, result, id, link.a) and @has_listed(network, result, id, link.b)
+  }
+
+  var ties = List<Inlet>()
+  for id, link in network.links {
+    invariant every tie in ties { is_tie(network, @closed, tie) }
+    invariant every done in 0..id {
+      @has_listed(network, ties, done, network.links[done].a)
+        and @has_listed(network, ties, done, network.links[done].b)
+    }
+
+    if @closed[id] or @is_fixed[id] { continue }
+    for into in [link.a, link.b] {
+      tie = Inlet { link: id, into }
+      if @allows(network, tie) { ties.push(tie) }
+    }
+  }
+
+  ties
+}
+
 // The ties into the starved part that has the fewest, so that dead ends show early.
 fn Branch.fewest_ties(self, network: Network, assessment: Assessment) -> List<Inlet> {
   proved require assessment.is_for(network, @closed)
@@ -354,27 +391,13 @@ fn Branch.fewest_ties(self, network: Network, assessment: Assessment) -> List<In
     }
   }
 
-  var ties = List<Inlet>(), ties_into = List.filled(network.parts.size, 0)
-  for id, link in network.links {
-    // Only ties are listed, and so is each one that an answer on this branch could use.
-    invariant every tie in ties { is_tie(network, @closed, tie) }
-    invariant every done in 0..id {
-      @has_listed(network, ties, done, network.links[done].a)
-        and @has_listed(network, ties, done, network.links[done].b)
-    }
-
-    if @closed[id] or @is_fixed[id] { continue }
-    for into in [link.a, link.b] {
-      tie = Inlet { link: id, into }
-      if not @allows(network, tie) { continue }
-      ties.push(tie)
-      ties_into[into] += 1
-    }
-  }
+  ties = @ties(network)
+  var ties_into = List.filled(network.parts.size, 0)
+  for tie in ties { ties_into[tie.into] += 1 }
 
   tie_counts = assessment.forest.carried(part => ties_into[part])
   starved: PartId = assessment.starved().min_by(part => tie_counts[part])
-    else panic("only a setting that falls short is expanded")
+    else panic("a setting that falls short has a starved part")
   is_starved = assessment.forest.fed_through(starved)
   proof @one_of_the_ties_is_used(network, assessment.forest, ties, starved)
   ties.filter(tie => is_starved[tie.into])
