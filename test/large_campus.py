@@ -42,6 +42,10 @@ for options in [[], ["--full"]]:
     summary = replay(campus(2, feeders=8, length=12, spares=4, how_full=0.9), "C0.0", *options)
     assert "isn't the capacity" in summary and "gave up" not in summary, summary
 
+# The search gives up on B6.5 at first, but the order for the others leaves room for it.
+summary = replay(campus(262, feeders=8, length=9, spares=9, how_full=0.9), "C0.0")
+assert "B6.5" not in listed(summary, "Left dark"), summary
+
 # Far more buildings than any campus has.
 summary = replay(campus(3, feeders=100, length=20, spares=20, how_full=0.8), "C0.0")
 assert "gave up" not in summary, summary
