@@ -288,3 +288,18 @@ test "no building loses power twice, and the section is never switched on" (seed
     }
   })
 }
+
+test "closing one more switch never feeds a dark building, however little the search tries" (
+  seed: u32,
+) {
+  each_repair(seed, each(1, 2, 5), (network, drafted) => {
+    last = drafted.order.stages[drafted.order.steps.size]
+    for id, link in network.links {
+      if not link.is_operable() or drafted.section.boundary.has(id) { continue }
+      var closed = copy last.closed
+      closed[id] = true
+      state = model.state_of(network, closed) else continue
+      expect drafted.left_dark.all(((building, _)) => state.sources[building] is none)
+    }
+  })
+}
