@@ -24,6 +24,7 @@
 
 ## Other rules
 - Rule 5 may not hold for a building that the search gave up on, and the order names each of those.
+  Even so, none is left dark if closing one more switch at the end would safely feed it.
 - Among buildings of one priority, those that still have power once the section is isolated are kept
   first, then smaller loads, and then those earlier in the file.
 - A lesser building keeps its power while a more important one is dark if dropping it wouldn't help,

@@ -132,10 +132,7 @@ pub fn plan(network: Network, cable: PartId, effort: Effort) -> Plan {
   _ = order.starting_stage(network)
   problem = problem_for(network, repair)
   choice = shedding.choose(network, problem, effort)
-  chosen = Problem { ..problem, is_wanted: choice.is_fed }
-  nearest = search.nearest_setting(network, chosen, choice.setting, effort)
-  target = demand.assess(network, nearest, choice.is_fed).settle(network, problem.start)
-  steps = sequence.steps_to(network, target)
+  steps = sequence.steps_to(network, target_for(network, problem, choice, effort))
   rehearsed = order.rehearse(network, steps, repair) catch fault {
     panic("the planned steps failed their rehearsal: {fault}")
   }
@@ -165,6 +162,20 @@ pub fn plan(network: Network, cable: PartId, effort: Effort) -> Plan {
     order: rehearsed,
     interrupted: interrupted_buildings(network, rehearsed),
     left_dark: left_dark_buildings(network, repair, rehearsed, problem, choice),
+  }
+}
+
+// The setting that the order ends at. It can have room for a building that the search gave up on
+// when it started from elsewhere, so each of those is tried again from there.
+fn target_for(network: Network, problem: Problem, choice: Choice, effort: Effort) -> List<Bool> {
+  var chosen = Problem { ..problem, is_wanted: choice.is_fed }, setting = choice.setting
+  loop {
+    nearest = search.nearest_setting(network, chosen, setting, effort)
+    target = demand.assess(network, nearest, chosen.is_wanted).settle(network, problem.start)
+    var kept = chosen.starting_at(target)
+    if not choice.top_up(network, edit kept, effort) { return target }
+    chosen.is_wanted = kept.is_wanted
+    setting = kept.start
   }
 }
 

@@ -29,6 +29,12 @@ pub fn Problem.usable_links(self) -> List<Bool> {
   List.filled_by(@start.size, link => @start[link] or not @is_fixed[link])
 }
 
+// Settling may open the end of a cable that was only fixed to save work, so that one is freed.
+pub fn Problem.starting_at(self, settled: [Bool]) -> Problem {
+  is_fixed = List.filled_by(@start.size, link => @is_fixed[link] and settled[link] == @start[link])
+  Problem { start: settled, is_fixed, is_wanted: @is_wanted }
+}
+
 pub fn Problem.leaves_fixed_links(self, setting: [Bool]) -> Bool {
   claim if result {
     setting.size == @start.size and every link, is_fixed in @is_fixed {

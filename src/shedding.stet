@@ -13,9 +13,9 @@ pub table Reason | text: Str {
 }
 
 pub data Choice {
-  is_fed: List<Bool>,   // for each part, whether it's a building that was chosen
-  setting: List<Bool>,  // one that feeds those, before it's settled
-  dropped: Map<PartId, Reason>,
+  is_fed: List<Bool>,            // for each part, whether it's a building that was chosen
+  setting: List<Bool>,           // one that feeds those, before it's settled
+  dropped: Map<PartId, Reason>,  // in order of rank
 }
 
 // The more important building goes first. Among equals, one that still has power at `start` isn't
@@ -91,6 +91,27 @@ pub fn choose(network: Network, problem: Problem, effort: Effort) -> Choice {
   }
 
   Choice { is_fed: take kept.is_wanted, setting: take kept.start, dropped }
+}
+
+// Takes another quick look at each building that was given up on, and adds it to `kept` if it fits
+// with the rest. Returns whether any did.
+pub fn Choice.top_up(self, network: Network, edit kept: Problem, effort: Effort) -> Bool {
+  // It takes an effort of 2 to try each switch that leads to a building. A long search finds little
+  // that the first one missed.
+  quick = effort.clamp(2, 100)
+  var has_added = false
+  for building, reason in @dropped {
+    if reason is not :gave_up or kept.is_wanted[building] { continue }
+    kept.is_wanted[building] = true
+    if search.any_setting(network, kept, quick) is :found(setting) {
+      kept.start = setting
+      has_added = true
+    } else {
+      kept.is_wanted[building] = false
+    }
+  }
+
+  has_added
 }
 
 fn ranked_buildings(network: Network, problem: Problem) -> List<PartId> {
