@@ -127,6 +127,9 @@ pub spec fn is_crowded_out(
 // stands.
 pub fn plan(network: Network, cable: PartId, effort: Effort) -> Plan {
   claim if succeeds { result.section.cable == cable and is_sound(network, result) }
+  claim if fails section.TiedToSource { source } {
+    safety.is_source(network, source) and section.cannot_be_parted(network, cable, source)
+  }
 
   repair = section.around(network, cable)
   _ = order.starting_stage(network)

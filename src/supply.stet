@@ -55,6 +55,12 @@ pub fn Supply.source_of(self, network: Network, part: PartId) -> PartId? {
 }
 
 pub fn Supply.dark_buildings(self, network: Network) -> List<PartId> {
+  claim every id in result { id < network.parts.size }
+  claim every id, part in network.parts {
+    result.has(id)
+      == (part.kind is :building(_, _) and not safety.is_source(network, @positions[id].root))
+  }
+
   network.parts_where(part => part.is_building()).filter(id => @source_of(network, id) is none)
 }
 
