@@ -1,6 +1,20 @@
 # Notes
 
 ## Open questions about the spec
+- **Should an order be printed when the search gave up on a building?** It is, with exit code 0 and a
+  line that names the building, which may be dark while a lesser one is fed. It happens on about a
+  quarter of generated campuses that are 70% to 95% full, and 20 times the effort chooses better on
+  a fifth of those. The alternatives are another exit code, or a higher default effort, which is
+  slower and still can't settle every case.
+- **Are fewer steps worth an interruption?** The order with the fewest steps is taken, whoever it
+  interrupts. So an important building that the repair wouldn't have touched may be moved, to save
+  steps or to make room for a lesser one. The alternative is to count interruptions first. For now,
+  `locked` on the switches of its feed keeps a building where it is.
+- **Should the order say when it may not be the shortest?** The spec asks for a short one, so it
+  doesn't. The summary could say when that search stopped at `--effort`.
+- **Should a network that's already unsafe get an order?** One that starts with a loop, joined
+  sources or an overload gets none, even if the overloaded cable is the one to be repaired. The
+  alternative is to begin by opening switches until it's safe.
 - **May a building go dark for a moment?** No step may form a loop or join two sources, so a
   building can only be moved by opening its old feed before closing its new one. The order does
   that, even for the most important buildings.
@@ -10,7 +24,9 @@
   lesser buildings are dropped to keep it, even ones that the repair wouldn't have touched.
 - **How short does an outage have to be?** The spec only asks for few steps. They're ordered one at a
   time, so an outage can be longer than it has to be. That's mostly when a building starts dark, or
-  when several have to be moved.
+  when several have to be moved. In one order of 41 steps, a building of priority 1 is dark for 15,
+  where the same steps could keep every such building's outage to 1. The alternative is to search
+  over whole orders, which needs a rule for weighing one outage against another.
 
 ## Rules that must always hold
 1. No step forms a loop or joins two sources.
@@ -30,7 +46,6 @@
 - A lesser building keeps its power while a more important one is dark if dropping it wouldn't help,
   or if it can't be switched off without a building that was kept.
 - A closed loop is refused even if it's dead. A load that equals its limit is allowed.
-- A network that starts with a loop, joined sources or an overload gets no order.
 - The repair section goes on through a switch that's locked closed.
 - "Isolated at" includes switches that were already open or are locked open, and any that have both
   ends in the section.

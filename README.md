@@ -26,7 +26,8 @@ protection settings and earthing aren't considered.
 
 The exit code is 0 if an order was printed, even one that leaves buildings dark. It's 1 if the
 network is already unsafe or the cable can't be isolated, 2 for a mistake in the file or the command
-line, and 3 if the output couldn't be written.
+line, and 3 if the output couldn't be written. A closed pipe, as with `| head`, ends it quietly
+with 141.
 
 ## The network's file
 
@@ -56,12 +57,13 @@ some setting of the switches feeds it along with those already kept. The summary
 building is dark.
 
 A building is moved by opening its old feed and then closing its new one, so it's **dark for at
-least one step**. Each step is the one that leaves the fewest important buildings dark. That keeps
-outages short, though not always as short as they could be. No building loses power twice.
+least one step**. Each step is the one that leaves the fewest important buildings dark. In a long
+order, an outage can still be much longer than it has to be. No building loses power twice.
 
-On a heavily loaded network with many spare links, a search may **give up** on a building. The order
-is just as safe, but there might have been a way to feed that building, perhaps by dropping a lesser
-one. The summary says so, and `--effort` raises the limit from 20,000 settings for each search.
+On a heavily loaded network with many spare links, even one of a dozen buildings, a search may **give
+up** on a building. The order is just as safe, but there might have been a way to feed that
+building, perhaps by dropping a lesser one. The summary says so, and `--effort` raises the limit
+from 20,000 settings for each search.
 
 On generated campuses of 250 buildings, most orders take under 3 seconds, and the tightest about 6.
 A tight one of 1,000 buildings took 45 seconds, and a simpler one of 10,000 took half a minute.
@@ -80,6 +82,7 @@ don't say that a run ends with an order.
   While they're open the section is dead, however the other switches are set.
 - "Left dark" is exactly the buildings that no source reaches at the end. "Dark for a time" is
   exactly those that are fed at the start and the end, and dark after some step.
+- The dark list after each step is exactly the buildings that are worked out to have no source.
 - A dark building is said to be in the repair section exactly when it is. Any other is said to have
   no route exactly when it would stay dark with every switch closed that may be.
 - If "there isn't the capacity" for a building, then no safe setting of the switches feeds it
@@ -107,16 +110,17 @@ The present loads, shown when no cable is named, get the same check as a stage.
 
 **Only tested:**
 
-- Reading the file, and printing the results as text, including the dark list after each step.
+- Reading the file, and printing the results as text.
   Scripts replay the printed orders on a separate model, and check each line of the summary. They
   use campuses of up to 2,000 buildings, and 300 small ones with joints, locked switches and
   buildings in the section.
 - That a safe network gets an order, which passes its rehearsal, and that the search doesn't give up
   when it has effort to spare. Small random networks are compared with a model that tries every
   setting.
-- That no order which feeds the same buildings is shorter, against the same model. On a large
-  network this search also stops at `--effort`, and silently keeps the shortest order that it has
-  found.
+- That closing one more switch at the end wouldn't safely feed a building that the search gave up on.
+- That no order which feeds the same buildings is shorter, against the same model, on networks of up
+  to 11 switches that can be operated. This search also stops at `--effort`, and silently keeps the
+  shortest order that it has found.
 - That each step leaves the fewest important buildings dark, among the steps that could come next.
 - That the most important building to lose power gets it back as soon as any order of those steps
   allows. This is tried on a fixed sample, in which no building starts dark and no other of its
