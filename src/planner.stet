@@ -141,6 +141,7 @@ pub fn plan(network: Network, cable: PartId, effort: Effort) -> Plan {
   }
 
   for part, is_chosen in choice.is_fed {
+    // A building can only be said to crowd another out if the order does feed it.
     invariant every done in 0..part {
       if choice.is_fed[done] { not ends_dark(network, rehearsed, done) }
     }

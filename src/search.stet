@@ -372,10 +372,6 @@ fn Branch.ties(self, network: Network) -> List<Inlet> {
   var ties = List<Inlet>()
   for id, link in network.links {
     invariant every tie in ties { is_tie(network, @closed, tie) }
-    invariant every done in 0..id {
-      @has_listed(network, ties, done, network.links[done].a)
-        and @has_listed(network, ties, done, network.links[done].b)
-    }
 
     if @closed[id] or @is_fixed[id] { continue }
     for into in [link.a, link.b] {

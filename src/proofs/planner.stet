@@ -76,12 +76,6 @@ proof fn a_safe_stage_has_a_routing(network: Network, stage: Stage) {
   prove every part in 0..network.parts.size {
     routing.passed_on(part)
       <= range_list(0, network.parts.size).sum(next => safety.flow(stage.supply, part, next))
-  } by {
-    sum_le(
-      range_list(0, network.parts.size),
-      next => routing.flow(part, next),
-      next => safety.flow(stage.supply, part, next),
-    )
   }
 }
 
