@@ -1,27 +1,12 @@
 # Notes
 
 ## Open questions about the spec
-- **Should an order be printed when the search gave up on a building?** It is, with exit code 0 and a
-  line that names the building, which may be dark while a lesser one is fed. It happens on about a
-  quarter of generated campuses that are 70% to 95% full, and 20 times the effort chooses better on
-  a fifth of those. The alternatives are another exit code, or a higher default effort, which is
-  slower and still can't settle every case.
 - **Are fewer steps worth an interruption?** The order with the fewest steps is taken, whoever it
   interrupts. So an important building that the repair wouldn't have touched may be moved, to save
   steps or to make room for a lesser one. The alternative is to count interruptions first. For now,
   `locked` on the switches of its feed keeps a building where it is.
 - **Should the order say when it may not be the shortest?** The spec asks for a short one, so it
   doesn't. The summary could say when that search stopped at `--effort`.
-- **Should a network that's already unsafe get an order?** One that starts with a loop, joined
-  sources or an overload gets none, even if the overloaded cable is the one to be repaired. The
-  alternative is to begin by opening switches until it's safe.
-- **May a building go dark for a moment?** No step may form a loop or join two sources, so a
-  building can only be moved by opening its old feed before closing its new one. The order does
-  that, even for the most important buildings.
-- **Should a building that's dark at the start be fed?** The spec says "feed everyone", so it is.
-  If it's off on purpose, the switches that keep it off have to be marked `locked`.
-- **Is one important building worth more than many lesser ones?** It's taken to be. Any number of
-  lesser buildings are dropped to keep it, even ones that the repair wouldn't have touched.
 - **How short does an outage have to be?** The spec only asks for few steps. They're ordered one at a
   time, so an outage can be longer than it has to be. That's mostly when a building starts dark, or
   when several have to be moved. In one order of 41 steps, a building of priority 1 is dark for 15,
@@ -39,8 +24,15 @@
 6. No building loses power twice.
 
 ## Other rules
-- Rule 5 may not hold for a building that the search gave up on, and the order names each of those.
-  Even so, none is left dark if closing one more switch at the end would safely feed it.
+- If the search gives up on a building, the order is still printed, with exit code 0, and names it.
+  Rule 5 may not hold for that building. Even so, it isn't left dark if closing one more switch at
+  the end would safely feed it.
+- A network that starts with a loop, joined sources or an overload gets no order, even if the
+  overloaded cable is the one to be repaired.
+- A building's old feed is opened before its new one is closed, however important it is.
+- A building that starts dark is fed, unless the switches that keep it off are `locked`.
+- One important building outweighs any number of lesser ones, even ones that the repair wouldn't
+  have touched.
 - Among buildings of one priority, those that still have power once the section is isolated are kept
   first, then smaller loads, and then those earlier in the file.
 - A lesser building keeps its power while a more important one is dark if dropping it wouldn't help,
