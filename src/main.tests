@@ -149,3 +149,131 @@ test "no word that the output puts in place of a name can be a name" with scenar
     }
   })
 }
+
+fn summary_of(network: Str, arguments: Str) -> Text {
+  printed = run_command("- {arguments}", input: network)
+  expect (printed.exit_code, printed.stderr) == (0, "")
+  printed.stdout.cut_text("\n\n").0
+}
+
+test "a lesser building is moved to make room, and not an important one" with scenarios {
+  network = """
+    source North capacity 2000
+    source East capacity 800
+    source West capacity 400
+    building Labs load 300 priority 2
+    cable C1 from North to Labs rating 1000
+    switch N1 on C1 at North closed
+    switch L1 on C1 at Labs closed
+    switch Tie between East and Labs open
+    building Hospital load 400 priority 1
+    switch HE between East and Hospital closed
+    switch HW between West and Hospital open
+    building Store load 400 priority 3
+    switch SE between East and Store closed
+    switch SW between West and Store open
+    """
+  expected = """
+    DRAFT switching order to take C1 out of service
+      Steps: 5
+      Repair section: C1
+      Isolated at: N1, L1
+      Dark for a time: Labs, Store
+      Left dark: (none)
+    """
+  with_tool(() => { expect summary_of(network, "C1") == expected })
+}
+
+test "more steps are taken to spare an important building" with scenarios {
+  network = """
+    source North capacity 2000
+    source East capacity 800
+    source West capacity 400
+    building Labs load 400 priority 2
+    cable C1 from North to Labs rating 1000
+    switch N1 on C1 at North closed
+    switch L1 on C1 at Labs closed
+    switch Tie between East and Labs open
+    building Hospital load 400 priority 1
+    switch HE between East and Hospital closed
+    switch HW between West and Hospital open
+    building Store load 200 priority 3
+    switch SE between East and Store closed
+    switch SW between West and Store open
+    building Gym load 200 priority 4
+    switch GE between East and Gym closed
+    switch GW between West and Gym open
+    """
+  expected = """
+    DRAFT switching order to take C1 out of service
+      Steps: 7
+      Repair section: C1
+      Isolated at: N1, L1
+      Dark for a time: Labs, Store, Gym
+      Left dark: (none)
+    """
+  with_tool(() => { expect summary_of(network, "C1") == expected })
+}
+
+test "each hut is switched off, since going round them would interrupt a building" with scenarios {
+  network = """
+    source Old capacity 1000
+    source Spare capacity 700
+    bus Yard
+    building Hospital load 600 priority 1
+    building Labs load 100 priority 2
+    building Hut1 load 25 priority 3
+    building Hut2 load 25 priority 4
+    building Hut3 load 25 priority 5
+    building Hut4 load 25 priority 6
+    cable C1 from Old to Hospital rating 1000
+    switch O1 on C1 at Old closed
+    switch H1 on C1 at Hospital closed
+    switch Tie between Spare and Hospital open
+    switch In between Spare and Yard closed
+    switch Out between Yard and Labs closed
+    switch Bypass between Spare and Labs open
+    switch X1 between Yard and Hut1 closed
+    switch X2 between Yard and Hut2 closed
+    switch X3 between Yard and Hut3 closed
+    switch X4 between Yard and Hut4 closed
+    """
+  expected = """
+    DRAFT switching order to take C1 out of service
+      Steps: 7
+      Repair section: C1
+      Isolated at: O1, H1
+      Dark for a time: Hospital
+      Left dark: Hut1, Hut2, Hut3, Hut4
+        Hut1: there isn't the capacity
+        Hut2: there isn't the capacity
+        Hut3: there isn't the capacity
+        Hut4: there isn't the capacity
+    """
+  with_tool(() => { expect summary_of(network, "C1") == expected })
+}
+
+test "an important building is moved if a lesser one can't otherwise be fed" with scenarios {
+  network = """
+    source North capacity 2000
+    source East capacity 500
+    source West capacity 400
+    building Shed load 300 priority 4
+    cable C1 from North to Shed rating 1000
+    switch N1 on C1 at North closed
+    switch S1 on C1 at Shed closed
+    switch Tie between East and Shed open
+    building Hospital load 400 priority 1
+    switch HE between East and Hospital closed
+    switch HW between West and Hospital open
+    """
+  expected = """
+    DRAFT switching order to take C1 out of service
+      Steps: 5
+      Repair section: C1
+      Isolated at: N1, S1
+      Dark for a time: Shed, Hospital
+      Left dark: (none)
+    """
+  with_tool(() => { expect summary_of(network, "C1") == expected })
+}
