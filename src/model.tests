@@ -190,3 +190,43 @@ pub fn crowded_bus(seed: u32) -> Network {
 
   network_file.parse(text)
 }
+
+// Repairing the cable C sends Big to East, where others often have to make way by moving to West.
+pub fn crowded_source(seed: u32) -> Network {
+  var rng = random.new(seed)
+  loop {
+    var text = """
+      source Old capacity 99
+      source East capacity {rng.between(6, 12)}
+      source West capacity {rng.between(2, 8)}
+      building Big load {rng.between(2, 6)} priority {rng.between(1, 3)}
+      cable C from Old to Big rating 99
+      switch C1 on C at Big closed
+      switch C2 on C at Old closed
+      switch Tie between East and Big open
+
+      """
+    for number in 0..4 {
+      name = "B{number}"
+      earlier = "B{rng.below(max(number, 1))}"
+      feeder = if number == 0 or rng.chance(0.7) { "East" } else { earlier }
+      spare = if number == 0 or rng.chance(0.7) { "West" } else { earlier }
+      text.add("building {name} load {rng.between(1, 4)} priority {rng.between(1, 3)}\n")
+      text.add("switch X{number} between {feeder} and {name} closed\n")
+      text.add("switch T{number} between {spare} and {name} open\n")
+    }
+
+    network = network_file.parse(text)
+    if state_of(network, network.starting_positions()) is not none { return network }
+  }
+}
+
+// How many of these buildings have each of the priorities that the random networks use.
+pub fn count_by_priority(network: Network, buildings: [Size]) -> List<Int> {
+  var counts = List.filled(6, 0)
+  for id in buildings {
+    if network.parts[id].kind is :building(_, priority) { counts[priority - 1] += 1 }
+  }
+
+  counts
+}

@@ -222,6 +222,43 @@ test "no order is shorter, in hundreds of repairs that drop a building for capac
   expect compared >= 500
 }
 
+// The buildings that are interrupted on the way to a setting, and then the steps. A building only
+// keeps its power if switches that never move lead to it.
+fn modeled_cost(network: Network, closed: [Bool]) -> (List<Int>, Int) {
+  start = network.starting_positions()
+  unmoved = List.filled_by(start.size, id => start[id] and closed[id])
+  interrupted = network.parts_where(part => part.is_building()).filter(id => {
+    model.is_reached(network, start, id)
+      and model.is_reached(network, closed, id)
+      and not model.is_reached(network, unmoved, id)
+  })
+
+  steps = List.filled_by(start.size, id => start[id] != closed[id]).count(is_moved => is_moved)
+  (model.count_by_priority(network, interrupted), steps)
+}
+
+fn expect_no_better_setting(network: Network, drafted: Plan) {
+  dark = drafted.order.last_supply().dark_buildings(network)
+  buildings = network.parts_where(part => part.is_building())
+  rivals = model.safe_settings(network, drafted.section.boundary)
+    .filter(setting => buildings.filter(id => setting.state.sources[id] is none) == dark)
+  expect rivals.map(setting => modeled_cost(network, setting.closed)).min()
+    == (model.count_by_priority(network, drafted.interrupted), drafted.order.steps.size)
+}
+
+test "no order that feeds the same buildings interrupts fewer, or as few in fewer steps" (
+  seed: u32,
+) {
+  each_repair(seed, plenty, expect_no_better_setting)
+}
+
+test "no order is better, when there's a choice of buildings to move" (seed: u32) {
+  network = model.crowded_source(seed)
+  drafted = plan_for(network, "C")
+  expect_no_better_setting(network, drafted)
+  expect drafted.left_dark == modeled_left_dark(network, drafted.section)
+}
+
 // First is considered alone, and fits on Small. That's a waste of steps once Second is kept too.
 test "the buildings that are kept get the shortest order, and not the one that chose them" {
   network = network_file.parse("""
