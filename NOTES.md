@@ -1,10 +1,6 @@
 # Notes
 
 ## Open questions about the spec
-- **Are fewer steps worth an interruption?** The order with the fewest steps is taken, whoever it
-  interrupts. So an important building that the repair wouldn't have touched may be moved, to save
-  steps or to make room for a lesser one. The alternative is to count interruptions first. For now,
-  `locked` on the switches of its feed keeps a building where it is.
 - **Should the order say when it may not be the shortest?** The spec asks for a short one, so it
   doesn't. The summary could say when that search stopped at `--effort`.
 - **How short does an outage have to be?** The spec only asks for few steps. They're ordered one at a
@@ -22,6 +18,9 @@
    the truth.
 5. No building is left dark to make room for a less important one.
 6. No building loses power twice.
+7. No building is left dark to spare another an interruption.
+8. Unless the search stopped at `--effort`, no order that feeds the same buildings interrupts fewer,
+   by priority, and none that interrupts as few has fewer steps.
 
 ## Other rules
 - If the search gives up on a building, the order is still printed, with exit code 0, and names it.

@@ -56,6 +56,10 @@ If the other buildings don't all fit, they're taken from the most important down
 some setting of the switches feeds it along with those already kept. The summary says why each dark
 building is dark.
 
+Among the settings that feed those buildings, it takes the one that **interrupts the fewest** of the
+most important, then of the next priority, and so on. Only then does it take the fewest steps. An
+important building is still moved if a lesser one can't otherwise be fed.
+
 A building is moved by opening its old feed and then closing its new one, so it's **dark for at
 least one step**. Each step is the one that leaves the fewest important buildings dark. In a long
 order, an outage can still be much longer than it has to be. No building loses power twice.
@@ -118,9 +122,9 @@ The present loads, shown when no cable is named, get the same check as a stage.
   when it has effort to spare. Small random networks are compared with a model that tries every
   setting.
 - That closing one more switch at the end wouldn't safely feed a building that the search gave up on.
-- That no order which feeds the same buildings is shorter, against the same model, on networks of up
-  to 11 switches that can be operated. This search also stops at `--effort`, and silently keeps the
-  shortest order that it has found.
+- That no order which feeds the same buildings interrupts fewer, or as few in fewer steps, against
+  the same model, on networks of up to 11 switches that can be operated. This search also stops at
+  `--effort`, and silently keeps the best order that it has found.
 - That each step leaves the fewest important buildings dark, among the steps that could come next.
 - That the most important building to lose power gets it back as soon as any order of those steps
   allows. This is tried on a fixed sample, in which no building starts dark and no other of its

@@ -1,5 +1,6 @@
 // Drafts the switching order for a repair.
 import ./demand
+import ./interruption { Spared }
 import ./network { LinkId, Network, PartId }
 import ./order { Order, Stage }
 import ./reach
@@ -173,13 +174,28 @@ pub fn plan(network: Network, cable: PartId, effort: Effort) -> Plan {
 // when it started from elsewhere, so each of those is tried again from there.
 fn target_for(network: Network, problem: Problem, choice: Choice, effort: Effort) -> List<Bool> {
   var chosen = Problem { ..problem, is_wanted: choice.is_fed }, setting = choice.setting
+
+  // Interruptions don't count until the shortest order has taken in all the buildings that it can,
+  // so that none of those is left dark to spare another.
+  var counts_interruptions = false
   loop {
-    nearest = search.nearest_setting(network, chosen, setting, effort)
-    target = demand.assess(network, nearest, chosen.is_wanted).settle(network, problem.start)
+    spared = if counts_interruptions {
+      Spared(network, problem.start, chosen.is_wanted)
+    } else {
+      Spared.nobody()
+    }
+
+    setting = search.best_setting(network, chosen, setting, spared, effort)
+    target = demand.assess(network, setting, chosen.is_wanted).settle(network, problem.start)
     var kept = chosen.starting_at(target)
-    if not choice.top_up(network, edit kept, effort) { return target }
-    chosen.is_wanted = kept.is_wanted
-    setting = kept.start
+    if choice.top_up(network, edit kept, effort) {
+      chosen.is_wanted = kept.is_wanted
+      setting = kept.start
+    } else if counts_interruptions {
+      return target
+    } else {
+      counts_interruptions = true
+    }
   }
 }
 

@@ -190,38 +190,6 @@ test "the same buildings end dark as in the model, for the same reasons" (seed: 
   })
 }
 
-fn expect_no_shorter_order(network: Network, drafted: Plan) {
-  dark = drafted.order.last_supply().dark_buildings(network)
-  fed = network.parts_where(part => part.is_building()).filter(id => not dark.has(id))
-  for setting in model.safe_settings(network, drafted.section.boundary) {
-    if fed.any(id => setting.state.sources[id] is none) { continue }
-    moved = List.filled_by(
-      network.links.size,
-      id => setting.closed[id] != network.links[id].starts_closed(),
-    )
-    expect drafted.order.steps.size <= moved.count(is_moved => is_moved)
-  }
-}
-
-test "no order that feeds the same buildings is shorter" (seed: u32) {
-  each_repair(seed, plenty, expect_no_shorter_order)
-}
-
-// A run of the test above meets only a few of these.
-test "no order is shorter, in hundreds of repairs that drop a building for capacity" {
-  set_time_limit(120s)
-  var compared = 0
-  for seed in 0..3000 {
-    each_repair(u32(seed), plenty, (network, drafted) => {
-      if not drafted.left_dark.any(((_, reason)) => reason == :no_capacity) { return }
-      expect_no_shorter_order(network, drafted)
-      compared += 1
-    })
-  }
-
-  expect compared >= 500
-}
-
 // The buildings that are interrupted on the way to a setting, and then the steps. A building only
 // keeps its power if switches that never move lead to it.
 fn modeled_cost(network: Network, closed: [Bool]) -> (List<Int>, Int) {
@@ -250,6 +218,21 @@ test "no order that feeds the same buildings interrupts fewer, or as few in fewe
   seed: u32,
 ) {
   each_repair(seed, plenty, expect_no_better_setting)
+}
+
+// A run of the test above meets only a few of these.
+test "no order is better, in hundreds of repairs that drop a building for capacity" {
+  set_time_limit(120s)
+  var compared = 0
+  for seed in 0..3000 {
+    each_repair(u32(seed), plenty, (network, drafted) => {
+      if not drafted.left_dark.any(((_, reason)) => reason == :no_capacity) { return }
+      expect_no_better_setting(network, drafted)
+      compared += 1
+    })
+  }
+
+  expect compared >= 500
 }
 
 test "no order is better, when there's a choice of buildings to move" (seed: u32) {
@@ -283,7 +266,8 @@ test "the buildings that are kept get the shortest order, and not the one that c
   expect moved.sorted().join(" ") == "BigOut C1 C2 T2 T3"
 }
 
-test "a bus is bypassed if that's quicker than switching off each building on it" {
+// Hospital needs all but 1 kW of Spare, so ten huts on Yard are dropped, and Labs is kept.
+fn switches_moved_around_a_bus(labs_position: Str) -> Text {
   var text = """
     source Old capacity 99
     source Spare capacity 11
@@ -295,7 +279,7 @@ test "a bus is bypassed if that's quicker than switching off each building on it
     switch C2 on C at Hospital closed
     switch Tie between Spare and Hospital open
     switch In between Spare and Yard closed
-    switch Out between Yard and Labs closed
+    switch Out between Yard and Labs {labs_position}
     switch Bypass between Spare and Labs open
     """
   for hut in 0..10 {
@@ -306,12 +290,17 @@ test "a bus is bypassed if that's quicker than switching off each building on it
   network = network_file.parse(text)
   moved =
     plan_for(network, "C").order.steps.filter_map(step => network.links[step.link].switch?.name)
-  expect moved.sorted().join(" ") == "Bypass C1 C2 In Out Tie"
+  moved.sorted().join(" ")
 }
 
-test "no order is shorter, when many of the buildings on a bus are dropped" (seed: u32) {
+test "a bus is only bypassed to save steps if that interrupts nobody" {
+  expect switches_moved_around_a_bus("closed") == "C1 C2 Tie X0 X1 X2 X3 X4 X5 X6 X7 X8 X9"
+  expect switches_moved_around_a_bus("open") == "Bypass C1 C2 In Tie"
+}
+
+test "no order is better, when many of the buildings on a bus are dropped" (seed: u32) {
   network = model.crowded_bus(seed)
-  expect_no_shorter_order(network, plan_for(network, "C"))
+  expect_no_better_setting(network, plan_for(network, "C"))
 }
 
 test "no building loses power twice, and the section is never switched on" (seed: u32) {

@@ -8,10 +8,12 @@
 // there's none.
 import ./capacity
 import ./demand { Assessment }
+import ./interruption { Spared }
 import ./network { LinkId, Network, PartId }
 import ./routing { Routing }
 import ./safety
 import ./supply { Forest, Inlet }
+import ./tally { Tally }
 
 part proofs/search
 
@@ -81,33 +83,39 @@ type Branch {
   refused: Set<Inlet> = Set(),
 }
 
-// `least_steps` is the fewest switches that any answer which follows from it can have moved.
-data Candidate { chain: Chain, shortfall: Int, least_steps: Int }
+// What it takes to reach a setting. Compared in this order, and less is better. `steps` counts the
+// switches that differ from the start once the setting is settled.
+data Cost { interrupted: Tally, steps: Int }
 
-// `steps` counts the switches that differ from the start once the setting is settled.
-data Answer { closed: List<Bool>, steps: Int }
+Cost is Ordered
+
+// No answer that follows from it costs less than `least`.
+data Candidate { chain: Chain, shortfall: Int, least: Cost }
+
+data Answer { closed: List<Bool>, cost: Cost }
 
 type Search {
+  spared: Spared = Spared.nobody(),
   decisions: List<Decision> = [],
   // Taking from each queue in turn follows a promising lead a long way, and still tries all the
   // small changes early, including those that only pay off later.
   by_shortfall: Heap<Candidate> = Heap.of([], has_less_shortfall),
-  by_steps: Heap<Candidate> = Heap.of([], has_fewer_steps),
+  by_cost: Heap<Candidate> = Heap.of([], costs_less),
   expanded: Set<Chain> = Set(),
   tried: Int = 0,
-  answer: Answer? = none,  // the shortest so far
+  answer: Answer? = none,  // the best so far
 }
   claim every id, decision in @decisions { is_among(decision.earlier, id) }
   claim every chain in @expanded { is_among(chain, @decisions.size) }
   claim every candidate in @by_shortfall.items() { is_among(candidate.chain, @decisions.size) }
-  claim every candidate in @by_steps.items() { is_among(candidate.chain, @decisions.size) }
+  claim every candidate in @by_cost.items() { is_among(candidate.chain, @decisions.size) }
 
 fn has_less_shortfall(a: Candidate, b: Candidate) -> Bool {
-  (a.shortfall, a.least_steps) < (b.shortfall, b.least_steps)
+  (a.shortfall, a.least) < (b.shortfall, b.least)
 }
 
-fn has_fewer_steps(a: Candidate, b: Candidate) -> Bool {
-  (a.least_steps, a.shortfall) < (b.least_steps, b.shortfall)
+fn costs_less(a: Candidate, b: Candidate) -> Bool {
+  (a.least, a.shortfall) < (b.least, b.shortfall)
 }
 
 pub fn any_setting(network: Network, problem: Problem, effort: Effort) -> Outcome {
@@ -134,27 +142,27 @@ pub fn any_setting(network: Network, problem: Problem, effort: Effort) -> Outcom
   }
 }
 
-// Returns `known`, which meets the demand, or another such setting that takes fewer steps to reach.
-pub fn nearest_setting(
+// Returns `known`, which meets the demand, or another such setting that interrupts fewer of the
+// spared buildings, or as few in fewer steps.
+pub fn best_setting(
   network: Network,
   problem: Problem,
   known: [Bool],
+  take spared: Spared,
   effort: Effort,
 ) -> List<Bool> {
-  var search = Search {}
+  var search = Search { spared }
   search.offer(network, problem, known, demand.assess(network, known, problem.is_wanted))
   search.consider(network, problem, none)
   while search.tried < effort and search.next_candidate() is some(candidate) {
-    if search.would_improve(candidate.least_steps) {
-      search.expand(network, problem, candidate.chain)
-    }
+    if search.would_improve(candidate.least) { search.expand(network, problem, candidate.chain) }
   }
 
   search.answer?.closed else panic("the known setting was an answer")
 }
 
-fn Search.would_improve(self, steps: Int) -> Bool {
-  if @answer is some(best) { steps < best.steps } else { true }
+fn Search.would_improve(self, cost: Cost) -> Bool {
+  if @answer is some(best) { cost < best.cost } else { true }
 }
 
 fn Search.offer(edit self, network: Network, problem: Problem, closed: [Bool], met: Assessment) {
@@ -165,7 +173,8 @@ fn Search.offer(edit self, network: Network, problem: Problem, closed: [Bool], m
     if is_closed != problem.start[link] { steps += 1 }
   }
 
-  if @would_improve(steps) { @answer = Answer { closed, steps } }
+  cost = Cost { interrupted: @spared.interrupted_by(closed), steps }
+  if @would_improve(cost) { @answer = Answer { closed, cost } }
 }
 
 fn Search.next_candidate(edit self) -> Candidate? {
@@ -188,7 +197,7 @@ fn Search.next_candidate(edit self) -> Candidate? {
     candidate = try if @expanded.size % 2 == 0 {
       @by_shortfall.pop(has_less_shortfall)
     } else {
-      @by_steps.pop(has_fewer_steps)
+      @by_cost.pop(costs_less)
     }
 
     if not @expanded.has(candidate.chain) {
@@ -216,7 +225,9 @@ fn Search.consider(edit self, network: Network, problem: Problem, chain: Chain) 
     closed[link] = is_closed
   }
 
-  if not @would_improve(moved) { return }
+  // What a chain has opened stays open, so its interruptions can only grow.
+  interrupted = @spared.interrupted_by(closed)
+  if not @would_improve(Cost { interrupted, steps: moved }) { return }
 
   @tried += 1
   assessment = demand.assess(network, closed, problem.is_wanted)
@@ -225,17 +236,17 @@ fn Search.consider(edit self, network: Network, problem: Problem, chain: Chain) 
 
     // Going round a bus takes three steps, which can be fewer than switching off each unwanted
     // building on it. That's rare, so it's the least promising of leads.
-    Candidate { chain, shortfall: Int.max_value(), least_steps: moved + 3 }
+    Candidate { chain, shortfall: Int.max_value(), least: Cost { interrupted, steps: moved + 3 } }
   } else {
     // Each dark tree needs a switch closed, and an overload needs one opened and another closed.
-    least_steps = moved
+    steps = moved
       + assessment.dark_roots.size
       + if assessment.overloaded.is_empty() { 0 } else { 2 }
-    Candidate { chain, shortfall: assessment.shortfall, least_steps }
+    Candidate { chain, shortfall: assessment.shortfall, least: Cost { interrupted, steps } }
   }
 
   @by_shortfall.push(candidate, has_less_shortfall)
-  @by_steps.push(candidate, has_fewer_steps)
+  @by_cost.push(candidate, costs_less)
 }
 
 // Considers every move that could relieve one starved part, or else could shorten an answer.

@@ -64,8 +64,9 @@ test "a long way round is traded for a short one" {
   network = network_file.parse(chain + "\nswitch A3 between A and S3 open")
   problem = problem_for(network, flags_for(network, ["A", "B", "C"]))
   long_way = after_operating(network, ["A1", "B1", "B2", "C2", "C3"])
-  expect nearest_setting(network, problem, long_way, 100) == after_operating(network, ["A3"])
-  expect nearest_setting(network, problem, long_way, 1) == long_way
+  expect best_setting(network, problem, long_way, Spared.nobody(), 100)
+    == after_operating(network, ["A3"])
+  expect best_setting(network, problem, long_way, Spared.nobody(), 1) == long_way
 }
 
 // A building on the way can only be dropped by going round it, within the overloaded part itself.

@@ -5,11 +5,12 @@
 import ./network { LinkId, Network, PartId }
 import ./order { Step }
 import ./supply { Supply }
+import ./tally { Scale, Tally }
 
 // How many more are dark after a step, which is negative if it restores some. Compared in this
 // order, and less is better. Counting dead parts opens the far end of a cable before the near one,
 // since the buildings beyond can then be picked up a step sooner.
-type Harm { dark_by_priority: List<Int>, dead_parts: Int }
+type Harm { dark_by_priority: Tally, dead_parts: Int }
 
 Harm is Ordered
 
@@ -17,16 +18,16 @@ Harm is Ordered
 // harm. Both the network as it stands and the target have to be safe.
 pub fn steps_to(network: Network, target: [Bool]) -> List<Step> {
   var closed = network.starting_positions(), steps = List<Step>()
-  priorities = priorities_in(network)
+  scale = Scale(network)
   loop {
     now = supply.of(network, closed) catch _ { panic("only safe steps are taken") }
     var options = List<(Harm, LinkId)>()
     for link, is_closed in closed {
       if is_closed == target[link] { continue }
       if is_closed {
-        options.push((harm(network, fed_through(network, now, link), 1, priorities), link))
+        options.push((harm(network, fed_through(network, now, link), 1, scale), link))
       } else if restored_by(network, closed, now, link, target) is some(restored) {
-        options.push((harm(network, restored, -1, priorities), link))
+        options.push((harm(network, restored, -1, scale), link))
       }
     }
 
@@ -93,18 +94,11 @@ fn is_fed_for_good(supply: Supply, part: PartId, target: [Bool]) -> Bool {
   true
 }
 
-// Each priority that a building has, from the most important.
-fn priorities_in(network: Network) -> List<Int> {
-  Set.of(network.parts.filter_map(part => part.priority())).keys().sorted()
-}
-
 // `change` is 1 if the parts lose power, and -1 if they get it back.
-fn harm(network: Network, parts: [PartId], change: Int, priorities: [Int]) -> Harm {
-  var dark_by_priority = List.filled(priorities.size, 0)
+fn harm(network: Network, parts: [PartId], change: Int, scale: Scale) -> Harm {
+  var dark_by_priority = scale.zero()
   for part in parts {
-    if network.parts[part].priority() is some(priority) {
-      dark_by_priority[priorities.partition_point(other => other < priority)] += change
-    }
+    if scale.rank(network, part) is some(rank) { dark_by_priority[rank] += change }
   }
 
   Harm { dark_by_priority, dead_parts: change * parts.size }

@@ -31,7 +31,7 @@ spec fn Search.describes(self, chain: Chain, routing: Routing) -> Bool {
 spec fn Search.is_waiting(self, chain: Chain) -> Bool {
   not @expanded.has(chain)
     and (any candidate in @by_shortfall.items() { candidate.chain == chain })
-    and any candidate in @by_steps.items() { candidate.chain == chain }
+    and any candidate in @by_cost.items() { candidate.chain == chain }
 }
 
 spec fn Search.leads_to(self, routing: Routing) -> Bool {

@@ -1,0 +1,22 @@
+// Counts buildings by priority, so that one important building outweighs any number of lesser ones.
+import ./network { Network, PartId }
+
+// A count for each priority that a building has, from the most important. Less is better.
+pub type Tally = List<Int>
+
+// A position in a tally.
+pub type Rank = Size
+
+pub type Scale { priorities: List<Int> }
+
+pub fn Scale.new(network: Network) -> Scale {
+  Scale { priorities: Set.of(network.parts.filter_map(part => part.priority())).keys().sorted() }
+}
+
+// Returns none unless the part is a building.
+pub fn Scale.rank(self, network: Network, part: PartId) -> Rank? {
+  priority = try network.parts[part].priority()
+  @priorities.partition_point(other => other < priority)
+}
+
+pub fn Scale.zero(self) -> Tally { List.filled(@priorities.size, 0) }
