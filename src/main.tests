@@ -150,10 +150,13 @@ test "no word that the output puts in place of a name can be a name" with scenar
   })
 }
 
-fn summary_of(network: Str, arguments: Str) -> Text {
+// The summary of a repair's order, and each step with its dark list.
+fn outline_of(network: Str, arguments: Str) -> Text {
   printed = run_command("- {arguments}", input: network)
   expect (printed.exit_code, printed.stderr) == (0, "")
-  printed.stdout.cut_text("\n\n").0
+  (summary, some(rest)) = printed.stdout.cut_text("\n\n") else panic("an order has several blocks")
+  steps = rest.lines().filter(line => line.starts_with("Step ") or line.starts_with("  Dark: "))
+  "{summary}\n{steps.join("\n")}"
 }
 
 test "a lesser building is moved to make room, and not an important one" with scenarios {
@@ -180,8 +183,18 @@ test "a lesser building is moved to make room, and not an important one" with sc
       Isolated at: N1, L1
       Dark for a time: Labs, Store
       Left dark: (none)
+    Step 1: OPEN SE (between East and Store)
+      Dark: Store
+    Step 2: CLOSE SW (between West and Store)
+      Dark: (none)
+    Step 3: OPEN L1 (on C1 at Labs)
+      Dark: Labs
+    Step 4: CLOSE Tie (between East and Labs)
+      Dark: (none)
+    Step 5: OPEN N1 (on C1 at North)
+      Dark: (none)
     """
-  with_tool(() => { expect summary_of(network, "C1") == expected })
+  with_tool(() => { expect outline_of(network, "C1") == expected })
 }
 
 test "more steps are taken to spare an important building" with scenarios {
@@ -211,8 +224,22 @@ test "more steps are taken to spare an important building" with scenarios {
       Isolated at: N1, L1
       Dark for a time: Labs, Store, Gym
       Left dark: (none)
+    Step 1: OPEN GE (between East and Gym)
+      Dark: Gym
+    Step 2: CLOSE GW (between West and Gym)
+      Dark: (none)
+    Step 3: OPEN SE (between East and Store)
+      Dark: Store
+    Step 4: CLOSE SW (between West and Store)
+      Dark: (none)
+    Step 5: OPEN L1 (on C1 at Labs)
+      Dark: Labs
+    Step 6: CLOSE Tie (between East and Labs)
+      Dark: (none)
+    Step 7: OPEN N1 (on C1 at North)
+      Dark: (none)
     """
-  with_tool(() => { expect summary_of(network, "C1") == expected })
+  with_tool(() => { expect outline_of(network, "C1") == expected })
 }
 
 test "each hut is switched off, since going round them would interrupt a building" with scenarios {
@@ -249,8 +276,22 @@ test "each hut is switched off, since going round them would interrupt a buildin
         Hut2: there isn't the capacity
         Hut3: there isn't the capacity
         Hut4: there isn't the capacity
+    Step 1: OPEN X4 (between Yard and Hut4)
+      Dark: Hut4
+    Step 2: OPEN X3 (between Yard and Hut3)
+      Dark: Hut3, Hut4
+    Step 3: OPEN X2 (between Yard and Hut2)
+      Dark: Hut2, Hut3, Hut4
+    Step 4: OPEN X1 (between Yard and Hut1)
+      Dark: Hut1, Hut2, Hut3, Hut4
+    Step 5: OPEN H1 (on C1 at Hospital)
+      Dark: Hospital, Hut1, Hut2, Hut3, Hut4
+    Step 6: CLOSE Tie (between Spare and Hospital)
+      Dark: Hut1, Hut2, Hut3, Hut4
+    Step 7: OPEN O1 (on C1 at Old)
+      Dark: Hut1, Hut2, Hut3, Hut4
     """
-  with_tool(() => { expect summary_of(network, "C1") == expected })
+  with_tool(() => { expect outline_of(network, "C1") == expected })
 }
 
 test "an important building is moved if a lesser one can't otherwise be fed" with scenarios {
@@ -274,6 +315,94 @@ test "an important building is moved if a lesser one can't otherwise be fed" wit
       Isolated at: N1, S1
       Dark for a time: Shed, Hospital
       Left dark: (none)
+    Step 1: OPEN HE (between East and Hospital)
+      Dark: Hospital
+    Step 2: CLOSE HW (between West and Hospital)
+      Dark: (none)
+    Step 3: OPEN S1 (on C1 at Shed)
+      Dark: Shed
+    Step 4: CLOSE Tie (between East and Shed)
+      Dark: (none)
+    Step 5: OPEN N1 (on C1 at North)
+      Dark: (none)
     """
-  with_tool(() => { expect summary_of(network, "C1") == expected })
+  with_tool(() => { expect outline_of(network, "C1") == expected })
+}
+
+test "room is made for a building before it's cut off" with scenarios {
+  network = """
+    source North capacity 2000
+    source East capacity 1000
+    source West capacity 1000
+    building Hospital load 600 priority 1
+    building Clinic load 200 priority 1
+    building Data load 300 priority 1
+    building Dorms load 400 priority 2
+    cable C1 from North to Hospital rating 1000
+    switch N1 on C1 at North closed
+    switch H1 on C1 at Hospital closed
+    switch Tie between East and Hospital open
+    switch DE between East and Dorms closed
+    switch Link between Dorms and Clinic closed
+    switch On between Clinic and Data closed
+    switch Spare between West and Data open
+    """
+  expected = """
+    DRAFT switching order to take C1 out of service
+      Steps: 5
+      Repair section: C1
+      Isolated at: N1, H1
+      Dark for a time: Hospital, Clinic, Data
+      Left dark: (none)
+    Step 1: OPEN Link (between Dorms and Clinic)
+      Dark: Clinic, Data
+    Step 2: CLOSE Spare (between West and Data)
+      Dark: (none)
+    Step 3: OPEN H1 (on C1 at Hospital)
+      Dark: Hospital
+    Step 4: CLOSE Tie (between East and Hospital)
+      Dark: (none)
+    Step 5: OPEN N1 (on C1 at North)
+      Dark: (none)
+    """
+  with_tool(() => { expect outline_of(network, "C1") == expected })
+}
+
+test "the buildings that start dark count toward the outage" with scenarios {
+  network = """
+    source North capacity 2000
+    source East capacity 1000
+    building Hospital load 600 priority 1
+    building Labs load 200 priority 2
+    building Annex load 100 priority 3
+    bus Yard
+    cable C1 from North to Hospital rating 1000
+    switch N1 on C1 at North closed
+    switch H1 on C1 at Hospital closed
+    switch Tie between East and Hospital open
+    switch Y1 between East and Yard open
+    switch Y2 between Yard and Labs open
+    switch A1 between East and Annex open
+    """
+  expected = """
+    DRAFT switching order to take C1 out of service
+      Steps: 6
+      Repair section: C1
+      Isolated at: N1, H1
+      Dark for a time: Hospital
+      Left dark: (none)
+    Step 1: CLOSE Y1 (between East and Yard)
+      Dark: Labs, Annex
+    Step 2: CLOSE Y2 (between Yard and Labs)
+      Dark: Annex
+    Step 3: CLOSE A1 (between East and Annex)
+      Dark: (none)
+    Step 4: OPEN H1 (on C1 at Hospital)
+      Dark: Hospital
+    Step 5: CLOSE Tie (between East and Hospital)
+      Dark: (none)
+    Step 6: OPEN N1 (on C1 at North)
+      Dark: (none)
+    """
+  with_tool(() => { expect outline_of(network, "C1") == expected })
 }
