@@ -1,3 +1,4 @@
+import random
 import ./model { State }
 import ./network { Part }
 import ./planner
@@ -111,4 +112,68 @@ test "the most important building that's interrupted is dark for as few steps as
   }
 
   expect compared >= 200
+}
+
+// The dark buildings after each step, added up, and the settings that the steps lead to.
+data Modeled { total: List<Int>, settings: List<List<Bool>> }
+
+// Tries every sequence of the steps that are left. Among those with the least total, the next step
+// leaves the fewest buildings dark, then the fewest parts dead, and then is the first in the file.
+fn modeled_best(
+  network: Network,
+  closed: [Bool],
+  target: [Bool],
+  edit known: Map<List<Bool>, Modeled>,
+) -> Modeled {
+  if closed == target {
+    return Modeled { total: model.count_by_priority(network, []), settings: [] }
+  }
+
+  if known.get(closed) is some(best) { return best }
+
+  var choices = List<(List<Int>, List<Int>, Int, Int, List<List<Bool>>)>()
+  for position, next in next_settings(network, closed, target) {
+    sources = state_at(network, next).sources
+    dead = List<PartId>.filled_by(sources.size, part => part).filter(part => sources[part] is none)
+    dark = model.count_by_priority(network, dead)
+    rest = modeled_best(network, next, target, edit known)
+    total = List.filled_by(dark.size, rank => dark[rank] + rest.total[rank])
+    choices.push((total, dark, dead.size, position, [next] + rest.settings))
+  }
+
+  (total, _, _, _, settings) = choices.min() else panic("some step can always be taken")
+  known[copy closed] = Modeled { total, settings }
+  Modeled { total, settings }
+}
+
+fn settings_after(network: Network, steps: [Step]) -> List<List<Bool>> {
+  var closed = network.starting_positions(), settings = List<List<Bool>>()
+  for step in steps {
+    closed[step.link] = step.closes
+    settings.push(closed)
+  }
+
+  settings
+}
+
+fn expect_best_sequence(network: Network, target: [Bool], steps: [Step]) {
+  var known = Map<List<Bool>, Modeled>()
+  expect settings_after(network, steps)
+    == modeled_best(network, network.starting_positions(), target, edit known).settings
+}
+
+test "no sequence of a repair's steps leaves fewer dark, and ties go by the next step" (seed: u32) {
+  each_sequence(seed, expect_best_sequence)
+}
+
+// Such a target takes more steps than a repair would, and they get in each other's way.
+fn random_target(network: Network, seed: u32) -> List<Bool> {
+  var rng = random.new(seed)
+  rng.choice(model.safe_settings(network, []))?.closed else panic("the start is safe")
+}
+
+test "the same holds on the way to any safe setting" (seed: u32, is_crowded: Bool) {
+  network = if is_crowded { model.crowded_source(seed) } else { model.small_network(seed) }
+  target = random_target(network, seed)
+  expect_best_sequence(network, target, steps_to(network, target))
 }
