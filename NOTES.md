@@ -3,11 +3,6 @@
 ## Open questions about the spec
 - **Should the order say when it may not be the shortest?** The spec asks for a short one, so it
   doesn't. The summary could say when that search stopped at `--effort`.
-- **How short does an outage have to be?** The spec only asks for few steps. They're ordered one at a
-  time, so an outage can be longer than it has to be. That's mostly when a building starts dark, or
-  when several have to be moved. In one order of 41 steps, a building of priority 1 is dark for 15,
-  where the same steps could keep every such building's outage to 1. The alternative is to search
-  over whole orders, which needs a rule for weighing one outage against another.
 
 ## Rules that must always hold
 1. No step forms a loop or joins two sources.
@@ -21,6 +16,8 @@
 7. No building is left dark to spare another an interruption.
 8. Unless the search stopped at `--effort`, no order that feeds the same buildings interrupts fewer,
    by priority, and none that interrupts as few has fewer steps.
+9. Unless the search stopped at `--effort`, no allowed sequence of the same steps has a smaller total
+   of dark buildings, by priority.
 
 ## Other rules
 - If the search gives up on a building, the order is still printed, with exit code 0, and names it.
@@ -36,6 +33,9 @@
   first, then smaller loads, and then those earlier in the file.
 - A lesser building keeps its power while a more important one is dark if dropping it wouldn't help,
   or if it can't be switched off without a building that was kept.
+- Where sequences tie, the next step is the one that leaves the fewest buildings dark, by priority,
+  and then the fewest parts of the network dead. After that, the switches on cables go in the order
+  of their cables in the file, and before any others.
 - A closed loop is refused even if it's dead. A load that equals its limit is allowed.
 - The repair section goes on through a switch that's locked closed.
 - "Isolated at" includes switches that were already open or are locked open, and any that have both

@@ -61,8 +61,10 @@ most important, then of the next priority, and so on. Only then does it take the
 important building is still moved if a lesser one can't otherwise be fed.
 
 A building is moved by opening its old feed and then closing its new one, so it's **dark for at
-least one step**. Each step is the one that leaves the fewest important buildings dark. In a long
-order, an outage can still be much longer than it has to be. No building loses power twice.
+least one step**. The buildings of each priority that are dark after each step are added up, including
+those that start or end dark. The steps go in the sequence with the **least total** at the most
+important priority, then at the next, and so on. Each switch moves once, and no building loses power
+twice.
 
 On a heavily loaded network with many spare links, even one of a dozen buildings, a search may **give
 up** on a building. The order is just as safe, but there might have been a way to feed that
@@ -125,7 +127,5 @@ The present loads, shown when no cable is named, get the same check as a stage.
 - That no order which feeds the same buildings interrupts fewer, or as few in fewer steps, against
   the same model, on networks of up to 11 switches that can be operated. This search also stops at
   `--effort`, and silently keeps the best order that it has found.
-- That each step leaves the fewest important buildings dark, among the steps that could come next.
-- That the most important building to lose power gets it back as soon as any order of those steps
-  allows. This is tried on a fixed sample, in which no building starts dark and no other of its
-  priority loses power. It isn't promised, and has rare exceptions even then.
+- That no allowed sequence of the same steps has a smaller total of dark buildings, and that ties go
+  as NOTES.md says, against a model that tries every sequence.

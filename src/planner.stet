@@ -136,7 +136,7 @@ pub fn plan(network: Network, cable: PartId, effort: Effort) -> Plan {
   _ = order.starting_stage(network)
   problem = problem_for(network, repair)
   choice = shedding.choose(network, problem, effort)
-  steps = sequence.steps_to(network, target_for(network, problem, choice, effort))
+  steps = sequence.steps_to(network, target_for(network, problem, choice, effort), effort)
   rehearsed = order.rehearse(network, steps, repair) catch fault {
     panic("the planned steps failed their rehearsal: {fault}")
   }

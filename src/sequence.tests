@@ -49,12 +49,12 @@ fn dark_counts(network: Network, closed: [Bool]) -> List<Int> {
   counts
 }
 
-test "no other step could have come next and left less important buildings dark instead" (
+test "in the draft, no other step could have come next and left less important buildings dark" (
   seed: u32,
 ) {
-  each_sequence(seed, (network, target, steps) => {
+  each_sequence(seed, (network, target, _) => {
     var closed = network.starting_positions()
-    for step in steps {
+    for step in one_at_a_time(network, target) {
       choices = next_settings(network, closed, target)
       closed[step.link] = step.closes
       expect choices.has(closed)
@@ -83,8 +83,6 @@ fn shortest_outage(
   steps
 }
 
-// The seeds are fixed because this isn't promised. Choosing a step at a time misses the shortest
-// outage in a few such repairs out of 100,000.
 test "the most important building that's interrupted is dark for as few steps as it can be" {
   var compared = 0
   for seed in 0..1000 {
@@ -118,7 +116,7 @@ test "the most important building that's interrupted is dark for as few steps as
 data Modeled { total: List<Int>, settings: List<List<Bool>> }
 
 // Tries every sequence of the steps that are left. Among those with the least total, the next step
-// leaves the fewest buildings dark, then the fewest parts dead, and then is the first in the file.
+// leaves the fewest buildings dark, then the fewest parts dead, and then has the first link.
 fn modeled_best(
   network: Network,
   closed: [Bool],
@@ -175,5 +173,5 @@ fn random_target(network: Network, seed: u32) -> List<Bool> {
 test "the same holds on the way to any safe setting" (seed: u32, is_crowded: Bool) {
   network = if is_crowded { model.crowded_source(seed) } else { model.small_network(seed) }
   target = random_target(network, seed)
-  expect_best_sequence(network, target, steps_to(network, target))
+  expect_best_sequence(network, target, steps_to(network, target, 20_000))
 }

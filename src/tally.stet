@@ -20,3 +20,5 @@ pub fn Scale.rank(self, network: Network, part: PartId) -> Rank? {
 }
 
 pub fn Scale.zero(self) -> Tally { List.filled(@priorities.size, 0) }
+
+pub fn sum(a: Tally, b: Tally) -> Tally { List.filled_by(a.size, rank => a[rank] + b[rank]) }
