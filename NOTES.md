@@ -33,6 +33,8 @@
   first, then smaller loads, and then those earlier in the file.
 - A lesser building keeps its power while a more important one is dark if dropping it wouldn't help,
   or if it can't be switched off without a building that was kept.
+- At the default effort, an order of up to 12 steps always gets its best sequence. If that search
+  stops, the sequence is never worse than taking the least harmful step each time.
 - Where sequences tie, the next step is the one that leaves the fewest buildings dark, by priority,
   and then the fewest parts of the network dead. After that, the switches on cables go in the order
   of their cables in the file, and before any others.

@@ -16,7 +16,8 @@ pub fn steps_to(network: Network, target: [Bool], effort: Effort) -> List<Step> 
   moves = Moves(network, target)
   draft: List<MoveId> = one_at_a_time(network, target)
     .map(step => moves.steps.find(step) else panic("the draft moves the same switches"))
-  (best_sequence(moves, draft, effort) else draft).map(move => moves.steps[move])
+  sequence = best_sequence(moves, draft, effort) else improved(moves, draft, effort)
+  sequence.map(move => moves.steps[move])
 }
 
 // The dark buildings after each step, added up. Returns none if a step isn't allowed.
@@ -88,6 +89,35 @@ fn next_moves(
   }
 
   allowed.sorted_by(((_, outlook)) => (outlook.dark, outlook.dead_parts))
+}
+
+// Swaps two runs of steps that are next to each other whenever that lowers the total, starting with
+// the shortest runs. Each swap that's tried counts toward the effort.
+fn improved(moves: Moves, take sequence: List<MoveId>, effort: Effort) -> List<MoveId> {
+  var tried = 0, span = 2
+  while span <= sequence.size {
+    var is_done = List.filled(sequence.size, false), has_swapped = false
+    for start in 0..=sequence.size - span {
+      edit both = sequence[start..start + span]
+      var total = total_dark(moves, is_done, both) else panic("the sequence's steps are allowed")
+      for middle in 1..span {
+        if tried >= effort { return sequence }
+        tried += 1
+        swapped = both[middle..] + both[..middle]
+        if total_dark(moves, is_done, swapped) is some(less) and less < total {
+          for index, move in swapped { both[index] = move }
+          total = less
+          has_swapped = true
+        }
+      }
+
+      is_done[both[0]] = true
+    }
+
+    span = if has_swapped { 2 } else { span + 1 }
+  }
+
+  sequence
 }
 
 // How many more are dark after a step, which is negative if it restores some. Compared in this

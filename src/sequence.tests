@@ -1,6 +1,7 @@
 import random
 import ./model { State }
 import ./network { Part }
+import ./network_file
 import ./planner
 
 // Calls `check` with the target and the steps for each repair of a random network.
@@ -174,4 +175,65 @@ test "the same holds on the way to any safe setting" (seed: u32, is_crowded: Boo
   network = if is_crowded { model.crowded_source(seed) } else { model.small_network(seed) }
   target = random_target(network, seed)
   expect_best_sequence(network, target, steps_to(network, target, 20_000))
+}
+
+// The dark buildings after each step, added up. Each step has to be allowed.
+fn modeled_total(network: Network, target: [Bool], steps: [Step]) -> List<Int> {
+  var closed = network.starting_positions(), dead = List<PartId>()
+  for next in settings_after(network, steps) {
+    expect next_settings(network, closed, target).has(next)
+    closed = copy next
+    for part, source in state_at(network, closed).sources {
+      if source is none { dead.push(part) }
+    }
+  }
+
+  expect closed == target
+  model.count_by_priority(network, dead)
+}
+
+test "however little the search tries, its sequence is the draft or a better one" (
+  seed: u32,
+  is_crowded: Bool,
+) {
+  network = if is_crowded { model.crowded_source(seed) } else { model.small_network(seed) }
+  target = random_target(network, seed)
+  draft = one_at_a_time(network, target)
+  steps = steps_to(network, target, each(1, 5, 25))
+  expect steps == draft
+    or modeled_total(network, target, steps) < modeled_total(network, target, draft)
+}
+
+// Each hospital can only move to its own East once a clinic and a store have left that for West.
+fn crowded_hospitals(count: Int) -> Network {
+  var text = "source Old capacity 999\nbus Yard\ncable C from Old to Yard rating 999\n"
+  text.add("switch Main on C at Old closed\n")
+  for n in 0..count {
+    text.add("""
+      source East{n} capacity 6
+      source West{n} capacity 5
+      building Hospital{n} load 6 priority 1
+      building Clinic{n} load 2 priority 1
+      building Store{n} load 3 priority 3
+      switch H{n} between Yard and Hospital{n} closed
+      switch Tie{n} between East{n} and Hospital{n} open
+      switch In{n} between East{n} and Clinic{n} closed
+      switch On{n} between Clinic{n} and Store{n} closed locked
+      switch Spare{n} between West{n} and Store{n} open
+
+      """)
+  }
+
+  network_file.parse(text)
+}
+
+test "in an order of 81 steps, each building is still dark for just one" {
+  network = crowded_hospitals(20)
+  target = network.links.map(link => link.starts_closed() != link.is_operable())
+  var dark = 0
+  for closed in settings_after(network, steps_to(network, target, 20_000)) {
+    dark += supply.of(network, closed).dark_buildings(network).size
+  }
+
+  expect dark == 3 * 20
 }
