@@ -1,8 +1,7 @@
 # Notes
 
 ## Open questions about the spec
-- **Should the order say when it may not be the shortest?** The spec asks for a short one, so it
-  doesn't. The summary could say when that search stopped at `--effort`.
+None.
 
 ## Rules that must always hold
 1. No step forms a loop or joins two sources.
@@ -14,10 +13,10 @@
 5. No building is left dark to make room for a less important one.
 6. No building loses power twice.
 7. No building is left dark to spare another an interruption.
-8. Unless the search stopped at `--effort`, no order that feeds the same buildings interrupts fewer,
-   by priority, and none that interrupts as few has fewer steps.
-9. Unless the search stopped at `--effort`, no allowed sequence of the same steps has a smaller total
-   of dark buildings, by priority.
+8. Unless the summary says that a better order may exist, no order that feeds the same buildings
+   interrupts fewer, by priority, and none that interrupts as few has fewer steps.
+9. Unless it says so, no allowed sequence of the same steps has a smaller total of dark buildings, by
+   priority.
 
 ## Other rules
 - If the search gives up on a building, the order is still printed, with exit code 0, and names it.

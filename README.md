@@ -71,6 +71,12 @@ up** on a building. The order is just as safe, but there might have been a way t
 building, perhaps by dropping a lesser one. The summary says so, and `--effort` raises the limit
 from 20,000 settings for each search.
 
+The searches for the best setting and the best sequence stop at `--effort` too. If either does before
+it's settled, the best order that was found is printed, with exit code 0, and the summary ends with
+this line. Giving up on a building doesn't by itself print it.
+
+    A better order may exist (try a higher --effort)
+
 On generated campuses of 250 buildings, most orders take under 3 seconds, and the tightest about 6.
 A tight one of 1,000 buildings took 45 seconds, and a simpler one of 10,000 took half a minute.
 
@@ -125,7 +131,7 @@ The present loads, shown when no cable is named, get the same check as a stage.
   setting.
 - That closing one more switch at the end wouldn't safely feed a building that the search gave up on.
 - That no order which feeds the same buildings interrupts fewer, or as few in fewer steps, against
-  the same model, on networks of up to 11 switches that can be operated. This search also stops at
-  `--effort`, and silently keeps the best order that it has found.
+  the same model, on networks of up to 11 switches that can be operated.
 - That no allowed sequence of the same steps has a smaller total of dark buildings, and that ties go
   as NOTES.md says, against a model that tries every sequence.
+- That those two hold at any effort, unless the summary says that a better order may exist.

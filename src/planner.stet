@@ -6,7 +6,7 @@ import ./order { Order, Stage }
 import ./reach
 import ./routing { Route, Routing }
 import ./safety
-import ./search { Effort, Problem }
+import ./search { Best, Effort, Problem }
 import ./section { Section }
 import ./sequence
 import ./shedding { Choice, Reason }
@@ -19,6 +19,7 @@ pub data Plan {
   order: Order,
   interrupted: List<PartId>,          // the buildings that lose power, and get it back
   left_dark: List<(PartId, Reason)>,  // the buildings that are dark at the end
+  stopped_early: Bool,                // whether the setting or the sequence might be bettered
 }
 
 // All that the summary says is true of the stages that were checked.
@@ -136,7 +137,9 @@ pub fn plan(network: Network, cable: PartId, effort: Effort) -> Plan {
   _ = order.starting_stage(network)
   problem = problem_for(network, repair)
   choice = shedding.choose(network, problem, effort)
-  steps = sequence.steps_to(network, target_for(network, problem, choice, effort), effort)
+  target = target_for(network, problem, choice, effort)
+  sequenced = sequence.steps_to(network, target.found, effort)
+  steps = sequenced.found
   rehearsed = order.rehearse(network, steps, repair) catch fault {
     panic("the planned steps failed their rehearsal: {fault}")
   }
@@ -167,12 +170,18 @@ pub fn plan(network: Network, cable: PartId, effort: Effort) -> Plan {
     order: rehearsed,
     interrupted: interrupted_buildings(network, rehearsed),
     left_dark: left_dark_buildings(network, repair, rehearsed, problem, choice),
+    stopped_early: target.stopped_early or sequenced.stopped_early,
   }
 }
 
 // The setting that the order ends at. It can have room for a building that the search gave up on
 // when it started from elsewhere, so each of those is tried again from there.
-fn target_for(network: Network, problem: Problem, choice: Choice, effort: Effort) -> List<Bool> {
+fn target_for(
+  network: Network,
+  problem: Problem,
+  choice: Choice,
+  effort: Effort,
+) -> Best<List<Bool>> {
   var chosen = Problem { ..problem, is_wanted: choice.is_fed }, setting = choice.setting
 
   // Interruptions don't count until the shortest order has taken in all the buildings that it can,
@@ -185,14 +194,15 @@ fn target_for(network: Network, problem: Problem, choice: Choice, effort: Effort
       Spared.nobody()
     }
 
-    setting = search.best_setting(network, chosen, setting, spared, effort)
+    best = search.best_setting(network, chosen, setting, spared, effort)
+    setting = best.found
     target = demand.assess(network, setting, chosen.is_wanted).settle(network, problem.start)
     var kept = chosen.starting_at(target)
     if choice.top_up(network, edit kept, effort) {
       chosen.is_wanted = kept.is_wanted
       setting = kept.start
     } else if counts_interruptions {
-      return target
+      return Best { ..best, found: target }
     } else {
       counts_interruptions = true
     }

@@ -206,6 +206,7 @@ fn modeled_cost(network: Network, closed: [Bool]) -> (List<Int>, Int) {
 }
 
 fn expect_no_better_setting(network: Network, drafted: Plan) {
+  expect not drafted.stopped_early
   dark = drafted.order.last_supply().dark_buildings(network)
   buildings = network.parts_where(part => part.is_building())
   rivals = model.safe_settings(network, drafted.section.boundary)
@@ -240,6 +241,18 @@ test "no order is better, when there's a choice of buildings to move" (seed: u32
   drafted = plan_for(network, "C")
   expect_no_better_setting(network, drafted)
   expect drafted.left_dark == modeled_left_dark(network, drafted.section)
+}
+
+test "however little the search tries, no order is better unless the plan says that it stopped" (
+  seed: u32,
+) {
+  effort = each(1, 3, 10, 30)
+  for network in [model.small_network(seed), model.crowded_source(seed), model.crowded_bus(seed)] {
+    for cable in network.parts_where(part => part.is_cable()) {
+      drafted = plan(network, cable, effort) catch section.TiedToSource(_) { continue }
+      if not drafted.stopped_early { expect_no_better_setting(network, drafted) }
+    }
+  }
 }
 
 // First is considered alone, and fits on Small. That's a waste of steps once Second is kept too.

@@ -63,6 +63,10 @@ fn summary(network: Network, plan: Plan) -> Text {
     body.add("\n  {network.parts[building].name}: {reason.text}")
   }
 
+  if plan.stopped_early {
+    body.add("\nA better order may exist (try a higher --effort)")
+  }
+
   cable = network.parts[plan.section.cable].name
   block("DRAFT switching order to take {cable} out of service", body)
 }

@@ -20,6 +20,9 @@ part proofs/search
 // How many settings one search may try.
 pub type Effort = Int where it >= 1
 
+// The best that a search found. If it stopped at its effort, there may be a better one.
+pub data Best<T> { found: T, stopped_early: Bool }
+
 pub data Problem {
   start: List<Bool>,      // free of loops and joined sources
   is_fixed: List<Bool>,   // for each link, whether it has to stay as it starts
@@ -150,15 +153,17 @@ pub fn best_setting(
   known: [Bool],
   take spared: Spared,
   effort: Effort,
-) -> List<Bool> {
-  var search = Search { spared }
+) -> Best<List<Bool>> {
+  var search = Search { spared }, stopped_early = false
   search.offer(network, problem, known, demand.assess(network, known, problem.is_wanted))
   search.consider(network, problem, none)
-  while search.tried < effort and search.next_candidate() is some(candidate) {
-    if search.would_improve(candidate.least) { search.expand(network, problem, candidate.chain) }
+  while not stopped_early and search.next_candidate() is some(candidate) {
+    if not search.would_improve(candidate.least) { continue }
+    stopped_early = search.tried >= effort
+    if not stopped_early { search.expand(network, problem, candidate.chain) }
   }
 
-  search.answer?.closed else panic("the known setting was an answer")
+  Best { found: search.answer?.closed else panic("the known setting was an answer"), stopped_early }
 }
 
 fn Search.would_improve(self, cost: Cost) -> Bool {

@@ -65,8 +65,9 @@ test "a long way round is traded for a short one" {
   problem = problem_for(network, flags_for(network, ["A", "B", "C"]))
   long_way = after_operating(network, ["A1", "B1", "B2", "C2", "C3"])
   expect best_setting(network, problem, long_way, Spared.nobody(), 100)
-    == after_operating(network, ["A3"])
-  expect best_setting(network, problem, long_way, Spared.nobody(), 1) == long_way
+    == Best { found: after_operating(network, ["A3"]), stopped_early: false }
+  expect best_setting(network, problem, long_way, Spared.nobody(), 1)
+    == Best { found: long_way, stopped_early: true }
 }
 
 // A building on the way can only be dropped by going round it, within the overloaded part itself.

@@ -6,18 +6,19 @@
 import ./moves { MoveId, Moves, Outlook }
 import ./network { LinkId, Network, PartId }
 import ./order { Step }
-import ./search { Effort }
+import ./search { Best, Effort }
 import ./supply { Supply }
 import ./tally { Scale, Tally }
 
 // Moves each switch that differs from `target` once. Both the network as it stands and the target
 // have to be safe.
-pub fn steps_to(network: Network, target: [Bool], effort: Effort) -> List<Step> {
+pub fn steps_to(network: Network, target: [Bool], effort: Effort) -> Best<List<Step>> {
   moves = Moves(network, target)
   draft: List<MoveId> = one_at_a_time(network, target)
     .map(step => moves.steps.find(step) else panic("the draft moves the same switches"))
-  sequence = best_sequence(moves, draft, effort) else improved(moves, draft, effort)
-  sequence.map(move => moves.steps[move])
+  best = best_sequence(moves, draft, effort)
+  sequence = best else improved(moves, draft, effort)
+  Best { found: sequence.map(move => moves.steps[move]), stopped_early: best is none }
 }
 
 // The dark buildings after each step, added up. Returns none if a step isn't allowed.

@@ -174,7 +174,9 @@ fn random_target(network: Network, seed: u32) -> List<Bool> {
 test "the same holds on the way to any safe setting" (seed: u32, is_crowded: Bool) {
   network = if is_crowded { model.crowded_source(seed) } else { model.small_network(seed) }
   target = random_target(network, seed)
-  expect_best_sequence(network, target, steps_to(network, target, 20_000))
+  best = steps_to(network, target, 20_000)
+  expect not best.stopped_early
+  expect_best_sequence(network, target, best.found)
 }
 
 // The dark buildings after each step, added up. Each step has to be allowed.
@@ -192,14 +194,15 @@ fn modeled_total(network: Network, target: [Bool], steps: [Step]) -> List<Int> {
   model.count_by_priority(network, dead)
 }
 
-test "however little the search tries, its sequence is the draft or a better one" (
+test "however little the search tries, it betters or keeps the draft, and says if it stopped" (
   seed: u32,
   is_crowded: Bool,
 ) {
   network = if is_crowded { model.crowded_source(seed) } else { model.small_network(seed) }
   target = random_target(network, seed)
   draft = one_at_a_time(network, target)
-  steps = steps_to(network, target, each(1, 5, 25))
+  Best { found: steps, stopped_early } = steps_to(network, target, each(1, 5, 25))
+  if not stopped_early { expect_best_sequence(network, target, steps) }
   expect steps == draft
     or modeled_total(network, target, steps) < modeled_total(network, target, draft)
 }
@@ -231,7 +234,7 @@ test "in an order of 81 steps, each building is still dark for just one" {
   network = crowded_hospitals(20)
   target = network.links.map(link => link.starts_closed() != link.is_operable())
   var dark = 0
-  for closed in settings_after(network, steps_to(network, target, 20_000)) {
+  for closed in settings_after(network, steps_to(network, target, 20_000).found) {
     dark += supply.of(network, closed).dark_buildings(network).size
   }
 

@@ -7,7 +7,7 @@ or are inside the repair section.
 import random
 from collections import Counter
 
-from replay import GAVE_UP, IN_SECTION, NO_CAPACITY, NO_ROUTE
+from replay import GAVE_UP, IN_SECTION, NO_CAPACITY, NO_ROUTE, STOPPED_EARLY
 from replay import Network, Unsafe, listed, reasons_in, replay
 
 
@@ -68,7 +68,9 @@ def check_repair(network, cable, options):
 
     summary = replay(network, cable, *options)
     kinds = set(reasons_in(summary).values())
-    assert GAVE_UP not in kinds or "--effort" in options, summary
+    if summary.endswith(STOPPED_EARLY):
+        kinds.add(STOPPED_EARLY)
+    assert not kinds & {GAVE_UP, STOPPED_EARLY} or "--effort" in options, summary
     inside = [link for link in network.links.values() if {link.a, link.b} <= section]
     if any(link.location is None for link in inside):
         kinds.add("a joint inside")
@@ -99,6 +101,7 @@ for kind in [
     NO_ROUTE,
     NO_CAPACITY,
     GAVE_UP,
+    STOPPED_EARLY,
     "tied to a source",
     "unsafe at the start",
     "a joint inside",

@@ -12,6 +12,7 @@ IN_SECTION = "it's in the repair section"
 NO_ROUTE = "no other route reaches it"
 NO_CAPACITY = "there isn't the capacity"
 GAVE_UP = "the search gave up, so a way may exist (try a higher --effort)"
+STOPPED_EARLY = "\n  A better order may exist (try a higher --effort)"
 
 
 class Unsafe(Exception):
@@ -173,6 +174,7 @@ def replay(network, cable, *options):
     interrupted = set().union(*dark_lists) - dark_lists[0] - dark_lists[-1]
     assert listed(summary, "Dark for a time") == interrupted, summary
     assert listed(summary, "Left dark") == dark_lists[-1], summary
+    assert "better order" not in result.stdout or summary.endswith(STOPPED_EARLY), summary
     check_reasons(network, cable, summary)
     return summary
 
