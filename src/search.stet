@@ -254,7 +254,7 @@ fn Search.consider(edit self, network: Network, problem: Problem, chain: Chain) 
   @by_cost.push(candidate, costs_less)
 }
 
-// Considers every move that could relieve one starved part, or else could shorten an answer.
+// Considers every move that could relieve one starved part, or else could better an answer.
 fn Search.expand(edit self, network: Network, problem: Problem, chain: Chain) {
   proved require is_among(chain, @decisions.size)
   claim @builds_on(old self)
@@ -264,7 +264,13 @@ fn Search.expand(edit self, network: Network, problem: Problem, chain: Chain) {
     }
   }
 
-  branch = @branch(proof_only(network), problem, chain)
+  branch = @narrowed(@branch(proof_only(network), problem, chain))
+  prove every routing: Routing {
+    if @answer is none and problem.is_solved_by(network, routing) and @describes(chain, routing) {
+      branch.describes(network, routing)
+    }
+  }
+
   assessment = demand.assess(network, branch.closed, problem.is_wanted)
   ties = if @answer is not none and assessment.is_met() {
     branch.ties(network)
@@ -274,6 +280,7 @@ fn Search.expand(edit self, network: Network, problem: Problem, chain: Chain) {
 
   var without_ties = chain
   for index, tie in ties {
+    invariant @builds_on(old self) and is_among(without_ties, @decisions.size)
     invariant every routing: Routing {
       if problem.is_solved_by(network, routing) and (old self).describes(chain, routing) {
         @leads_to(routing)
@@ -362,6 +369,19 @@ fn Search.branch(self, network: ProofOnly<Network>, problem: Problem, chain: Cha
       }
       :never_feeds(inlet) => branch.refused.add(inlet)
     }
+  }
+
+  branch
+}
+
+// Fixes each feed that can't be opened without interrupting more than the best answer does.
+fn Search.narrowed(self, take branch: Branch) -> Branch {
+  claim if @answer is none { identical(result, old branch) }
+
+  best = @answer else return branch
+  for inlet in @spared.feeds_to_keep(branch.closed, best.cost.interrupted) {
+    branch.is_fixed[inlet.link] = true
+    branch.feeds[inlet.into] = inlet.link
   }
 
   branch

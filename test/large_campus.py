@@ -2,7 +2,7 @@
 """Runs the built program on large campuses, and replays each printed order on a separate model."""
 import random
 
-from replay import Network, listed, replay
+from replay import STOPPED_EARLY, Network, listed, replay
 
 
 def campus(seed, feeders, length, spares, how_full):
@@ -45,6 +45,11 @@ for options in [[], ["--full"]]:
 # The search gives up on B6.5 at first, but the order for the others leaves room for it.
 summary = replay(campus(262, feeders=8, length=9, spares=9, how_full=0.9), "C0.0")
 assert "B6.5" not in listed(summary, "Left dark"), summary
+
+# These only settle in time because the search leaves alone the feeds that it can't afford to open.
+for seed in [1, 13, 24]:
+    summary = replay(campus(seed, feeders=8, length=8, spares=10, how_full=0.8), "C0.0")
+    assert STOPPED_EARLY not in summary, summary
 
 # Far more buildings than any campus has.
 summary = replay(campus(3, feeders=100, length=20, spares=20, how_full=0.8), "C0.0")
