@@ -2,48 +2,51 @@
 // building goes dark if any switch on the way to it is opened, whatever the sequence of the steps.
 import ./network { Network, PartId }
 import ./supply { Forest, Inlet }
-import ./tally { Rank, Scale, Tally }
+
+// The priority of each building that's interrupted, negated, from the most important. So the lesser
+// list has fewer at the first priority where they differ. A search keeps thousands of these, and a
+// count for each priority could be as long as the network is large.
+pub type Interrupted = List<Int>
 
 // The buildings that a search tries not to interrupt, and how they're fed at the start.
-pub type Spared { buildings: List<(PartId, Rank)>, forest: Forest, zero: Tally }
+pub type Spared {
+  buildings: List<(Int, PartId)>,  // with their priorities, from the most important
+  forest: Forest,
+}
 
 pub fn Spared.nobody() -> Spared {
-  Spared { buildings: [], forest: Forest { positions: [], order: [] }, zero: [] }
+  Spared { buildings: [], forest: Forest { positions: [], order: [] } }
 }
 
 // Those of the wanted buildings that have power at `start`.
 pub fn Spared.new(network: Network, start: [Bool], is_wanted: [Bool]) -> Spared {
   forest = supply.trace(network, start) catch _ { panic("the start has no loop or joined sources") }
-  scale = Scale(network)
   buildings = forest.order
     .filter(part => is_wanted[part] and forest.positions[part].is_live(network))
-    .filter_map(part => (part, try scale.rank(network, part)))
-  Spared { buildings, forest, zero: scale.zero() }
+    .filter_map(part => (try network.parts[part].priority(), part))
+  Spared { buildings: buildings.sorted(), forest }
 }
 
-pub fn Spared.interrupted_by(self, closed: [Bool]) -> Tally {
+pub fn Spared.interrupted_by(self, closed: [Bool]) -> Interrupted {
   is_cut_off = @cut_off_by(closed)
-  var interrupted = copy @zero
-  for (building, rank) in @buildings {
-    if is_cut_off[building] { interrupted[rank] += 1 }
-  }
-
-  interrupted
+  @buildings.filter_map(((priority, part)) => if is_cut_off[part] { -priority } else { none })
 }
 
 // The feeds that have to stay as they are, if no more than `most` are to be interrupted.
-pub fn Spared.feeds_to_keep(self, closed: [Bool], most: Tally) -> List<Inlet> {
-  // Only the first rank that's short of `most` is sure to matter, along with those before it.
+pub fn Spared.feeds_to_keep(self, closed: [Bool], most: Interrupted) -> List<Inlet> {
+  // There's room for some more at the first priority that's short of `most`, and for none before
+  // it.
   so_far = @interrupted_by(closed)
-  var last_rank = 0
-  while last_rank < most.size and so_far[last_rank] == most[last_rank] { last_rank += 1 }
-  room = if last_rank < most.size { most[last_rank] - so_far[last_rank] } else { 0 }
+  var same = 0
+  while same < min(so_far.size, most.size) and so_far[same] == most[same] { same += 1 }
+  short = most.get(same).map(negated => -negated) else Int.max_value()
+  room = most[same..].count(negated => -negated == short)
 
   is_cut_off = @cut_off_by(closed)
   var weights = List.filled(is_cut_off.size, 0)
-  for (building, rank) in @buildings {
-    if is_cut_off[building] or rank > last_rank { continue }
-    weights[building] = if rank == last_rank { 1 } else { room + 1 }
+  for (priority, part) in @buildings {
+    if is_cut_off[part] or priority > short { continue }
+    weights[part] = if priority == short { 1 } else { room + 1 }
   }
 
   at_stake = @forest.carried(part => weights[part])

@@ -47,7 +47,7 @@ pub fn Moves.new(network: Network, target: [Bool]) -> Moves {
   switch_counts =
     unmoved.carried(part => network.links_at(part).count(id => start[id] != target[id]))
   carried = unmoved.carried(part => network.parts[part].load())
-  scale = Scale(network)
+  scale = Scale(network, unmoved.order.filter(id => not unmoved.positions[id].is_live(network)))
 
   var pieces = List<Piece>(), piece_of = Map<PartId, PieceId>()
   var steady_feeds = List<(PieceId, PieceId)>(), buildings = List<(PieceId, Rank)>()

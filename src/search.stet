@@ -8,12 +8,11 @@
 // there's none.
 import ./capacity
 import ./demand { Assessment }
-import ./interruption { Spared }
+import ./interruption { Interrupted, Spared }
 import ./network { LinkId, Network, PartId }
 import ./routing { Routing }
 import ./safety
 import ./supply { Forest, Inlet }
-import ./tally { Tally }
 
 part proofs/search
 
@@ -88,7 +87,7 @@ type Branch {
 
 // What it takes to reach a setting. Compared in this order, and less is better. `steps` counts the
 // switches that differ from the start once the setting is settled.
-data Cost { interrupted: Tally, steps: Int }
+data Cost { interrupted: Interrupted, steps: Int }
 
 Cost is Ordered
 

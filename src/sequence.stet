@@ -131,7 +131,7 @@ Harm is Ordered
 // Always takes the step that leaves the least harm.
 fn one_at_a_time(network: Network, target: [Bool]) -> List<Step> {
   var closed = network.starting_positions(), steps = List<Step>()
-  scale = Scale(network)
+  scale = Scale(network, network.parts_where(part => part.is_building()))
   loop {
     now = supply.of(network, closed) catch _ { panic("only safe steps are taken") }
     var options = List<(Harm, LinkId)>()

@@ -1,7 +1,7 @@
 // Counts buildings by priority, so that one important building outweighs any number of lesser ones.
 import ./network { Network, PartId }
 
-// A count for each priority that a building has, from the most important. Less is better.
+// A count for each priority on a scale, from the most important. Less is better.
 pub type Tally = List<Int>
 
 // A position in a tally.
@@ -9,11 +9,13 @@ pub type Rank = Size
 
 pub type Scale { priorities: List<Int> }
 
-pub fn Scale.new(network: Network) -> Scale {
-  Scale { priorities: Set.of(network.parts.filter_map(part => part.priority())).keys().sorted() }
+// The priorities of the buildings among these parts.
+pub fn Scale.new(network: Network, parts: [PartId]) -> Scale {
+  priorities = Set.of(parts.filter_map(part => network.parts[part].priority()))
+  Scale { priorities: priorities.keys().sorted() }
 }
 
-// Returns none unless the part is a building.
+// Returns none unless the part is a building, which has to be one that the scale was made for.
 pub fn Scale.rank(self, network: Network, part: PartId) -> Rank? {
   priority = try network.parts[part].priority()
   @priorities.partition_point(other => other < priority)
