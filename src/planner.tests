@@ -255,6 +255,67 @@ test "however little the search tries, no order is better unless the plan says t
   }
 }
 
+test "the plan says that the search for a setting stopped, though its sequence is settled" {
+  network = network_file.parse("""
+    source Old capacity 99
+    source East capacity 4
+    source West capacity 3
+    building Big load 6 priority 4
+    building Labs load 3 priority 2
+    building Clinic load 2 priority 1
+    building Shed load 0 priority 4
+    cable C from Old to Big rating 99
+    switch C1 on C at Old closed
+    switch C2 on C at Big closed
+    switch X1 between Big and Labs closed
+    switch X2 between East and Clinic closed
+    switch X3 between East and Shed closed
+    switch T1 between Big and Shed open
+    switch T2 between Big and Shed open
+    switch T3 between Shed and West open
+    switch T4 between Shed and Labs open
+    """)
+  drafted = plan_for(network, "C", effort: 5)
+  target = drafted.order.stages[drafted.order.steps.size].closed
+  expect drafted.stopped_early and not sequence.steps_to(network, target, 5).stopped_early
+  expect not plan_for(network, "C").stopped_early
+}
+
+// With this effort, the search gives up on some buildings that it finds room for later, but only
+// from the setting with the fewest steps.
+test "a building that was given up on isn't left dark to spare another an interruption" {
+  text = """
+    source Old capacity 99
+    source East capacity 3
+    source West capacity 6
+    building Big load 6 priority 2
+    building B0 load 3 priority 2
+    building B1 load 3 priority 2
+    building Clinic load 2 priority 1
+    bus Yard
+    building B2 load 3 priority 4
+    building B3 load 0 priority 2
+    building B4 load 0 priority 3
+    cable C from Old to Big rating 99
+    switch C1 on C at Old closed
+    switch C2 on C at Big closed
+    switch X0 between Big and B0 closed
+    switch X1 between B0 and B1 closed
+    switch X2 between West and Clinic closed
+    switch X3 between Big and Yard closed locked
+    switch X4 between Yard and B2 closed
+    switch X5 between East and B3 closed
+    switch X6 between B1 and B4 closed
+    switch Tie between Big and B3 open
+    switch T0 between Clinic and East open
+    switch T1 between Clinic and East open
+    switch T2 between Clinic and West open
+    switch T3 between Clinic and B0 open
+    switch T4 between B4 and West open
+    """
+  expect left_dark(text, "C", effort: 8) == "Big no_capacity, B2 gave_up"
+}
+
 // First is considered alone, and fits on Small. That's a waste of steps once Second is kept too.
 test "the buildings that are kept get the shortest order, and not the one that chose them" {
   network = network_file.parse("""

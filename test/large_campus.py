@@ -1,6 +1,7 @@
 #!/usr/bin/env python3
 """Runs the built program on large campuses, and replays each printed order on a separate model."""
 import random
+import time
 
 from replay import STOPPED_EARLY, Network, listed, replay
 
@@ -50,6 +51,11 @@ assert "B6.5" not in listed(summary, "Left dark"), summary
 for seed in [1, 13, 24]:
     summary = replay(campus(seed, feeders=8, length=8, spares=10, how_full=0.8), "C0.0")
     assert STOPPED_EARLY not in summary, summary
+
+# With 256 buildings and many spare links, the searches stop at their effort, in about a second.
+began = time.monotonic()
+summary = replay(campus(4, feeders=16, length=16, spares=60, how_full=0.9), "C0.0")
+assert summary.endswith(STOPPED_EARLY) and time.monotonic() - began < 20, summary
 
 # Far more buildings than any campus has.
 summary = replay(campus(3, feeders=100, length=20, spares=20, how_full=0.8), "C0.0")

@@ -1,5 +1,5 @@
 #!/usr/bin/env python3
-"""Checks that an order with thousands of steps doesn't take minutes. Each takes about a second."""
+"""Checks that an order with thousands of steps doesn't take minutes. Each takes a few seconds."""
 from replay import Network, replay
 
 
