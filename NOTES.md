@@ -15,8 +15,8 @@ None.
 7. No building is left dark to spare another an interruption.
 8. Unless the summary says that a better order may exist, no order that feeds the same buildings
    interrupts fewer, by priority, and none that interrupts as few has fewer steps.
-9. Unless it says so, no allowed sequence of the same steps has a smaller total of dark buildings, by
-   priority.
+9. Unless it says so, no allowed sequence of the same steps has a smaller total of dark buildings,
+   by priority.
 
 ## Other rules
 - If the search gives up on a building, the order is still printed, with exit code 0, and names it.
@@ -32,8 +32,7 @@ None.
   first, then smaller loads, and then those earlier in the file.
 - A lesser building keeps its power while a more important one is dark if dropping it wouldn't help,
   or if it can't be switched off without a building that was kept.
-- At the default effort, an order of up to 12 steps always gets its best sequence. If that search
-  stops, the sequence is never worse than taking the least harmful step each time.
+- Where settings tie in interruptions and steps, how long the buildings are dark isn't compared.
 - Where sequences tie, the next step is the one that leaves the fewest buildings dark, by priority,
   and then the fewest parts of the network dead. After that, the switches on cables go in the order
   of their cables in the file, and before any others.

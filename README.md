@@ -61,24 +61,37 @@ most important, then of the next priority, and so on. Only then does it take the
 important building is still moved if a lesser one can't otherwise be fed.
 
 A building is moved by opening its old feed and then closing its new one, so it's **dark for at
-least one step**. The buildings of each priority that are dark after each step are added up, including
-those that start or end dark. The steps go in the sequence with the **least total** at the most
-important priority, then at the next, and so on. Each switch moves once, and no building loses power
-twice.
+least one step**. The buildings of each priority that are dark after each step are added up,
+including those that start or end dark. The steps go in the sequence with the **least total** at the
+most important priority, then at the next, and so on. Each switch moves once, and no building loses
+power twice.
+
+## Its limits
 
 On a heavily loaded network with many spare links, even one of a dozen buildings, a search may **give
 up** on a building. The order is just as safe, but there might have been a way to feed that
 building, perhaps by dropping a lesser one. The summary says so, and `--effort` raises the limit
 from 20,000 settings for each search.
 
-The searches for the best setting and the best sequence stop at `--effort` too. If either does before
-it's settled, the best order that was found is printed, with exit code 0, and the summary ends with
-this line. Giving up on a building doesn't by itself print it.
+The searches for the best setting and the best sequence stop at `--effort` too. If either does
+before it's settled, the best order that was found is printed, with exit code 0, and the summary
+ends with this line. Giving up on a building doesn't by itself print it.
 
     A better order may exist (try a higher --effort)
 
-On generated campuses of 250 buildings, most orders take under 3 seconds, and the tightest about 6.
-A tight one of 1,000 buildings took 45 seconds, and a simpler one of 10,000 took half a minute.
+At the default effort, an order of **up to 12 steps** always gets its best sequence, as does one of
+n steps if the effort is at least 2 to the power of n. On generated campuses, so did three in four of
+the longer ones. The rest are improved as far as the effort allows, and are never worse than taking
+the step that leaves the fewest important buildings dark each time. The search for a setting can
+stop even for a short order, mostly where there are many spare links and little room.
+
+| Generated campuses, 55% to 97% full | Said that a better order may exist | Usual time | Longest |
+|-|-|-|-|
+| 120 of 64 buildings | 6 | 0.01 s | 1 s |
+| 88 of about 250 buildings | 40 | 0.5 s | 5 s |
+
+A tight campus of 1,000 buildings can take about a minute, and so can a simpler one of 10,000. Time
+and memory grow with `--effort`.
 
 ## What's proved, and what's tested
 
@@ -134,4 +147,7 @@ The present loads, shown when no cable is named, get the same check as a stage.
   the same model, on networks of up to 11 switches that can be operated.
 - That no allowed sequence of the same steps has a smaller total of dark buildings, and that ties go
   as NOTES.md says, against a model that tries every sequence.
-- That those two hold at any effort, unless the summary says that a better order may exist.
+- That those two hold at any effort, unless the summary says that a better order may exist, and that
+  a sequence is never worse than taking the least harmful step each time.
+- That a building which the search gave up on isn't left dark to spare another an interruption, on
+  one example. For any other building, that's proved above.
