@@ -1,22 +1,32 @@
 # Notes
 
 ## Open questions about the spec
-None.
+- Is the "file order" of "Still under repair" that of the `cable` lines or of the `repair` lines?
+  It's taken to be the `cable` lines, as in every other list.
+- Should a comment on a `repair` line outlive the line? It's taken to be about the repair, so
+  `--save` removes them together.
 
 ## Rules that must always hold
 1. No step forms a loop or joins two sources.
 2. No step loads a cable past its rating, or a source past its capacity.
-3. When the order ends, there's an open switch on every path from the repair section to a source.
-   Every switch around the section is open, and no step closes one or switches the section back on.
+3. For each cable that's under repair when the order ends, there's then an open switch on every path
+   from its section to a source. Every switch around the section is open, and no step closes one or
+   puts power on the section.
 4. After each step, every building is reported as dark or as fed by exactly one source, and that's
    the truth.
 5. No building is left dark to make room for a less important one.
 6. No building loses power twice.
-7. No building is left dark to spare another an interruption.
+7. No building is left dark to spare another an interruption, or to end nearer to normal.
 8. Unless the summary says that a better order may exist, no order that feeds the same buildings
-   interrupts fewer, by priority, and none that interrupts as few has fewer steps.
+   interrupts fewer, by priority, and none that interrupts as few has fewer steps. For a restoring
+   order, having the fewest switches off normal comes before both.
 9. Unless it says so, no allowed sequence of the same steps has a smaller total of dark buildings,
    by priority.
+10. When no repair remains, no switch is locked off normal, and the normal positions safely feed
+    every building, a restoring order ends exactly there, at any effort.
+11. A saved file reads back as the order's "After switching", with every normal position and lock
+    unchanged.
+12. `--save` never replaces a file or leaves part of one, and a refused run writes nothing.
 
 ## Other rules
 - If the search gives up on a building, the order is still printed, with exit code 0, and names it.
@@ -25,14 +35,20 @@ None.
 - A network that starts with a loop, joined sources or an overload gets no order, even if the
   overloaded cable is the one to be repaired.
 - A building's old feed is opened before its new one is closed, however important it is.
-- A building that starts dark is fed, unless the switches that keep it off are `locked`.
+- A building that starts dark is fed, unless the switches that keep it off are `locked`, or are
+  around a section that's under repair.
 - One important building outweighs any number of lesser ones, even ones that the repair wouldn't
   have touched.
 - Among buildings of one priority, those that still have power once the section is isolated are kept
-  first, then smaller loads, and then those earlier in the file.
+  first, then smaller loads, and then those earlier in the file. In a restoring order, the first are
+  those that have power at the start.
 - A lesser building keeps its power while a more important one is dark if dropping it wouldn't help,
   or if it can't be switched off without a building that was kept.
-- Where settings tie in interruptions and steps, how long the buildings are dark isn't compared.
+- Where settings tie under rule 8, how long the buildings are dark isn't compared.
+- A repair's order takes no account of normal positions.
+- The normal positions needn't be safe. If they form a loop or join sources, a restoring order gets
+  as near to them as it safely can.
+- "Not at normal" includes switches that are locked, or are around a section that's under repair.
 - Where sequences tie, the next step is the one that leaves the fewest buildings dark, by priority,
   and then the fewest parts of the network dead. After that, the switches on cables go in the order
   of their cables in the file, and before any others.
@@ -43,3 +59,6 @@ None.
 - A load, rating or capacity is at most 4,294,967,295 kW.
 - Names are case-sensitive, and can't be `(none)`, `(dark)` or `(dead)`, which the output uses.
 - A line ends with LF or CR LF. Any other line break inside a line is refused, even in a comment.
+- `--save` adds a `repair` line at the end of the file, with the file's own line ending.
+- If the order can't be printed (exit 3), the file that `--save` wrote is removed again. It stays
+  after a closed pipe, as with `| head`.
