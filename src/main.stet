@@ -36,7 +36,8 @@ fn read_network(file: cli.FileOrDash) -> Network {
 fn plan_repair(network: Network, name: Str, effort: Effort) -> Plan {
   claim if succeeds { planner.is_sound(network, result) }
   claim if succeeds {
-    network.parts[result.section.cable] is Part { name: cable, kind: :cable(_) } and cable == name
+    network.parts[result.section.cable] is Part { name: cable, kind: :cable(_), .. }
+      and cable == name
   }
 
   cable = network.parts.find_where(part => part.is_cable() and part.name == name)

@@ -117,6 +117,20 @@ test "a network that's already unsafe is refused" with scenarios {
   })
 }
 
+test "a cable under repair that isn't isolated makes the network unsafe" with scenarios {
+  arguments = each("-", "- C3")
+  (before, after, reason) = each(
+    ("Gym closed", "Gym closed", "its section is closed at L2, H1"),
+    ("C2 at Hospital closed", "C2 at Hospital open", "its section is closed at L2"),
+    ("C2 at Library  closed", "C2 at Library open", "its section is closed at H1"),
+    ("  closed", " closed locked", "no switch can part it from North"),
+  )
+  with_tool(() => {
+    expect run_command(arguments, input: campus_text().replace(before, after) + "repair C2")
+      == refusal(1, "the network is unsafe as it stands: C2 is under repair, but {reason}")
+  })
+}
+
 test "a file that can't be read is refused" with scenarios {
   with_tool(() => {
     write_file("typo", "bus Yard\nbus Yard\n")

@@ -17,7 +17,8 @@ pub type Kind =
   | building(load: Kilowatts, priority: Priority)
   | cable(rating: Kilowatts)
 
-pub data Part { name: Text, kind: Kind }
+// Only a cable can be under repair.
+pub data Part { name: Text, kind: Kind, is_under_repair: Bool = false }
 
 pub fn Part.is_source(self) -> Bool { @kind is :source(_) }
 

@@ -12,6 +12,7 @@ table Keyword | form: Str {
   building    | "`building NAME load KW priority N`"
   cable       | "`cable NAME from PLACE to PLACE rating KW`"
   switch      | "`switch NAME on CABLE at PLACE POSITION` or `switch NAME between PLACE and PLACE POSITION`"
+  repair      | "`repair CABLE`"
 }
 
 // The network that has been read so far.
@@ -21,15 +22,16 @@ type Draft {
   line_by_name: Map<Text, Int> = Map(),
   part_by_name: Map<Text, PartId> = Map(),
   cable_ends: Map<(PartId, PartId), LinkId> = Map(),  // by cable and place
+  repair_lines: Map<PartId, Int> = Map(),
 }
 
 pub fn parse(text: Str) -> Network {
   lines = lines_of(text)
 
-  // Places come first, then cables and then switches, so that the file can be in any order.
+  // Places come first, then cables and then the rest, so that the file can be in any order.
   var draft = Draft {}
   for line in lines {
-    draft.declare_name(line)
+    if line.keyword() is not :repair { draft.declare_name(line) }
     if line.keyword() is :source | :bus | :building { draft.add_part(line, line.place_kind()) }
   }
 
@@ -39,6 +41,7 @@ pub fn parse(text: Str) -> Network {
 
   for line in lines {
     if line.keyword() is :switch { draft.add_switch(line) }
+    if line.keyword() is :repair { draft.add_repair(line) }
   }
 
   Network(take draft.parts, take draft.links)
@@ -75,8 +78,9 @@ fn Line.mistake(self, message: Str) -> Mistake { Mistake { line: @number, messag
 fn Line.wrong_form(self) -> Mistake { @mistake("expected {@keyword().form}") }
 
 fn Line.keyword(self) -> Keyword {
-  Keyword.from_name(@words[0])
-    else fail @mistake("expected source, bus, building, cable or switch, but found {@words[0]}")
+  Keyword.from_name(@words[0]) else fail @mistake(
+    "expected source, bus, building, cable, switch or repair, but found {@words[0]}"
+  )
 }
 
 fn Line.kilowatts(self, word: Str) -> Kilowatts {
@@ -175,4 +179,15 @@ fn Draft.add_switch(edit self, line: Line) {
     }
     else => fail line.wrong_form()
   }
+}
+
+fn Draft.add_repair(edit self, line: Line) {
+  [_, name] = line.words else fail line.wrong_form()
+  cable = @cable(line, name)
+  if @repair_lines.get(cable) is some(earlier) {
+    fail line.mistake("{name} is already under repair on line {earlier}")
+  }
+
+  @repair_lines[cable] = line.number
+  @parts[cable].is_under_repair = true
 }

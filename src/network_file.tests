@@ -39,7 +39,7 @@ fn mistake_in(line: Str) -> Text {
 }
 
 test mistake_in {
-  "pylon P"                                => "expected source, bus, building, cable or switch, but found pylon"
+  "pylon P"                                => "expected source, bus, building, cable, switch or repair, but found pylon"
   "bus"                                    => "expected `bus NAME`"
   "bus Main Yard"                          => "expected `bus NAME`"
   "bus S1"                                 => "the name S1 is already used on line 2"
@@ -58,6 +58,19 @@ test mistake_in {
   "switch S3 on C1 at North open"          => "S1 is already on C1 at North"
   "switch S3 on C1 at Yard"                => "a switch's position is open, closed, open locked or closed locked"
   "switch S3 between Yard and Moon closed" => "there's no source, bus or building named Moon"
+  "repair"                                 => "expected `repair CABLE`"
+  "repair C1 today"                        => "expected `repair CABLE`"
+  "repair C2"                              => "there's no cable named C2"
+  "repair Yard"                            => "there's no cable named Yard"
+}
+
+test "a cable is marked as under repair, even before its own line, but only once" {
+  expect parse("repair C1\n{sample}").parts.map(part => part.is_under_repair)
+    == [false, false, false, true]
+  expect parse("repair C1\n{sample}\nrepair C1") fails Mistake {
+    line: 10,
+    message: "C1 is already under repair on line 1",
+  }
 }
 
 test "a switch after a comment that ends with a lone CR isn't silently left out" {

@@ -3,7 +3,7 @@
 import ./network { LinkId, Network, PartId }
 import ./safety
 import ./section { Section }
-import ./supply { Supply }
+import ./supply { Hazard, Supply }
 
 pub data Step { link: LinkId, closes: Bool }
 
@@ -167,6 +167,8 @@ pub fn starting_stage(network: Network) -> Stage {
       and safety.is_safe(network, result.closed, result.supply)
   }
 
+  for cable in network.parts_where(part => part.is_under_repair) { check_repair(network, cable) }
+
   closed = network.starting_positions()
   traced = supply.of(network, closed)
   if not safety.check_supply(network, closed, traced) {
@@ -174,6 +176,16 @@ pub fn starting_stage(network: Network) -> Stage {
   }
 
   Stage { closed, supply: traced }
+}
+
+// Fails with the hazard unless every switch around the cable's section starts open.
+fn check_repair(network: Network, cable: PartId) {
+  repair = section.around(network, cable) catch tied {
+    fail Hazard.repair_tied_to_source(cable, tied.source)
+  }
+
+  closed = repair.boundary.filter(link => network.links[link].starts_closed())
+  if not closed.is_empty() { fail Hazard.repair_not_isolated(cable, closed) }
 }
 
 fn checked_stage(network: Network, closed: [Bool]) -> Stage {

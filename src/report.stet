@@ -46,16 +46,21 @@ pub fn hazard(network: Network, found: Hazard) -> Text {
     :overload(part, carried) => {
       "{network.parts[part].name} carries {carried} kW, and its limit is {limit_of(network, part)} kW"
     }
+    :repair_tied_to_source(cable, source) => {
+      "{network.parts[cable].name} is under repair, but no switch can part it from {network.parts[source].name}"
+    }
+    :repair_not_isolated(cable, closed) => {
+      "{network.parts[cable].name} is under repair, but its section is closed at {switch_names(network, closed)}"
+    }
   }
 }
 
 fn summary(network: Network, plan: Plan) -> Text {
-  boundary = plan.section.boundary.map(link => switch_name(network, link))
   left_dark = plan.left_dark.map(((building, _)) => building)
   var body = """
     Steps: {plan.order.steps.size}
     Repair section: {names(network, plan.section.parts)}
-    Isolated at: {list(boundary)}
+    Isolated at: {switch_names(network, plan.section.boundary)}
     Dark for a time: {names(network, plan.interrupted)}
     Left dark: {names(network, left_dark)}
     """
@@ -143,6 +148,10 @@ fn limit_of(network: Network, part: PartId) -> Int {
 
 fn names(network: Network, parts: [PartId]) -> Text {
   list(parts.map(part => network.parts[part].name))
+}
+
+fn switch_names(network: Network, links: [LinkId]) -> Text {
+  list(links.map(link => switch_name(network, link)))
 }
 
 fn switch_name(network: Network, link: LinkId) -> Text {
