@@ -36,12 +36,16 @@ fn read_network(file: cli.FileOrDash) -> Network {
 fn plan_repair(network: Network, name: Str, effort: Effort) -> Plan {
   claim if succeeds { planner.is_sound(network, result) }
   claim if succeeds {
-    network.parts[result.section.cable] is Part { name: cable, kind: :cable(_), .. }
+    network.parts[result.repair.cables[0]] is Part { name: cable, kind: :cable(_), .. }
       and cable == name
   }
 
   cable = network.parts.find_where(part => part.is_cable() and part.name == name)
     else fail Failure.bad_input("there's no cable named {name}")
+  if network.parts[cable].is_under_repair {
+    fail Failure.bad_input("{name} is already under repair")
+  }
+
   planner.plan(network, cable, effort) catch section.TiedToSource(tied) {
     source = network.parts[tied.source].name
     fail Failure.unsafe("{name} can't be isolated: no switch can part it from {source}")

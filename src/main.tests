@@ -1,6 +1,6 @@
 // These tests run the real main on a simulated machine.
 import server/scenarios { CommandResult, run_command, write_file }
-import ./samples { campus_text }
+import ./samples { campus_text, campus_without_c2 }
 
 fn with_tool(scene: fn()) { scenarios.run(main, autostart: false, scene) }
 
@@ -462,4 +462,54 @@ test "giving up on a building doesn't by itself say that a better order may exis
     outline = outline_of(campus_text(), "C3 --effort 1")
     expect outline.contains("Labs: the search gave up") and not outline.contains(may_be_bettered)
   })
+}
+
+const second_order: [u8] = embed "../examples/campus-C2-C5.txt"
+
+test "a further repair leaves the first cable off, whoever that leaves dark" with scenarios {
+  with_tool(() => {
+    expect run_command("- C5", input: campus_without_c2())
+      == CommandResult { stdout: second_order.utf8_lossy() }
+  })
+}
+
+test "a cable that's already under repair can't be taken out again" with scenarios {
+  with_tool(() => {
+    expect run_command("- C2", input: campus_without_c2())
+      == refusal(2, "C2 is already under repair")
+  })
+}
+
+const three_sheds = """
+  source Main capacity 100
+  building A load 1 priority 1
+  building B load 1 priority 1
+  building C load 1 priority 1
+  cable ToA from Main to A rating 9
+  cable ToB from Main to B rating 9
+  cable ToC from Main to C rating 9
+  switch SA on ToA at Main open
+  switch SB on ToB at Main closed
+  switch SC on ToC at Main open
+  repair ToC
+  repair ToA
+  """
+
+test "the other repairs are listed in the order of their cables, and their buildings stay dark"
+    with scenarios {
+  expected = """
+    DRAFT switching order to take ToB out of service
+      Steps: 1
+      Repair section: B, ToB
+      Isolated at: SB
+      Still under repair: ToA, ToC
+      Dark for a time: (none)
+      Left dark: A, B, C
+        A: it's in the repair section
+        B: it's in the repair section
+        C: it's in the repair section
+    Step 1: OPEN SB (on ToB at Main)
+      Dark: A, B, C
+    """
+  with_tool(() => { expect outline_of(three_sheds, "ToB") == expected })
 }

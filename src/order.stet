@@ -180,7 +180,7 @@ pub fn starting_stage(network: Network) -> Stage {
 
 // Fails with the hazard unless every switch around the cable's section starts open.
 fn check_repair(network: Network, cable: PartId) {
-  repair = section.around(network, cable) catch tied {
+  repair = section.around(network, [cable]) catch tied {
     fail Hazard.repair_tied_to_source(cable, tied.source)
   }
 

@@ -9,7 +9,7 @@ fn rehearse_words(network: Network, words: Str) -> Order {
     Step { link: link else panic("the test names a switch"), closes: word.starts_with("+") }
   })
 
-  rehearse(network, steps, section.around(network, part_named(network, "C2")))
+  rehearse(network, steps, section.around(network, [part_named(network, "C2")]))
 }
 
 test "safe steps are accepted" {

@@ -15,7 +15,8 @@ import ./supply { Feed }
 part proofs/planner
 
 pub data Plan {
-  section: Section,
+  repair: Section,   // of the cable that's taken out of service
+  section: Section,  // of all the cables that are under repair at the end
   order: Order,
   interrupted: List<PartId>,          // the buildings that lose power, and get it back
   left_dark: List<(PartId, Reason)>,  // the buildings that are dark at the end
@@ -24,7 +25,8 @@ pub data Plan {
 
 // All that the summary says is true of the stages that were checked.
 pub spec fn is_sound(network: Network, plan: Plan) -> Bool {
-  section.is_around(network, plan.section.cable, plan.section)
+  section.is_around(network, plan.repair.cables, plan.repair)
+    and section.is_around(network, plan.section.cables, plan.section)
     and order.is_safe_throughout(network, plan.order)
     and order.isolates(network, plan.order, plan.section)
     and lists_interrupted(network, plan.order, plan.interrupted)
@@ -128,13 +130,18 @@ pub spec fn is_crowded_out(
 // Fails if the cable can't be isolated, or else with the hazard if the network is unsafe as it
 // stands.
 pub fn plan(network: Network, cable: PartId, effort: Effort) -> Plan {
-  claim if succeeds { result.section.cable == cable and is_sound(network, result) }
+  claim if succeeds {
+    result.repair.cables == [cable] and is_sound(network, result)
+  }
+
   claim if fails section.TiedToSource { source } {
     safety.is_source(network, source) and section.cannot_be_parted(network, cable, source)
   }
 
-  repair = section.around(network, cable)
+  named = section.around(network, [cable])
   _ = order.starting_stage(network)
+  cables = network.parts_where(part => part.is_under_repair) + [cable]
+  repair = section.around(network, cables) catch _ { panic("each of the cables can be isolated") }
   problem = problem_for(network, repair)
   choice = shedding.choose(network, problem, effort)
   target = target_for(network, problem, choice, effort)
@@ -166,6 +173,7 @@ pub fn plan(network: Network, cable: PartId, effort: Effort) -> Plan {
   }
 
   Plan {
+    repair: named,
     section: repair,
     order: rehearsed,
     interrupted: interrupted_buildings(network, rehearsed),

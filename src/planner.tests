@@ -92,16 +92,41 @@ test who_is_dropped {
   2, 2, 11, 0 => "A"
 }
 
-// Calls `check` for each cable of a random network that can be isolated.
+// The network as a repair's order leaves it.
+fn after(network: Network, drafted: Plan) -> Network {
+  var parts = copy network.parts, links = copy network.links
+  for cable in drafted.section.cables { parts[cable].is_under_repair = true }
+  for step in drafted.order.steps {
+    if edit links[step.link].switch is some(switch) { switch.starts_closed = step.closes }
+  }
+
+  Network(parts, links)
+}
+
+// Calls `check` for each cable of a random network that can be isolated, and then for each further
+// repair after one of those.
 fn each_repair(seed: u32, effort: Effort, check: fn(Network, Plan)) {
-  network = model.small_network(seed)
-  for cable in network.parts_where(part => part.is_cable()) {
+  var outcomes = List<Network>()
+  each_repair_of(model.small_network(seed), effort, (network, drafted) => {
+    check(network, drafted)
+    outcomes.push(after(network, drafted))
+  })
+
+  if not outcomes.is_empty() {
+    each_repair_of(outcomes[seed % outcomes.size], effort, check)
+  }
+}
+
+fn each_repair_of(network: Network, effort: Effort, check: fn(Network, Plan)) {
+  for cable in network.parts_where(part => part.is_cable() and not part.is_under_repair) {
     drafted = plan(network, cable, effort) catch section.TiedToSource(_) {
       expect model.safe_settings(network, [])
         .all(setting => setting.state.sources[cable] is not none)
       continue
     }
 
+    expect Set.of(drafted.section.cables)
+      == Set.of(network.parts_where(part => part.is_under_repair) + [cable])
     check(network, drafted)
   }
 }
@@ -118,7 +143,7 @@ test "every stage is safe and truly reported, however little the search tries" (
     }
 
     expect model.state_of(network, closed) is some(last)
-      and last.sources[drafted.section.cable] is none
+      and drafted.section.cables.all(cable => last.sources[cable] is none)
     expect drafted.section.boundary.all(link => not closed[link])
   })
 }

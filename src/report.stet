@@ -56,11 +56,18 @@ pub fn hazard(network: Network, found: Hazard) -> Text {
 }
 
 fn summary(network: Network, plan: Plan) -> Text {
+  others = plan.section.cables.filter(cable => not plan.repair.cables.has(cable))
+  still_under_repair = if others.is_empty() {
+    ""
+  } else {
+    "\nStill under repair: {names(network, others)}"
+  }
+
   left_dark = plan.left_dark.map(((building, _)) => building)
   var body = """
     Steps: {plan.order.steps.size}
-    Repair section: {names(network, plan.section.parts)}
-    Isolated at: {switch_names(network, plan.section.boundary)}
+    Repair section: {names(network, plan.repair.parts)}
+    Isolated at: {switch_names(network, plan.repair.boundary)}{still_under_repair}
     Dark for a time: {names(network, plan.interrupted)}
     Left dark: {names(network, left_dark)}
     """
@@ -72,7 +79,7 @@ fn summary(network: Network, plan: Plan) -> Text {
     body.add("\nA better order may exist (try a higher --effort)")
   }
 
-  cable = network.parts[plan.section.cable].name
+  cable = names(network, plan.repair.cables)
   block("DRAFT switching order to take {cable} out of service", body)
 }
 

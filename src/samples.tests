@@ -23,3 +23,14 @@ pub fn after_operating(network: Network, switches: [Str]) -> List<Bool> {
 pub fn flags_for(network: Network, names: [Str]) -> List<Bool> {
   network.parts.map(part => names.has(part.name))
 }
+
+// The example, as the order for C2 leaves it.
+pub fn campus_without_c2() -> Text {
+  campus_text()
+      .replace("C2 at Library  closed", "C2 at Library  open")
+      .replace("C2 at Hospital closed", "C2 at Hospital open")
+      .replace("at Labs  open", "at Labs  closed")
+      .replace("at Yard  open", "at Yard  closed")
+      .replace("and Gym closed", "and Gym open")
+    + "repair C2\n"
+}

@@ -1,15 +1,16 @@
-// Finds what has to be switched off together with the cable that needs repair.
+// Finds what has to be switched off together with the cables that need repair.
 import ./network { Link, LinkId, Network, PartId }
 import ./reach
 import ./safety
 
+// The section of several cables is all of theirs together, and needn't be in one piece.
 pub data Section {
-  cable: PartId,
-  parts: List<PartId>,     // the cable, and all that no switching can part from it
+  cables: List<PartId>,
+  parts: List<PartId>,     // the cables, and all that no switching can part from them
   boundary: List<LinkId>,  // the switches around those parts
 }
 
-// No switch that may be operated lies between the cable and this source.
+// No switch that may be operated lies between one of the cables and this source.
 pub data TiedToSource { source: PartId }
 
 // A permanent joint, or a switch that's locked closed.
@@ -22,16 +23,20 @@ pub spec fn cannot_be_parted(network: Network, from: Int, to: Int) -> Bool {
   reach.is_connected(network, network.links.map(link => is_always_closed(link)), from, to)
 }
 
-// The parts are all that no switch can part from the cable, and none of them is a source. The
+pub spec fn is_tied_to_any(network: Network, cables: [PartId], part: Int) -> Bool {
+  any cable in cables { cannot_be_parted(network, cable, part) }
+}
+
+// The parts are all that no switch can part from the cables, and none of them is a source. The
 // boundary is every other link that touches them.
-pub spec fn is_around(network: Network, cable: Int, section: Section) -> Bool {
-  section.cable == cable
-    and section.parts.has(section.cable)
+pub spec fn is_around(network: Network, cables: [PartId], section: Section) -> Bool {
+  section.cables == cables
+    and (every cable in cables { section.parts.has(cable) })
     and (every part in section.parts {
       part < network.parts.size and not safety.is_source(network, part)
     })
     and (every part in 0..network.parts.size {
-      section.parts.has(part) == cannot_be_parted(network, cable, part)
+      section.parts.has(part) == is_tied_to_any(network, cables, part)
     })
     and (every id in section.boundary { id < network.links.size })
     and every id, link in network.links {
@@ -40,16 +45,19 @@ pub spec fn is_around(network: Network, cable: Int, section: Section) -> Bool {
     }
 }
 
-pub fn around(network: Network, cable: PartId) -> Section {
-  claim if succeeds { is_around(network, cable, result) }
+pub fn around(network: Network, cables: [PartId]) -> Section {
+  claim if succeeds { is_around(network, cables, result) }
   claim if fails TiedToSource { source } {
-    safety.is_source(network, source) and cannot_be_parted(network, cable, source)
+    safety.is_source(network, source) and is_tied_to_any(network, cables, source)
   }
 
   stays_closed = network.links.map(link => link.starts_closed() and not link.is_operable())
   prove stays_closed == network.links.map(link => is_always_closed(link))
-  is_inside = reach.from(network, stays_closed, [cable])
-  proof reach.connects_to_itself(network, stays_closed, cable)
+  is_inside = reach.from(network, stays_closed, cables)
+  prove every cable in cables { cannot_be_parted(network, cable, cable) } by {
+    reach.connects_to_itself(network, stays_closed, cable)
+  }
+
   var parts = List<PartId>(), boundary = List<LinkId>()
   for id, part in network.parts {
     invariant every found in parts { found < id and not safety.is_source(network, found) }
@@ -65,26 +73,30 @@ pub fn around(network: Network, cable: PartId) -> Section {
     if not stays_closed[id] and (is_inside[link.a] or is_inside[link.b]) { boundary.push(id) }
   }
 
-  Section { cable, parts, boundary }
+  Section { cables, parts, boundary }
 }
 
 // With the boundary open, the section is dead however the other switches are set, then or later.
 pub proof fn open_boundary_isolates(network: Network, section: Section, closed: [Bool]) {
-  require is_around(network, section.cable, section), closed.size == network.links.size
+  require is_around(network, section.cables, section), closed.size == network.links.size
   require every link in section.boundary { not closed[link] }
   claim every part in section.parts {
     every source in 0..network.parts.size { not safety.reaches(network, closed, source, part) }
   }
 
   is_inside =
-    range_list(0, network.parts.size).map(part => cannot_be_parted(network, section.cable, part))
+    range_list(0, network.parts.size).map(part => is_tied_to_any(network, section.cables, part))
   always_closed = network.links.map(link => is_always_closed(link))
   prove every id, link in network.links {
     if closed[id] { is_inside[link.a] == is_inside[link.b] }
   } by {
     if always_closed[id] {
-      reach.connects_through(network, always_closed, section.cable, link.a, id, link.b)
-      reach.connects_through(network, always_closed, section.cable, link.b, id, link.a)
+      prove every cable in section.cables {
+        cannot_be_parted(network, cable, link.a) == cannot_be_parted(network, cable, link.b)
+      } by {
+        reach.connects_through(network, always_closed, cable, link.a, id, link.b)
+        reach.connects_through(network, always_closed, cable, link.b, id, link.a)
+      }
     }
   }
 

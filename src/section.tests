@@ -15,19 +15,19 @@ fn chain(first: Str, second: Str) -> Network {
 
 test "a section reaches as far as the nearest switches" {
   network = chain("closed", each("closed", "open", "open locked"))
-  section = around(network, part_named(network, "C2"))
+  section = around(network, [part_named(network, "C2")])
   expect section.parts == ["A", "C1", "C2"].map(name => part_named(network, name))
   expect section.isolated(network) == [false, true, true, false]
 }
 
 test "a section goes on through a switch that's locked closed" {
   network = chain("closed", "closed locked")
-  expect around(network, part_named(network, "C2")).parts.has(part_named(network, "B"))
+  expect around(network, [part_named(network, "C2")]).parts.has(part_named(network, "B"))
 }
 
 test "a section can't hold a source" {
   network = chain("closed locked", "closed")
-  expect around(network, part_named(network, "C2")) fails TiedToSource { source: 0 }
+  expect around(network, [part_named(network, "C2")]) fails TiedToSource { source: 0 }
 }
 
 test "a switch across the section is on its boundary, and is listed once" {
@@ -39,5 +39,5 @@ test "a switch across the section is on its boundary, and is listed once" {
     switch Main between S and A closed
     switch Across between A and B open
     """)
-  expect around(network, part_named(network, "C")).boundary == [2, 3]
+  expect around(network, [part_named(network, "C")]).boundary == [2, 3]
 }
