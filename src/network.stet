@@ -44,12 +44,21 @@ pub fn Part.limit(self) -> Kilowatts? {
   }
 }
 
-pub data Switch { name: Text, starts_closed: Bool, is_locked: Bool = false }
+pub data Switch {
+  name: Text,
+  starts_closed: Bool,
+  is_locked: Bool = false,
+  starts_off_normal: Bool = false,
+}
 
 // Where two parts meet. Without a switch it's a permanent joint, which counts as always closed.
 pub data Link { a: PartId, b: PartId, switch: Switch? = none } where a != b
 
 pub fn Link.starts_closed(self) -> Bool { @switch?.starts_closed else true }
+
+pub fn Link.is_normally_closed(self) -> Bool {
+  if @switch is some(switch) { switch.starts_closed != switch.starts_off_normal } else { true }
+}
 
 // Whether an order may open or close it.
 pub fn Link.is_operable(self) -> Bool { @switch is some(switch) and not switch.is_locked }

@@ -105,16 +105,28 @@ fn Line.place_kind(self) -> Kind {
   }
 }
 
-// In both forms of a switch, the position follows the first six words.
+// In both forms of a switch, the position follows this many words.
+const words_before_position = 6
+
 fn Line.switch(self) -> Switch {
-  name = @words[1]
-  match @words[6..] {
-    ["open"] => Switch { name, starts_closed: false }
-    ["closed"] => Switch { name, starts_closed: true }
-    ["open", "locked"] => Switch { name, starts_closed: false, is_locked: true }
-    ["closed", "locked"] => Switch { name, starts_closed: true, is_locked: true }
+  ending = @words[words_before_position..]
+  normally = ending.find("normally") else ending.size
+  (starts_closed, is_locked) = match ending[..normally] {
+    ["open"] => (false, false)
+    ["closed"] => (true, false)
+    ["open", "locked"] => (false, true)
+    ["closed", "locked"] => (true, true)
     else => fail @mistake("a switch's position is open, closed, open locked or closed locked")
   }
+
+  starts_off_normal = match ending[normally..] {
+    [] => false
+    [_, "open"] => starts_closed
+    [_, "closed"] => not starts_closed
+    else => fail @mistake("expected `normally open` or `normally closed` to end the line")
+  }
+
+  Switch { name: @words[1], starts_closed, is_locked, starts_off_normal }
 }
 
 fn Draft.declare_name(edit self, line: Line) {

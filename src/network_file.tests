@@ -64,6 +64,28 @@ test mistake_in {
   "repair Yard"                            => "there's no cable named Yard"
 }
 
+// Whether a switch with this ending is closed, is locked and is normally closed.
+fn switch_ending(ending: Str) -> (Bool, Bool, Bool) {
+  link = parse("bus A\nbus normally\nswitch S between A and normally {ending}").links[0]
+  (link.starts_closed(), not link.is_operable(), link.is_normally_closed())
+}
+
+test switch_ending {
+  "open"                                   => (false, false, false)
+  "closed locked"                          => (true, true, true)
+  "open normally open"                     => (false, false, false)
+  "open normally closed"                   => (false, false, true)
+  "closed normally closed # normally open" => (true, false, true)
+  "closed locked normally open"            => (true, true, false)
+}
+
+test "a normal position comes last, and once" {
+  ending = each("", "shut", "open locked", "open normally open")
+  expect mistake_in("switch S3 on C1 at Yard open normally {ending}")
+    == "expected `normally open` or `normally closed` to end the line"
+  expect mistake_in("switch S3 on C1 at Yard normally open").starts_with("a switch's position is")
+}
+
 test "a cable is marked as under repair, even before its own line, but only once" {
   expect parse("repair C1\n{sample}").parts.map(part => part.is_under_repair)
     == [false, false, false, true]

@@ -97,7 +97,10 @@ fn after(network: Network, drafted: Plan) -> Network {
   var parts = copy network.parts, links = copy network.links
   for cable in drafted.section.cables { parts[cable].is_under_repair = true }
   for step in drafted.order.steps {
-    if edit links[step.link].switch is some(switch) { switch.starts_closed = step.closes }
+    if edit links[step.link].switch is some(switch) {
+      switch.starts_closed = step.closes
+      switch.starts_off_normal = not switch.starts_off_normal
+    }
   }
 
   Network(parts, links)
