@@ -230,3 +230,51 @@ pub fn count_by_priority(network: Network, buildings: [Size]) -> List<Int> {
 
   counts
 }
+
+// The buildings that are interrupted on the way to a setting, and then the steps. A building only
+// keeps its power if switches that never move lead to it.
+pub fn cost(network: Network, closed: [Bool]) -> (List<Int>, Int) {
+  start = network.starting_positions()
+  unmoved = List.filled_by(start.size, id => start[id] and closed[id])
+  interrupted = network.parts_where(part => part.is_building()).filter(id => {
+    is_reached(network, start, id)
+      and is_reached(network, closed, id)
+      and not is_reached(network, unmoved, id)
+  })
+
+  steps = List.filled_by(start.size, id => start[id] != closed[id]).count(is_moved => is_moved)
+  (count_by_priority(network, interrupted), steps)
+}
+
+// The switches that a setting has off normal.
+pub fn off_normal(network: Network, closed: [Bool]) -> List<Size> {
+  List<Size>.filled_by(closed.size, id => id).filter(id => {
+    switch = network.links[id].switch else return false
+    if closed[id] == switch.starts_closed {
+      switch.starts_off_normal
+    } else {
+      not switch.starts_off_normal
+    }
+  })
+}
+
+pub fn restoring_cost(network: Network, closed: [Bool]) -> (Int, (List<Int>, Int)) {
+  (off_normal(network, closed).size, cost(network, closed))
+}
+
+// The same network in any of its safe settings, with some of its normal positions changed. So those
+// may be overloaded, have loops, or disagree with a lock.
+pub fn disturbed(network: Network, seed: u32) -> Network {
+  var rng = random.new(seed), links = copy network.links
+  settings = safe_settings(network, [])
+  closed = settings[rng.below(settings.size)].closed
+  chance_of_change = [0.0, 0.1, 0.4][rng.below(3)]
+  for id, is_closed in closed {
+    edit switch = links[id].switch else continue
+    is_normally_closed = switch.starts_closed != rng.chance(chance_of_change)
+    switch.starts_closed = is_closed
+    switch.starts_off_normal = is_closed != is_normally_closed
+  }
+
+  Network(network.parts, links)
+}

@@ -218,28 +218,13 @@ test "the same buildings end dark as in the model, for the same reasons" (seed: 
   })
 }
 
-// The buildings that are interrupted on the way to a setting, and then the steps. A building only
-// keeps its power if switches that never move lead to it.
-fn modeled_cost(network: Network, closed: [Bool]) -> (List<Int>, Int) {
-  start = network.starting_positions()
-  unmoved = List.filled_by(start.size, id => start[id] and closed[id])
-  interrupted = network.parts_where(part => part.is_building()).filter(id => {
-    model.is_reached(network, start, id)
-      and model.is_reached(network, closed, id)
-      and not model.is_reached(network, unmoved, id)
-  })
-
-  steps = List.filled_by(start.size, id => start[id] != closed[id]).count(is_moved => is_moved)
-  (model.count_by_priority(network, interrupted), steps)
-}
-
 fn expect_no_better_setting(network: Network, drafted: Plan) {
   expect not drafted.stopped_early
   dark = drafted.order.last_supply().dark_buildings(network)
   buildings = network.parts_where(part => part.is_building())
   rivals = model.safe_settings(network, drafted.section.boundary)
     .filter(setting => buildings.filter(id => setting.state.sources[id] is none) == dark)
-  expect rivals.map(setting => modeled_cost(network, setting.closed)).min()
+  expect rivals.map(setting => model.cost(network, setting.closed)).min()
     == (model.count_by_priority(network, drafted.interrupted), drafted.order.steps.size)
 }
 

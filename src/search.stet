@@ -10,6 +10,7 @@ import ./capacity
 import ./demand { Assessment }
 import ./interruption { Interrupted, Spared }
 import ./network { LinkId, Network, PartId }
+import ./normal
 import ./routing { Routing }
 import ./safety
 import ./supply { Forest, Inlet }
@@ -85,11 +86,14 @@ type Branch {
   refused: Set<Inlet> = Set(),
 }
 
-// What it takes to reach a setting. Compared in this order, and less is better. `steps` counts the
-// switches that differ from the start once the setting is settled.
-data Cost { interrupted: Interrupted, steps: Int }
+// What it takes to reach a setting once it's settled. Compared in this order, and less is better.
+data Cost { off_normal: Int = 0, interrupted: Interrupted = [], steps: Int = 0 }
 
 Cost is Ordered
+
+// What an answer has to be near. A search sets out from there, so each move takes it further away.
+// The exception is when the normal positions have a loop, which may as well be open anywhere.
+type Aim = start | normal(has_loop: Bool)
 
 // No answer that follows from it costs less than `least`.
 data Candidate { chain: Chain, shortfall: Int, least: Cost }
@@ -97,6 +101,7 @@ data Candidate { chain: Chain, shortfall: Int, least: Cost }
 data Answer { closed: List<Bool>, cost: Cost }
 
 type Search {
+  aim: Aim = :start,
   spared: Spared = Spared.nobody(),
   decisions: List<Decision> = [],
   // Taking from each queue in turn follows a promising lead a long way, and still tries all the
@@ -153,16 +158,39 @@ pub fn best_setting(
   take spared: Spared,
   effort: Effort,
 ) -> Best<List<Bool>> {
-  var search = Search { spared }, stopped_early = false
-  search.offer(network, problem, known, demand.assess(network, known, problem.is_wanted))
-  search.consider(network, problem, none)
-  while not stopped_early and search.next_candidate() is some(candidate) {
-    if not search.would_improve(candidate.least) { continue }
-    stopped_early = search.tried >= effort
-    if not stopped_early { search.expand(network, problem, candidate.chain) }
+  Search { spared }.improve_on(network, problem, known, effort)
+}
+
+// The same, except that the fewest switches off normal comes first. The problem has to start at
+// `normal.nearest_setting`.
+pub fn most_normal_setting(
+  network: Network,
+  problem: Problem,
+  known: [Bool],
+  take spared: Spared,
+  effort: Effort,
+) -> Best<List<Bool>> {
+  has_loop = normal.switches_off(network, problem.start).any(link => not problem.is_fixed[link])
+  Search { aim: :normal(has_loop), spared }.improve_on(network, problem, known, effort)
+}
+
+fn Search.improve_on(
+  take self,
+  network: Network,
+  problem: Problem,
+  known: [Bool],
+  effort: Effort,
+) -> Best<List<Bool>> {
+  var stopped_early = false
+  @offer(network, problem, known, demand.assess(network, known, problem.is_wanted))
+  @consider(network, problem, none)
+  while not stopped_early and @next_candidate() is some(candidate) {
+    if not @would_improve(candidate.least) { continue }
+    stopped_early = @tried >= effort
+    if not stopped_early { @expand(network, problem, candidate.chain) }
   }
 
-  Best { found: search.answer?.closed else panic("the known setting was an answer"), stopped_early }
+  Best { found: @answer?.closed else panic("the known setting was an answer"), stopped_early }
 }
 
 fn Search.would_improve(self, cost: Cost) -> Bool {
@@ -172,13 +200,39 @@ fn Search.would_improve(self, cost: Cost) -> Bool {
 fn Search.offer(edit self, network: Network, problem: Problem, closed: [Bool], met: Assessment) {
   claim @answer is not none and identical(self, Search { ..old self, answer: @answer })
 
-  var steps = 0
-  for link, is_closed in met.settle(network, problem.start) {
-    if is_closed != problem.start[link] { steps += 1 }
+  interrupted = @spared.interrupted_by(closed)
+  cost = match @aim {
+    :start => {
+      Cost { interrupted, steps: differences(problem.start, met.settle(network, problem.start)) }
+    }
+    :normal(_) => {
+      settled = normal.settle(network, closed, met)
+      steps = differences(network.starting_positions(), settled)
+      Cost { off_normal: normal.switches_off(network, settled).size, interrupted, steps }
+    }
   }
 
-  cost = Cost { interrupted: @spared.interrupted_by(closed), steps }
   if @would_improve(cost) { @answer = Answer { closed, cost } }
+}
+
+fn differences(before: [Bool], after: [Bool]) -> Int {
+  var count = 0
+  for link, is_closed in after {
+    if is_closed != before[link] { count += 1 }
+  }
+
+  count
+}
+
+// The least that an answer can cost, if it has to feed this many dark trees, and move this many
+// other switches.
+fn Search.cost_after(self, so_far: Cost, dark_trees: Int, others: Int) -> Cost {
+  match @aim {
+    :start => Cost { ..so_far, steps: so_far.steps + dark_trees + others }
+    :normal(has_loop) => {
+      Cost { off_normal: so_far.off_normal + dark_trees + if has_loop { 0 } else { others } }
+    }
+  }
 }
 
 fn Search.next_candidate(edit self) -> Candidate? {
@@ -229,24 +283,28 @@ fn Search.consider(edit self, network: Network, problem: Problem, chain: Chain) 
     closed[link] = is_closed
   }
 
-  // What a chain has opened stays open, so its interruptions can only grow.
-  interrupted = @spared.interrupted_by(closed)
-  if not @would_improve(Cost { interrupted, steps: moved }) { return }
+  so_far = match @aim {
+    // What a chain has opened stays open, so its interruptions can only grow.
+    :start => Cost { interrupted: @spared.interrupted_by(closed), steps: moved }
+    :normal(_) => Cost { off_normal: normal.switches_off(network, closed).size }
+  }
 
-  @tried += 1
+  is_promising = @would_improve(so_far)
+  if is_promising or @aim is :normal(_) { @tried += 1 }
+  if not is_promising { return }
+
   assessment = demand.assess(network, closed, problem.is_wanted)
   candidate = if assessment.is_met() {
     @offer(network, problem, closed, assessment)
 
     // Going round a bus takes three steps, which can be fewer than switching off each unwanted
     // building on it. That's rare, so it's the least promising of leads.
-    Candidate { chain, shortfall: Int.max_value(), least: Cost { interrupted, steps: moved + 3 } }
+    Candidate { chain, shortfall: Int.max_value(), least: @cost_after(so_far, 0, 3) }
   } else {
     // Each dark tree needs a switch closed, and an overload needs one opened and another closed.
-    steps = moved
-      + assessment.dark_roots.size
-      + if assessment.overloaded.is_empty() { 0 } else { 2 }
-    Candidate { chain, shortfall: assessment.shortfall, least: Cost { interrupted, steps } }
+    to_relieve = if assessment.overloaded.is_empty() { 0 } else { 2 }
+    least = @cost_after(so_far, assessment.dark_roots.size, to_relieve)
+    Candidate { chain, shortfall: assessment.shortfall, least }
   }
 
   @by_shortfall.push(candidate, has_less_shortfall)
@@ -263,7 +321,7 @@ fn Search.expand(edit self, network: Network, problem: Problem, chain: Chain) {
     }
   }
 
-  branch = @narrowed(@branch(proof_only(network), problem, chain))
+  branch = @narrowed(network, @branch(proof_only(network), problem, chain))
   prove every routing: Routing {
     if @answer is none and problem.is_solved_by(network, routing) and @describes(chain, routing) {
       branch.describes(network, routing)
@@ -373,14 +431,21 @@ fn Search.branch(self, network: ProofOnly<Network>, problem: Problem, chain: Cha
   branch
 }
 
-// Fixes each feed that can't be opened without interrupting more than the best answer does.
-fn Search.narrowed(self, take branch: Branch) -> Branch {
+// Fixes each link that can't be moved without costing more than the best answer does.
+fn Search.narrowed(self, network: Network, take branch: Branch) -> Branch {
   claim if @answer is none { identical(result, old branch) }
 
   best = @answer else return branch
-  for inlet in @spared.feeds_to_keep(branch.closed, best.cost.interrupted) {
-    branch.is_fixed[inlet.link] = true
-    branch.feeds[inlet.into] = inlet.link
+  match @aim {
+    :start => for inlet in @spared.feeds_to_keep(branch.closed, best.cost.interrupted) {
+      branch.is_fixed[inlet.link] = true
+      branch.feeds[inlet.into] = inlet.link
+    }
+    :normal(_) => if normal.switches_off(network, branch.closed).size >= best.cost.off_normal {
+      for id, link in network.links {
+        if not link.is_normally_closed() { branch.is_fixed[id] = true }
+      }
+    }
   }
 
   branch

@@ -87,3 +87,34 @@ test "a spare link can bypass a building that isn't wanted" {
   expect demand.assess(network, closed, problem.is_wanted).settle(network, problem.start)
     == after_operating(network, ["In", "Out", "Bypass"])
 }
+
+test "no setting that feeds the same buildings is nearer to normal, or as near for less" (
+  seed: u32,
+) {
+  usual = each(model.small_network(seed), model.crowded_source(seed), model.crowded_bus(seed))
+  network = model.disturbed(usual, seed)
+  buildings = network.parts_where(part => part.is_building())
+  settings = model.safe_settings(network, [])
+  known = settings[seed % settings.size]
+  is_wanted = List.filled_by(
+    network.parts.size,
+    id => buildings.has(id) and known.state.sources[id] is not none,
+  )
+  var problem = problem_for(network, is_wanted)
+  spared = Spared(network, problem.start, is_wanted)
+  problem.start = normal.nearest_setting(network, problem.is_fixed)
+
+  best = most_normal_setting(network, problem, known.closed, spared, 1_000_000)
+  settled = normal.settle(network, best.found, demand.assess(network, best.found, is_wanted))
+  state = model.state_of(network, settled) else panic("the setting is safe")
+  expect not best.stopped_early
+    and buildings.all(id => state.sources[id] is not none or not is_wanted[id])
+
+  // It may also feed a building that's on the way to a wanted one, and then has no rivals.
+  if buildings.any(id => state.sources[id] is not none and not is_wanted[id]) { return }
+  rivals = settings.filter(
+    rival => buildings.all(id => (rival.state.sources[id] is not none) == is_wanted[id])
+  )
+  expect rivals.map(rival => model.restoring_cost(network, rival.closed)).min()
+    == model.restoring_cost(network, settled)
+}
