@@ -2,7 +2,7 @@
 import cli
 import io
 import system
-import ./network { Network, Part }
+import ./network { Network, PartId }
 import ./network_file
 import ./order
 import ./planner { Plan }
@@ -12,10 +12,11 @@ import ./section
 import ./supply
 
 // Drafts the switch operations that take a cable out of service, and feed its buildings from other
-// directions. Without a cable, shows the network's present loads.
+// directions, or that put it back. Without a cable or --restore, shows the present loads.
 data Options {
   network: cli.FileOrDash,  // the network's file, or - for standard input
   cable: Text?,             // the cable that needs repair
+  restore: Bool,            // end the cable's repair, if one is named, and return toward normal
   full: Bool,               // show every load after each step, and not just those that changed
   effort: Effort = 20_000,  // give up on a search after trying about this many settings
 }
@@ -33,15 +34,26 @@ fn read_network(file: cli.FileOrDash) -> Network {
   }
 }
 
+fn cable_named(network: Network, name: Str) -> PartId {
+  claim if succeeds { is_cable_named(network, result, name) }
+
+  network.parts.find_where(part => part.is_cable() and part.name == name)
+    else fail Failure.bad_input("there's no cable named {name}")
+}
+
+spec fn is_cable_named(network: Network, id: PartId, name: Str) -> Bool {
+  network.parts.get(id) is some(part) and part.kind is :cable(_) and part.name == name
+}
+
 fn plan_repair(network: Network, name: Str, effort: Effort) -> Plan {
   claim if succeeds { planner.is_sound(network, result) }
   claim if succeeds {
-    network.parts[result.repair.cables[0]] is Part { name: cable, kind: :cable(_), .. }
-      and cable == name
+    result.job is :repair(named)
+      and named.cables is [cable]
+      and is_cable_named(network, cable, name)
   }
 
-  cable = network.parts.find_where(part => part.is_cable() and part.name == name)
-    else fail Failure.bad_input("there's no cable named {name}")
+  cable = cable_named(network, name)
   if network.parts[cable].is_under_repair {
     fail Failure.bad_input("{name} is already under repair")
   }
@@ -52,13 +64,36 @@ fn plan_repair(network: Network, name: Str, effort: Effort) -> Plan {
   }
 }
 
-fn answer(network: Network, options: Options) -> Text {
-  if options.cable is some(cable) {
-    plan = plan_repair(network, cable, options.effort)
-    report.switching_order(network, plan, if options.full { :everything } else { :changes })
-  } else {
-    report.state(network, order.starting_stage(network).supply)
+fn plan_restoring(network: Network, name: Text?, effort: Effort) -> Plan {
+  claim if succeeds { planner.is_sound(network, result) }
+  claim if succeeds {
+    result.job is :restore(cable)
+      and if name is some(named) {
+        cable is some(id) and is_cable_named(network, id, named)
+      } else {
+        cable is none
+      }
   }
+
+  named = name else return planner.plan_restoring(network, none, effort)
+  cable = cable_named(network, named)
+  if not network.parts[cable].is_under_repair {
+    fail Failure.bad_input("{named} isn't under repair")
+  }
+
+  planner.plan_restoring(network, cable, effort)
+}
+
+fn answer(network: Network, options: Options) -> Text {
+  plan = if options.restore {
+    plan_restoring(network, options.cable, options.effort)
+  } else if options.cable is some(cable) {
+    plan_repair(network, cable, options.effort)
+  } else {
+    return report.state(network, order.starting_stage(network).supply)
+  }
+
+  report.switching_order(network, plan, if options.full { :everything } else { :changes })
 }
 
 fn run(options: Options) {

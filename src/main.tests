@@ -102,7 +102,7 @@ test "a cable that's unknown, or can't be isolated, is refused" with scenarios {
 }
 
 test "a network that's already unsafe is refused" with scenarios {
-  arguments = each("-", "- C2")
+  arguments = each("-", "- C2", "- --restore")
   (extra, reason) = each(
     ("switch X between Labs and Gym closed", "the sources North and South are joined"),
     ("switch X between Dorms and Gym closed", "there's a closed loop through Yard, Dorms, Gym, C5"),
@@ -118,7 +118,7 @@ test "a network that's already unsafe is refused" with scenarios {
 }
 
 test "a cable under repair that isn't isolated makes the network unsafe" with scenarios {
-  arguments = each("-", "- C3")
+  arguments = each("-", "- C3", "- C2 --restore", "- --restore")
   (before, after, reason) = each(
     ("Gym closed", "Gym closed", "its section is closed at L2, H1"),
     ("C2 at Hospital closed", "C2 at Hospital open", "its section is closed at L2"),
@@ -512,4 +512,113 @@ test "the other repairs are listed in the order of their cables, and their build
       Dark: A, B, C
     """
   with_tool(() => { expect outline_of(three_sheds, "ToB") == expected })
+}
+
+const restoring_order: [u8] = embed "../examples/campus-C2-restore.txt"
+
+test "restoring the example's cable returns everything to normal, at any effort" with scenarios {
+  with_tool(() => {
+    expect run_command("- C2 --restore", input: campus_without_c2())
+      == CommandResult { stdout: restoring_order.utf8_lossy() }
+    expect outline_of(campus_without_c2(), "C2 --restore --effort 1")
+      .contains("Not at normal: (none)\n")
+    expect run_command("- C2 --restore --full", input: campus_without_c2()).stdout
+      .contains("4  (dark)\n  Dark: Gym\n")
+  })
+}
+
+test "only a cable that's under repair can be restored" with scenarios {
+  with_tool(() => {
+    expect run_command("- C2 --restore", input: campus_text())
+      == refusal(2, "C2 isn't under repair")
+    expect run_command("- Gym --restore", input: campus_text())
+      == refusal(2, "there's no cable named Gym")
+  })
+}
+
+test "a return to normal stops short where normal no longer fits, or a switch is locked"
+    with scenarios {
+  network = """
+    source North capacity 1000
+    source South capacity 1500
+    building Hospital load 600 priority 1
+    building Labs load 450 priority 2  # was 300
+    building Store load 100 priority 3
+    switch H1 between North and Hospital open normally closed
+    switch H2 between South and Hospital closed normally open
+    switch L1 between North and Labs open normally closed
+    switch L2 between South and Labs closed normally open
+    switch T1 between North and Store open normally closed
+    switch T2 between South and Store closed locked normally open
+    """
+  expected = """
+    DRAFT switching order to return to normal
+      Steps: 2
+      Still under repair: (none)
+      Not at normal: H1, H2, T1, T2
+      Dark for a time: Labs
+      Left dark: (none)
+
+    Before switching
+      Source or cable  Load kW  Limit kW  Fed by
+      North                  0      1000  North
+      South               1150      1500  South
+
+      Building  Load kW  Priority  Fed by
+      Hospital      600         1  South
+      Labs          450         2  South
+      Store         100         3  South
+
+    Step 1: OPEN L2 (between South and Labs)
+      Source or cable  Load kW  Limit kW  Fed by
+      South                700      1500  South
+      Dark: Labs
+
+    Step 2: CLOSE L1 (between North and Labs)
+      Source or cable  Load kW  Limit kW  Fed by
+      North                450      1000  North
+      Now fed by North: Labs
+      Dark: (none)
+
+    After switching
+      Source or cable  Load kW  Limit kW  Fed by
+      North                450      1000  North
+      South                700      1500  South
+
+      Building  Load kW  Priority  Fed by
+      Hospital      600         1  South
+      Labs          450         2  North
+      Store         100         3  South
+
+    """
+  with_tool(() => {
+    expect run_command("- --restore", input: network) == CommandResult { stdout: expected }
+  })
+}
+
+test "a section that two cables share stays dead until both are restored" with scenarios {
+  network = """
+    source Main capacity 9
+    bus Joint
+    building Shed load 1 priority 1
+    cable First from Main to Joint rating 9
+    cable Second from Joint to Shed rating 9
+    switch S on First at Main open normally closed
+    repair First
+    """
+  shared = """
+    DRAFT switching order to put First back in service
+      Steps: 0
+      Still under repair: Second
+      Not at normal: S
+      Dark for a time: (none)
+      Left dark: Shed
+        Shed: it's in the repair section
+
+    """
+  with_tool(() => {
+    expect outline_of(network + "\nrepair Second", "First --restore") == shared
+    expect outline_of(network, "First --restore")
+      .ends_with("Step 1: CLOSE S (on First at Main)\n  Dark: (none)")
+  })
 }

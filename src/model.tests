@@ -262,11 +262,23 @@ pub fn restoring_cost(network: Network, closed: [Bool]) -> (Int, (List<Int>, Int
   (off_normal(network, closed).size, cost(network, closed))
 }
 
+// The switches that touch all that no switch can part from these cables.
+pub fn switches_around(network: Network, cables: [Size]) -> List<Size> {
+  is_joint = network.links.map(link => link.starts_closed() and not link.is_operable())
+  group = groups(network, is_joint)
+  List<Size>.filled_by(is_joint.size, id => id).filter(id => {
+    link = network.links[id]
+    not is_joint[id]
+      and cables.any(cable => group[cable] == group[link.a] or group[cable] == group[link.b])
+  })
+}
+
 // The same network in any of its safe settings, with some of its normal positions changed. So those
 // may be overloaded, have loops, or disagree with a lock.
 pub fn disturbed(network: Network, seed: u32) -> Network {
   var rng = random.new(seed), links = copy network.links
-  settings = safe_settings(network, [])
+  under_repair = network.parts_where(part => part.is_under_repair)
+  settings = safe_settings(network, switches_around(network, under_repair))
   closed = settings[rng.below(settings.size)].closed
   chance_of_change = [0.0, 0.1, 0.4][rng.below(3)]
   for id, is_closed in closed {

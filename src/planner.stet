@@ -1,9 +1,11 @@
-// Drafts the switching order for a repair.
+// Drafts the switching order that starts a repair, or the one that ends it.
 import ./demand
 import ./interruption { Spared }
 import ./network { LinkId, Network, PartId }
+import ./normal
 import ./order { Order, Stage }
 import ./reach
+import ./restoring
 import ./routing { Route, Routing }
 import ./safety
 import ./search { Best, Effort, Problem }
@@ -14,27 +16,54 @@ import ./supply { Feed }
 
 part proofs/planner
 
+// A repair has the section of the cable that it takes out. Restoring needn't put any cable back.
+pub type Job = repair(Section) | restore(PartId?)
+
 pub data Plan {
-  repair: Section,   // of the cable that's taken out of service
+  job: Job,
   section: Section,  // of all the cables that are under repair at the end
   order: Order,
   interrupted: List<PartId>,          // the buildings that lose power, and get it back
   left_dark: List<(PartId, Reason)>,  // the buildings that are dark at the end
+  off_normal: List<LinkId>,           // the switches that end off normal
   stopped_early: Bool,                // whether the setting or the sequence might be bettered
 }
 
 // All that the summary says is true of the stages that were checked.
 pub spec fn is_sound(network: Network, plan: Plan) -> Bool {
-  section.is_around(network, plan.repair.cables, plan.repair)
+  (plan.job is not :repair(named) or section.is_around(network, named.cables, named))
+    and lists_repairs(network, plan.job, plan.section.cables)
     and section.is_around(network, plan.section.cables, plan.section)
     and order.is_safe_throughout(network, plan.order)
     and order.isolates(network, plan.order, plan.section)
     and lists_interrupted(network, plan.order, plan.interrupted)
     and lists_left_dark(network, plan.order, plan.left_dark)
+    and lists_off_normal(network, plan.order, plan.off_normal)
     and every (building, reason) in plan.left_dark {
       is_true_reason(network, plan.section, building, reason)
         and (reason is not :no_capacity
           or is_crowded_out(network, plan.section, plan.order, building))
+    }
+}
+
+// The cables that are under repair once the job is done.
+pub spec fn lists_repairs(network: Network, job: Job, listed: [PartId]) -> Bool {
+  (every id in listed { id < network.parts.size }) and every id, part in network.parts {
+    listed.has(id) == match job {
+      :repair(named) => part.is_under_repair or named.cables.has(id)
+      :restore(cable) => part.is_under_repair and cable != id
+    }
+  }
+}
+
+pub spec fn lists_off_normal(network: Network, drafted: Order, listed: [LinkId]) -> Bool {
+  drafted.stages.last() is some(last)
+    and last.closed.size == network.links.size
+    and (every id in listed { id < network.links.size })
+    and every id, link in network.links {
+      listed.has(id)
+        == (link.switch is some(switch)
+          and switch.starts_off_normal == (last.closed[id] == switch.starts_closed))
     }
 }
 
@@ -131,20 +160,45 @@ pub spec fn is_crowded_out(
 // stands.
 pub fn plan(network: Network, cable: PartId, effort: Effort) -> Plan {
   claim if succeeds {
-    result.repair.cables == [cable] and is_sound(network, result)
+    result.job is :repair(named) and named.cables == [cable] and is_sound(network, result)
   }
 
   claim if fails section.TiedToSource { source } {
     safety.is_source(network, source) and section.cannot_be_parted(network, cable, source)
   }
 
-  named = section.around(network, [cable])
+  draft(network, :repair(section.around(network, [cable])), effort)
+}
+
+// Ends the cable's repair, if there is one, and returns as near to normal as it can. Fails with the
+// hazard if the network is unsafe as it stands.
+pub fn plan_restoring(network: Network, cable: PartId?, effort: Effort) -> Plan {
+  claim if succeeds { result.job == :restore(cable) and is_sound(network, result) }
+
+  draft(network, :restore(cable), effort)
+}
+
+fn draft(network: Network, job: Job, effort: Effort) -> Plan {
+  proved require job is not :repair(named) or section.is_around(network, named.cables, named)
+  claim if succeeds { result.job == job and is_sound(network, result) }
+
   _ = order.starting_stage(network)
-  cables = network.parts_where(part => part.is_under_repair) + [cable]
+  under_repair = network.parts_where(part => part.is_under_repair)
+  cables = match job {
+    :repair(named) => under_repair + named.cables
+    :restore(cable) => under_repair.filter(other => cable != other)
+  }
+
   repair = section.around(network, cables) catch _ { panic("each of the cables can be isolated") }
   problem = problem_for(network, repair)
-  choice = shedding.choose(network, problem, effort)
-  target = target_for(network, problem, choice, effort)
+  from_normal = if job is :restore(_) {
+    restoring.problem_for(network, repair, problem.is_wanted)
+  } else {
+    none
+  }
+
+  choice = choice_for(network, problem, from_normal, effort)
+  target = target_for(network, problem, from_normal, choice, effort)
   sequenced = sequence.steps_to(network, target.found, effort)
   steps = sequenced.found
   rehearsed = order.rehearse(network, steps, repair) catch fault {
@@ -173,13 +227,33 @@ pub fn plan(network: Network, cable: PartId, effort: Effort) -> Plan {
   }
 
   Plan {
-    repair: named,
+    job,
     section: repair,
     order: rehearsed,
     interrupted: interrupted_buildings(network, rehearsed),
     left_dark: left_dark_buildings(network, repair, rehearsed, problem, choice),
+    off_normal: normal.switches_off(network, rehearsed.stages[steps.size].closed),
     stopped_early: target.stopped_early or sequenced.stopped_early,
   }
+}
+
+// If the search gives up on a building, it may yet feed them all by setting out from normal.
+fn choice_for(network: Network, problem: Problem, from_normal: Problem?, effort: Effort) -> Choice {
+  claim every _, reason in result.dropped { reason is :no_capacity | :gave_up }
+  claim every building, reason in result.dropped {
+    if reason is :no_capacity {
+      shedding.has_no_room(network, problem, result.is_fed, building)
+    }
+  }
+
+  choice = shedding.choose(network, problem, effort)
+  if from_normal is some(other)
+      and choice.dropped.any((_, reason) => reason is :gave_up)
+      and search.any_setting(network, other, effort) is :found(setting) {
+    return Choice { is_fed: other.is_wanted, setting, dropped: Map() }
+  }
+
+  choice
 }
 
 // The setting that the order ends at. It can have room for a building that the search gave up on
@@ -187,13 +261,14 @@ pub fn plan(network: Network, cable: PartId, effort: Effort) -> Plan {
 fn target_for(
   network: Network,
   problem: Problem,
+  from_normal: Problem?,
   choice: Choice,
   effort: Effort,
 ) -> Best<List<Bool>> {
   var chosen = Problem { ..problem, is_wanted: choice.is_fed }, setting = choice.setting
 
-  // Interruptions don't count until the shortest order has taken in all the buildings that it can,
-  // so that none of those is left dark to spare another.
+  // Interruptions and normal positions don't count until the shortest order has taken in all the
+  // buildings that it can, so that none of those is left dark for their sake.
   var counts_interruptions = false
   loop {
     spared = if counts_interruptions {
@@ -202,15 +277,21 @@ fn target_for(
       Spared.nobody()
     }
 
-    best = search.best_setting(network, chosen, setting, spared, effort)
-    setting = best.found
-    target = demand.assess(network, setting, chosen.is_wanted).settle(network, problem.start)
-    var kept = chosen.starting_at(target)
+    target = if counts_interruptions and from_normal is some(other) {
+      restoring.target_for(network, other, chosen.is_wanted, setting, spared, effort)
+    } else {
+      best = search.best_setting(network, chosen, setting, spared, effort)
+      setting = best.found
+      met = demand.assess(network, setting, chosen.is_wanted)
+      Best { ..best, found: met.settle(network, problem.start) }
+    }
+
+    var kept = chosen.starting_at(target.found)
     if choice.top_up(network, edit kept, effort) {
       chosen.is_wanted = kept.is_wanted
       setting = kept.start
     } else if counts_interruptions {
-      return Best { ..best, found: target }
+      return target
     } else {
       counts_interruptions = true
     }

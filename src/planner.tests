@@ -1,3 +1,4 @@
+import random
 import ./model
 import ./network { Part }
 import ./network_file
@@ -95,7 +96,7 @@ test who_is_dropped {
 // The network as a repair's order leaves it.
 fn after(network: Network, drafted: Plan) -> Network {
   var parts = copy network.parts, links = copy network.links
-  for cable in drafted.section.cables { parts[cable].is_under_repair = true }
+  for id, edit part in parts { part.is_under_repair = drafted.section.cables.has(id) }
   for step in drafted.order.steps {
     if edit links[step.link].switch is some(switch) {
       switch.starts_closed = step.closes
@@ -106,21 +107,29 @@ fn after(network: Network, drafted: Plan) -> Network {
   Network(parts, links)
 }
 
-// Calls `check` for each cable of a random network that can be isolated, and then for each further
-// repair after one of those.
-fn each_repair(seed: u32, effort: Effort, check: fn(Network, Plan)) {
-  var outcomes = List<Network>()
-  each_repair_of(model.small_network(seed), effort, (network, drafted) => {
-    check(network, drafted)
-    outcomes.push(after(network, drafted))
-  })
+// Calls `check` for each repair of a random network, and then for each order that could follow one
+// of those, and so on. Half of the networks are moved far from normal after their first repair.
+fn each_order(seed: u32, effort: Effort, check: fn(Network, Plan)) {
+  var rng = random.new(seed), network = model.small_network(seed)
+  for round in 0..3 {
+    var outcomes = List<Network>()
+    each_repair(network, effort, (before, drafted) => {
+      check(before, drafted)
+      outcomes.push(after(before, drafted))
+    })
 
-  if not outcomes.is_empty() {
-    each_repair_of(outcomes[seed % outcomes.size], effort, check)
+    network = copy (rng.choice(outcomes) else network)
+    if round == 0 and rng.chance(0.5) { network = model.disturbed(network, seed) }
+    under_repair = network.parts_where(part => part.is_under_repair)
+    for cable in under_repair.map(cable => some(cable)) + [none] {
+      drafted = plan_restoring(network, cable, effort)
+      expect drafted.section.cables == under_repair.filter(other => cable != other)
+      check(network, drafted)
+    }
   }
 }
 
-fn each_repair_of(network: Network, effort: Effort, check: fn(Network, Plan)) {
+fn each_repair(network: Network, effort: Effort, check: fn(Network, Plan)) {
   for cable in network.parts_where(part => part.is_cable() and not part.is_under_repair) {
     drafted = plan(network, cable, effort) catch section.TiedToSource(_) {
       expect model.safe_settings(network, [])
@@ -135,7 +144,7 @@ fn each_repair_of(network: Network, effort: Effort, check: fn(Network, Plan)) {
 }
 
 test "every stage is safe and truly reported, however little the search tries" (seed: u32) {
-  each_repair(seed, each(1, 5, plenty), (network, drafted) => {
+  each_order(seed, each(1, 5, plenty), (network, drafted) => {
     var closed = network.starting_positions()
     for index, stage in drafted.order.stages {
       if drafted.order.steps.get(index - 1) is some(step) { closed[step.link] = step.closes }
@@ -148,6 +157,8 @@ test "every stage is safe and truly reported, however little the search tries" (
     expect model.state_of(network, closed) is some(last)
       and drafted.section.cables.all(cable => last.sources[cable] is none)
     expect drafted.section.boundary.all(link => not closed[link])
+    expect drafted.section.boundary == model.switches_around(network, drafted.section.cables)
+    expect drafted.off_normal == model.off_normal(network, closed)
   })
 }
 
@@ -164,7 +175,7 @@ test "the same holds on a random network that once had an overload behind a join
 }
 
 fn expect_no_dark_building_could_be_fed(seed: u32) {
-  each_repair(seed, plenty, (network, drafted) => {
+  each_order(seed, plenty, (network, drafted) => {
     dark = drafted.left_dark.map(((building, _)) => building)
     fed = network.parts_where(part => part.is_building()).filter(id => not dark.has(id))
     settings = model.safe_settings(network, drafted.section.boundary)
@@ -213,7 +224,7 @@ fn modeled_left_dark(network: Network, repair: Section) -> List<(PartId, Reason)
 }
 
 test "the same buildings end dark as in the model, for the same reasons" (seed: u32) {
-  each_repair(seed, plenty, (network, drafted) => {
+  each_order(seed, plenty, (network, drafted) => {
     expect drafted.left_dark == modeled_left_dark(network, drafted.section)
   })
 }
@@ -224,14 +235,20 @@ fn expect_no_better_setting(network: Network, drafted: Plan) {
   buildings = network.parts_where(part => part.is_building())
   rivals = model.safe_settings(network, drafted.section.boundary)
     .filter(setting => buildings.filter(id => setting.state.sources[id] is none) == dark)
-  expect rivals.map(setting => model.cost(network, setting.closed)).min()
-    == (model.count_by_priority(network, drafted.interrupted), drafted.order.steps.size)
+  cost = (model.count_by_priority(network, drafted.interrupted), drafted.order.steps.size)
+  match drafted.job {
+    :repair(_) => expect rivals.map(setting => model.cost(network, setting.closed)).min() == cost
+    :restore(_) => {
+      expect rivals.map(setting => model.restoring_cost(network, setting.closed)).min()
+        == (drafted.off_normal.size, cost)
+    }
+  }
 }
 
 test "no order that feeds the same buildings interrupts fewer, or as few in fewer steps" (
   seed: u32,
 ) {
-  each_repair(seed, plenty, expect_no_better_setting)
+  each_order(seed, plenty, expect_no_better_setting)
 }
 
 // A run of the test above meets only a few of these.
@@ -239,7 +256,7 @@ test "no order is better, in hundreds of repairs that drop a building for capaci
   set_time_limit(120s)
   var compared = 0
   for seed in 0..3000 {
-    each_repair(u32(seed), plenty, (network, drafted) => {
+    each_repair(model.small_network(u32(seed)), plenty, (network, drafted) => {
       if not drafted.left_dark.any(((_, reason)) => reason == :no_capacity) { return }
       expect_no_better_setting(network, drafted)
       compared += 1
@@ -391,7 +408,7 @@ test "no order is better, when many of the buildings on a bus are dropped" (seed
 }
 
 test "no building loses power twice, and the section is never switched on" (seed: u32) {
-  each_repair(seed, each(1, plenty), (network, drafted) => {
+  each_order(seed, each(1, plenty), (network, drafted) => {
     for id, part in network.parts {
       var is_live =
         drafted.order.stages.map(stage => stage.supply.source_of(network, id) is not none)
@@ -405,7 +422,7 @@ test "no building loses power twice, and the section is never switched on" (seed
 test "closing one more switch never feeds a dark building, however little the search tries" (
   seed: u32,
 ) {
-  each_repair(seed, each(1, 2, 5), (network, drafted) => {
+  each_order(seed, each(1, 2, 5), (network, drafted) => {
     last = drafted.order.stages[drafted.order.steps.size]
     for id, link in network.links {
       if not link.is_operable() or drafted.section.boundary.has(id) { continue }
@@ -415,4 +432,36 @@ test "closing one more switch never feeds a dark building, however little the se
       expect drafted.left_dark.all(((building, _)) => state.sources[building] is none)
     }
   })
+}
+
+test "however little the search tries, no restoring order is better unless the plan says so" (
+  seed: u32,
+) {
+  effort = each(1, 3, 10, 30, plenty)
+  for usual in [model.small_network(seed), model.crowded_source(seed), model.crowded_bus(seed)] {
+    network = model.disturbed(usual, seed)
+    drafted = plan_restoring(network, none, effort)
+    if effort == plenty or not drafted.stopped_early { expect_no_better_setting(network, drafted) }
+  }
+}
+
+test "when normal feeds everyone, ending the last repair ends exactly there, at any effort" (
+  seed: u32,
+) {
+  effort = each(1, 2, plenty)
+  for usual in [model.small_network(seed), model.crowded_source(seed), model.crowded_bus(seed)] {
+    if not order.starting_stage(usual).supply.dark_buildings(usual).is_empty() { continue }
+
+    var network = copy usual
+    for cable in usual.parts_where(part => part.is_cable()).first_items(3) {
+      network =
+        after(network, plan(network, cable, plenty) catch section.TiedToSource(_) { continue })
+    }
+
+    for cable in network.parts_where(part => part.is_under_repair) {
+      network = after(network, plan_restoring(network, cable, effort))
+    }
+
+    expect network.parts == usual.parts and network.links == usual.links
+  }
 }

@@ -56,18 +56,10 @@ pub fn hazard(network: Network, found: Hazard) -> Text {
 }
 
 fn summary(network: Network, plan: Plan) -> Text {
-  others = plan.section.cables.filter(cable => not plan.repair.cables.has(cable))
-  still_under_repair = if others.is_empty() {
-    ""
-  } else {
-    "\nStill under repair: {names(network, others)}"
-  }
-
   left_dark = plan.left_dark.map(((building, _)) => building)
   var body = """
     Steps: {plan.order.steps.size}
-    Repair section: {names(network, plan.repair.parts)}
-    Isolated at: {switch_names(network, plan.repair.boundary)}{still_under_repair}
+    {job_lines(network, plan)}
     Dark for a time: {names(network, plan.interrupted)}
     Left dark: {names(network, left_dark)}
     """
@@ -79,8 +71,35 @@ fn summary(network: Network, plan: Plan) -> Text {
     body.add("\nA better order may exist (try a higher --effort)")
   }
 
-  cable = names(network, plan.repair.cables)
-  block("DRAFT switching order to take {cable} out of service", body)
+  purpose = match plan.job {
+    :repair(named) => "take {names(network, named.cables)} out of service"
+    :restore(some(cable)) => "put {network.parts[cable].name} back in service"
+    :restore(none) => "return to normal"
+  }
+
+  block("DRAFT switching order to {purpose}", body)
+}
+
+// The lines of the summary that differ between a repair and a restoring order.
+fn job_lines(network: Network, plan: Plan) -> Text {
+  match plan.job {
+    :repair(named) => {
+      lines = """
+        Repair section: {names(network, named.parts)}
+        Isolated at: {switch_names(network, named.boundary)}
+        """
+      others = plan.section.cables.filter(cable => not named.cables.has(cable))
+      if others.is_empty() {
+        lines
+      } else {
+        "{lines}\nStill under repair: {names(network, others)}"
+      }
+    }
+    :restore(_) => """
+      Still under repair: {names(network, plan.section.cables)}
+      Not at normal: {switch_names(network, plan.off_normal)}
+      """
+  }
 }
 
 fn instruction(network: Network, step: Step) -> Text {
