@@ -60,6 +60,13 @@ pub fn Link.is_normally_closed(self) -> Bool {
   if @switch is some(switch) { switch.starts_closed != switch.starts_off_normal } else { true }
 }
 
+// The same link, with its switch in this position. Its normal position stays as it was.
+pub fn Link.set_to(self, is_closed: Bool) -> Link {
+  switch = @switch else return self
+  starts_off_normal = is_closed != @is_normally_closed()
+  Link { ..self, switch: Switch { ..switch, starts_closed: is_closed, starts_off_normal } }
+}
+
 // Whether an order may open or close it.
 pub fn Link.is_operable(self) -> Bool { @switch is some(switch) and not switch.is_locked }
 

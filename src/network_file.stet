@@ -1,5 +1,7 @@
-// Reads a network from its text form, which README.md describes.
+// Reads a network from its text form, which README.md describes, and brings that text up to date.
 import ./network { Kilowatts, Kind, Link, LinkId, Network, Part, PartId, Priority, Switch }
+
+const byte_order_mark = "\u{feff}"
 
 pub data Mistake { line: Int, message: Text }
 
@@ -49,7 +51,7 @@ pub fn parse(text: Str) -> Network {
 
 fn lines_of(text: Str) -> List<Line> {
   var lines = List<Line>()
-  for index, content in text.trim_prefix("\u{feff}").lines() {
+  for index, content in text.trim_prefix(byte_order_mark).lines() {
     var line = Line { number: index + 1, words: [] }
     if content.trim().char_list().any(is_line_break) {
       fail line.mistake("there's a line break that isn't LF or CR LF")
@@ -202,4 +204,58 @@ fn Draft.add_repair(edit self, line: Line) {
 
   @repair_lines[cable] = line.number
   @parts[cable].is_under_repair = true
+}
+
+// Edits the text as little as it can, so that it reads as `changed`. That has to be the text's own
+// network, except for which cables are under repair, and the positions of unlocked switches.
+pub fn updated(text: Str, changed: Network) -> Text {
+  edited = edit_lines(text, changed) catch _ { panic("the text has been read before") }
+  read_back = parse(edited) catch _ { panic("the edited text can be read") }
+  if read_back.parts != changed.parts or read_back.links != changed.links {
+    panic("the edited text reads back as the changed network")
+  }
+
+  edited
+}
+
+fn edit_lines(text: Str, changed: Network) -> Text {
+  switches = Map.of(changed.links.filter_map(link => link.switch), switch => (switch.name, switch))
+  var unlisted = Set.of(changed.parts.filter(part => part.is_under_repair).map(part => part.name))
+
+  // Splitting at LF alone keeps each CR, so that every line ends as it did.
+  body = text.trim_prefix(byte_order_mark)
+  var contents = body.split('\n').map(content => "{content}\n")
+  contents[contents.size - 1] = body.cut_last('\n').1 else body
+  for line in lines_of(text) {
+    edit content = contents[line.number - 1]
+    name = line.words[1]
+    if line.keyword() is :repair {
+      if unlisted.has(name) { _ = unlisted.swap_remove(name) } else { content.clear() }
+    } else if switches.get(name) is some(switch) and switch != line.switch() {
+      content = line.with_position(content, switch)
+    }
+  }
+
+  var edited = contents.join("")
+  line_ending = if body.contains("\r\n") { "\r\n" } else { "\n" }
+  for name in unlisted {
+    if not edited.ends_with("\n") { edited.add(line_ending) }
+    edited.add("repair {name}{line_ending}")
+  }
+
+  if text.starts_with(byte_order_mark) { byte_order_mark + edited } else { edited }
+}
+
+// Replaces the words of a switch's position, and keeps all that's before and after them.
+fn Line.with_position(self, content: Str, switch: Switch) -> Text {
+  var start = 0, end = 0
+  for index, word in @words {
+    at = end + (content[end..].find_bytes(word) else panic("the line has its own words"))
+    if index == words_before_position { start = at }
+    end = at + word.size
+  }
+
+  (position, other) = if switch.starts_closed { ("closed", "open") } else { ("open", "closed") }
+  normally = if switch.starts_off_normal { " normally {other}" } else { "" }
+  "{content[..start]}{position}{normally}{content[end..]}"
 }

@@ -110,3 +110,52 @@ test "whatever an editor might end a line with, the next line is either read or 
 
   expect network.parts.any(part => part.name == "Yard")
 }
+
+// The text once its switch has been moved, and its cable's repair has begun or ended.
+fn toggled(text: Str) -> Text {
+  network = parse(text)
+  parts = network.parts.map(part => Part {
+    ..part,
+    is_under_repair: part.is_cable() and not part.is_under_repair,
+  })
+
+  links = network.links.map(link => if link.is_operable() {
+    link.set_to(not link.starts_closed())
+  } else {
+    link
+  })
+
+  updated(text, Network(parts, links))
+}
+
+const places = "bus open\nbus B\ncable C from open to B rating 1\n"
+
+test "a moved switch only says normally if it's now off normal, and keeps its layout" {
+  (before, after) = each(
+    ("closed", "open normally closed"),
+    ("open", "closed normally open"),
+    ("open  normally   closed", "closed"),
+    ("open normally open", "closed normally open"),
+    ("open  locked normally open", "open  locked normally open"),
+  )
+  comment = each("", "  ", "\t# was closed, café")
+  start = "{places} switch S#1  on C at open\t"
+  expect toggled("{start}{before}{comment}\n\n# The end\n")
+    == "{start}{after}{comment}\n\n# The end\nrepair C\n"
+}
+
+test "a repair line is added on a line of its own" {
+  expect toggled(places + "# No line ending") == places + "# No line ending\nrepair C\n"
+}
+
+test "a repair line is removed with its comment, wherever it is" {
+  line = each("repair C", "  repair  C  # Crew 4")
+  expect toggled(each("{line}\n{places}", "{places}{line}\n", "{places}{line}")) == places
+}
+
+test "a file from Windows stays that way" {
+  windows = places.replace("\n", "\r\n")
+  expect toggled("\u{feff}repair C\r\n{windows}") == "\u{feff}{windows}"
+  expect toggled("\u{feff}switch S on C at B open\r\n{windows}")
+    == "\u{feff}switch S on C at B closed normally open\r\n{windows}repair C\r\n"
+}

@@ -1,7 +1,7 @@
 // Drafts the switching order that starts a repair, or the one that ends it.
 import ./demand
 import ./interruption { Spared }
-import ./network { LinkId, Network, PartId }
+import ./network { LinkId, Network, Part, PartId }
 import ./normal
 import ./order { Order, Stage }
 import ./reach
@@ -235,6 +235,40 @@ fn draft(network: Network, job: Job, effort: Effort) -> Plan {
     off_normal: normal.switches_off(network, rehearsed.stages[steps.size].closed),
     stopped_early: target.stopped_early or sequenced.stopped_early,
   }
+}
+
+// The network as the order leaves it.
+pub fn Plan.network_after(self, network: Network) -> Network {
+  proved require is_sound(network, self)
+  claim is_left_by(network, self, result)
+
+  closed = @order.stages[@order.steps.size].closed
+  parts = List.filled_by(network.parts.size, id => {
+    Part { ..network.parts[id], is_under_repair: @section.cables.has(id) }
+  })
+
+  Network(parts, List.filled_by(network.links.size, id => network.links[id].set_to(closed[id])))
+}
+
+// It stands as the order's last stage does, with the same normal positions and locks.
+pub spec fn is_left_by(network: Network, plan: Plan, after: Network) -> Bool {
+  after.parts.size == network.parts.size
+    and after.links.size == network.links.size
+    and (every id, part in network.parts {
+      after.parts[id] == Part { ..part, is_under_repair: plan.section.cables.has(id) }
+    })
+    and plan.order.stages.last() is some(last)
+    and last.closed.size == network.links.size
+    and every id, link in network.links {
+      moved = after.links[id]
+      (moved.a, moved.b) == (link.a, link.b)
+        and (moved.switch is none) == (link.switch is none)
+        and if link.switch is some(before) and moved.switch is some(switch) {
+          (switch.name, switch.is_locked) == (before.name, before.is_locked)
+            and switch.starts_closed == last.closed[id]
+            and moved.is_normally_closed() == link.is_normally_closed()
+        }
+    }
 }
 
 // If the search gives up on a building, it may yet feed them all by setting out from normal.

@@ -93,20 +93,6 @@ test who_is_dropped {
   2, 2, 11, 0 => "A"
 }
 
-// The network as a repair's order leaves it.
-fn after(network: Network, drafted: Plan) -> Network {
-  var parts = copy network.parts, links = copy network.links
-  for id, edit part in parts { part.is_under_repair = drafted.section.cables.has(id) }
-  for step in drafted.order.steps {
-    if edit links[step.link].switch is some(switch) {
-      switch.starts_closed = step.closes
-      switch.starts_off_normal = not switch.starts_off_normal
-    }
-  }
-
-  Network(parts, links)
-}
-
 // Calls `check` for each repair of a random network, and then for each order that could follow one
 // of those, and so on. Half of the networks are moved far from normal after their first repair.
 fn each_order(seed: u32, effort: Effort, check: fn(Network, Plan)) {
@@ -115,7 +101,7 @@ fn each_order(seed: u32, effort: Effort, check: fn(Network, Plan)) {
     var outcomes = List<Network>()
     each_repair(network, effort, (before, drafted) => {
       check(before, drafted)
-      outcomes.push(after(before, drafted))
+      outcomes.push(drafted.network_after(before))
     })
 
     network = copy (rng.choice(outcomes) else network)
@@ -454,12 +440,12 @@ test "when normal feeds everyone, ending the last repair ends exactly there, at 
 
     var network = copy usual
     for cable in usual.parts_where(part => part.is_cable()).first_items(3) {
-      network =
-        after(network, plan(network, cable, plenty) catch section.TiedToSource(_) { continue })
+      drafted = plan(network, cable, plenty) catch section.TiedToSource(_) { continue }
+      network = drafted.network_after(network)
     }
 
     for cable in network.parts_where(part => part.is_under_repair) {
-      network = after(network, plan_restoring(network, cable, effort))
+      network = plan_restoring(network, cable, effort).network_after(network)
     }
 
     expect network.parts == usual.parts and network.links == usual.links
