@@ -17,21 +17,19 @@ data Options {
   network: cli.FileOrDash,  // the network's file, or - for standard input
   cable: Text?,             // the cable that needs repair
   restore: Bool,            // end the cable's repair, if one is named, and return toward normal
+  save: cli.File?,          // also write the network as the order leaves it, to a new file
   full: Bool,               // show every load after each step, and not just those that changed
   effort: Effort = 20_000,  // give up on a search after trying about this many settings
-}
+} where save is none or restore or cable is not none, "--save needs a cable or --restore"
 
 Options is cli.Cli { network as "NETWORK", cable as "CABLE" }
 
 // Each way that a run can fail holds its message for the user.
 type Failure = unsafe(Text) | bad_input(Text) | output_lost(Text)
 
-fn read_network(file: cli.FileOrDash) -> Network {
+fn read_text(file: cli.FileOrDash) -> Text {
   bytes = io.reader_or_stdin(file.path()).read_all() catch e { fail Failure.bad_input("{e}") }
-  text = bytes.utf8() else fail Failure.bad_input("{file.text()} isn't UTF-8 text")
-  network_file.parse(text) catch mistake {
-    fail Failure.bad_input("{file.text()}:{mistake.line}: {mistake.message}")
-  }
+  bytes.into_text() else fail Failure.bad_input("{file.text()} isn't UTF-8 text")
 }
 
 fn cable_named(network: Network, name: Str) -> PartId {
@@ -84,26 +82,87 @@ fn plan_restoring(network: Network, name: Text?, effort: Effort) -> Plan {
   planner.plan_restoring(network, cable, effort)
 }
 
-fn answer(network: Network, options: Options) -> Text {
+// What a run has to print, and the text for --save.
+data Answer { output: Text, to_save: Text? = none }
+
+fn answer(text: Str, network: Network, options: Options) -> Answer {
   plan = if options.restore {
     plan_restoring(network, options.cable, options.effort)
   } else if options.cable is some(cable) {
     plan_repair(network, cable, options.effort)
   } else {
-    return report.state(network, order.starting_stage(network).supply)
+    return Answer { output: report.state(network, order.starting_stage(network).supply) }
   }
 
-  report.switching_order(network, plan, if options.full { :everything } else { :changes })
+  Answer {
+    output: report.switching_order(
+      network,
+      plan,
+      if options.full { :everything } else { :changes },
+    ),
+    to_save: options.save.map(_ => network_file.updated(text, plan.network_after(network))),
+  }
+}
+
+fn failure_to_save(file: cli.File, e: io.Error) -> Failure {
+  if e.reason is :exists {
+    :bad_input("{file.text()} already exists")
+  } else {
+    :output_lost("the network can't be saved: {e}")
+  }
+}
+
+// Saving would find this too, but only after a search that may be long.
+fn check_is_new(file: cli.File) {
+  exists = io.exists(file.path()) catch e { fail failure_to_save(file, e) }
+  if exists { fail failure_to_save(file, io.error(file.path(), :exists)) }
+}
+
+fn print(output: Str) {
+  io.with_stdout(add => add(output)) catch e {
+    fail Failure.output_lost("the output is incomplete: {e.text()}")
+  }
+}
+
+// No order is printed without its file, and no file is kept for an order that was lost.
+fn save_and_print(file: cli.File, text: Str, output: Str) {
+  io.save_new(file.path(), text) catch e {
+    // A save that fails at its last sync has already put the file in place.
+    if e.reason is not :exists and ((io.read_text(file.path()) == text) catch _ { false }) {
+      unsave(file)
+    }
+
+    fail failure_to_save(file, e)
+  }
+
+  print(output) catch failure {
+    unsave(file)
+    fail failure
+  }
+}
+
+fn unsave(file: cli.File) {
+  io.remove(file.path()) catch e {
+    fail Failure.output_lost("the order was lost, and its saved file can't be removed: {e}")
+  }
 }
 
 fn run(options: Options) {
-  network = read_network(options.network)
-  output = answer(network, options) catch supply.Hazard(hazard) {
+  if options.save is some(file) { check_is_new(file) }
+
+  text = read_text(options.network)
+  network = network_file.parse(text) catch mistake {
+    fail Failure.bad_input("{options.network.text()}:{mistake.line}: {mistake.message}")
+  }
+
+  answered = answer(text, network, options) catch supply.Hazard(hazard) {
     fail Failure.unsafe("the network is unsafe as it stands: {report.hazard(network, hazard)}")
   }
 
-  io.with_stdout(add => add(output)) catch e {
-    fail Failure.output_lost("the output is incomplete: {e.text()}")
+  if options.save is some(file) and answered.to_save is some(to_save) {
+    save_and_print(file, to_save, answered.output)
+  } else {
+    print(answered.output)
   }
 }
 

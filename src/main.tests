@@ -1,5 +1,8 @@
 // These tests run the real main on a simulated machine.
-import server/scenarios { CommandResult, run_command, write_file }
+import server/scenarios {
+  CommandResult, check_all_or_nothing, check_concurrent, main_host, read_file, run_command,
+  write_file,
+}
 import ./samples { campus_text, campus_without_c2 }
 
 fn with_tool(scene: fn()) { scenarios.run(main, autostart: false, scene) }
@@ -620,5 +623,147 @@ test "a section that two cables share stays dead until both are restored" with s
     expect outline_of(network + "\nrepair Second", "First --restore") == shared
     expect outline_of(network, "First --restore")
       .ends_with("Step 1: CLOSE S (on First at Main)\n  Dark: (none)")
+  })
+}
+
+test "a saved file follows a repair, and is as it began once the cable is restored" with scenarios {
+  with_tool(() => {
+    write_file("campus.txt", campus_text())
+    expect run_command("campus.txt C2 --save one.txt")
+      == CommandResult { stdout: example_order.utf8_lossy() }
+    expect read_file("one.txt") == campus_without_c2()
+    expect run_command("one.txt C2 --restore --save two.txt")
+      == CommandResult { stdout: restoring_order.utf8_lossy() }
+    expect read_file("two.txt") == campus_text() and read_file("campus.txt") == campus_text()
+  })
+}
+
+test "one of two repairs is ended, and the other's switches stay open" with scenarios {
+  expected = """
+    DRAFT switching order to put C2 back in service
+      Steps: 3
+      Still under repair: C5
+      Not at normal: D1, Y2
+      Dark for a time: (none)
+      Left dark: Gym
+        Gym: no other route reaches it
+
+    Before switching
+      Source or cable  Load kW  Limit kW  Fed by
+      North                200      2000  North
+      South                350      1500  South
+      C1                   200      1600  North
+      C2                     0      1600  (dead)
+      C3                     0      1200  (dead)
+      C4                   350      1450  South
+      C5                     0      1200  (dead)
+      Spare                  0      1200  (dead)
+
+      Building  Load kW  Priority  Fed by
+      Hospital      600         1  (dark)
+      Labs          300         2  (dark)
+      Dorms         350         2  South
+      Library       200         3  North
+      Gym           250         4  (dark)
+
+    Step 1: CLOSE L2 (on C2 at Library)
+      Source or cable  Load kW  Limit kW  Fed by
+      C2                     0      1600  North
+      Dark: Hospital, Labs, Gym
+
+    Step 2: OPEN B2 (on Spare at Labs)
+      No load changes.
+      Dark: Hospital, Labs, Gym
+
+    Step 3: CLOSE H1 (on C2 at Hospital)
+      Source or cable  Load kW  Limit kW  Fed by
+      North               1100      2000  North
+      C1                  1100      1600  North
+      C2                   900      1600  North
+      C3                   300      1200  North
+      Now fed by North: Hospital, Labs
+      Dark: Gym
+
+    After switching
+      Source or cable  Load kW  Limit kW  Fed by
+      North               1100      2000  North
+      South                350      1500  South
+      C1                  1100      1600  North
+      C2                   900      1600  North
+      C3                   300      1200  North
+      C4                   350      1450  South
+      C5                     0      1200  (dead)
+      Spare                  0      1200  (dead)
+
+      Building  Load kW  Priority  Fed by
+      Hospital      600         1  North
+      Labs          300         2  North
+      Dorms         350         2  South
+      Library       200         3  North
+      Gym           250         4  (dark)
+
+    """
+  with_tool(() => {
+    expect run_command("- C5 --save two.txt", input: campus_without_c2())
+      == CommandResult { stdout: second_order.utf8_lossy() }
+    expect run_command("two.txt C2 --restore") == CommandResult { stdout: expected }
+  })
+}
+
+test "a file that already exists isn't replaced" with scenarios {
+  with_tool(() => {
+    write_file("campus.txt", campus_text())
+    expect run_command("campus.txt C2 --save campus.txt") == refusal(2, "campus.txt already exists")
+    expect read_file("campus.txt") == campus_text()
+  })
+}
+
+test "a refused run saves nothing" with scenarios {
+  (arguments, extra, exit_code) = each(
+    ("-", "", 2),
+    ("- C9", "", 2),
+    ("- C2 --restore", "", 2),
+    ("- C2", "pylon P", 2),
+    ("- C3", "repair C2", 1),
+  )
+  with_tool(() => {
+    refused = run_command("{arguments} --save new", input: campus_text() + extra)
+    expect (refused.exit_code, refused.stdout) == (u8(exit_code), "") and read_file("new") is none
+  })
+}
+
+test "if the disk fills up, no order is printed and no file is left" with scenarios {
+  with_tool(() => {
+    main_host().edit_disk(disk => { disk.free_bytes = 100 })
+    failed = run_command("- C2 --save new", input: campus_text())
+    expect (failed.exit_code, failed.stdout) == (3, "") and failed.stderr.contains("can't be saved")
+    main_host().edit_disk(disk => { expect disk.files.is_empty() })
+  })
+}
+
+test "whichever change to the disk fails, there's an order and its file, or neither"
+    with scenarios {
+  change = each(0..10)
+  with_tool(() => {
+    main_host().edit_disk(disk => { disk.failing_changes = [change] })
+    ran = run_command("- C2 --save new", input: campus_text())
+    expect if ran.exit_code == 0 {
+      ran.stdout == example_order.utf8_lossy() and read_file("new") == campus_without_c2()
+    } else {
+      (ran.exit_code, ran.stdout) == (3, "") and read_file("new") is none
+    }
+  })
+}
+
+test "a crash leaves the whole file or none of it" with scenarios {
+  with_tool(() => {
+    check_all_or_nothing("- C2 --save new", input: campus_text())
+  })
+}
+
+test "of two runs that save to the same name, one is refused" with scenarios {
+  with_tool(() => {
+    write_file("campus", campus_text())
+    check_concurrent("campus C2 --save new", "campus C3 --save new")
   })
 }

@@ -30,3 +30,24 @@ expect_text out usage
 
 expect_exit 3 sh -c '"$PROGRAM" in >&-'
 expect_text err 'the output is incomplete'
+
+printf 'source S capacity 9\nbus B\ncable C from S to B rating 9\nswitch X on C at S closed\n' > line
+mkdir saves
+ln -s nowhere saves/link
+for taken in line saves saves/link; do
+  expect_exit 2 "$PROGRAM" line C --save "$taken"
+  expect_text err 'already exists'
+done
+rm saves/link
+
+for unwritable in missing/new line/new; do
+  expect_exit 3 "$PROGRAM" line C --save "$unwritable"
+  test ! -s out
+done
+
+expect_exit 3 sh -c '"$PROGRAM" line C --save saves/new >&-'
+test -z "$(ls -A saves)"
+
+expect_exit 0 "$PROGRAM" line C --save saves/new
+expect_text saves/new 'open normally closed'
+test "$(ls -A saves)" = new
