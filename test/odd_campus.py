@@ -2,13 +2,14 @@
 """Replays the order for every cable of many untidy campuses.
 
 They have permanent joints, locked switches, cables with one switch, and buildings that start dark
-or are inside the repair section.
+or are inside the repair section. Each safe one then has several repairs, which overlap.
 """
+import copy
 import random
 from collections import Counter
 
 from replay import GAVE_UP, IN_SECTION, NO_CAPACITY, NO_ROUTE, STOPPED_EARLY
-from replay import Network, Unsafe, listed, reasons_in, replay
+from replay import Network, Unsafe, carry_out, listed, reasons_in, replay
 
 
 def add_link(network, rng, name, a, b, is_closed):
@@ -83,16 +84,44 @@ def check_repair(network, cable, options):
     return kinds
 
 
+def check_overlapping_repairs(network, rng, most):
+    """Begins some repairs and ends them all, saving each time. Returns the kinds of case."""
+    closed = network.links_where(lambda link: link.starts_closed)
+    feeds_everyone = set(network.loads) <= network.connected(network.sources, closed)
+    usual_lines, kinds = list(network.lines), set()
+    cables = [name for name in network.limits if not network.section(name)[0] & set(network.sources)]
+    cables = rng.sample(cables, min(most, len(cables)))
+    for cable in cables:
+        carry_out(network, cable, *rng.choice(OPTIONS))
+    for cable in [None] + rng.sample(cables, len(cables)):
+        summary = carry_out(network, cable, "--restore", *rng.choice(OPTIONS))
+        kinds |= {f"restoring: {reason}" for reason in reasons_in(summary).values()}
+        if cable in network.section(*network.repairs)[0]:
+            kinds.add("a shared section")
+    if feeds_everyone:
+        assert network.lines == usual_lines, summary
+        kinds.add("back to normal")
+    return kinds
+
+
+OPTIONS = [[], ["--full"], ["--effort", "1"]]
 seen = Counter()
 for seed in range(300):
     rng = random.Random(seed)
     network = campus(rng)
     for cable in [name for name in network.limits if name not in network.sources]:
-        options = rng.choice([[], ["--full"], ["--effort", "1"]])
+        options = rng.choice(OPTIONS)
         try:
             seen.update(check_repair(network, cable, options))
         except Exception:
             print(f"Repairing {cable} with the options {options}, in:", *network.lines, sep="\n")
+            raise
+    for most in [2, 4, 8] if is_safe(network) else []:
+        changing = copy.deepcopy(network)
+        try:
+            seen.update(check_overlapping_repairs(changing, rng, most))
+        except Exception:
+            print("Overlapping repairs got as far as:", *changing.lines, sep="\n")
             raise
 
 # The campuses have to go on reaching every kind of case.
@@ -108,5 +137,8 @@ for kind in [
     "a locked switch inside",
     "a locked switch on the boundary",
     "dark for a time",
+    "a shared section",
+    "back to normal",
+    *(f"restoring: {reason}" for reason in [IN_SECTION, NO_ROUTE, NO_CAPACITY, GAVE_UP]),
 ]:
     assert seen[kind] >= 20, (kind, seen)

@@ -6,6 +6,7 @@ dark list after it.
 import os
 import re
 import subprocess
+import tempfile
 from dataclasses import dataclass
 
 IN_SECTION = "it's in the repair section"
@@ -28,11 +29,12 @@ class Link:
     location: str | None
     starts_closed: bool
     is_locked: bool
+    is_normally_closed: bool
 
 
 class Network:
     def __init__(self):
-        self.lines, self.sources, self.links = [], [], {}
+        self.lines, self.sources, self.links, self.repairs = [], [], {}, set()
         self.loads, self.priorities, self.limits = {}, {}, {}
 
     def add_source(self, name, capacity):
@@ -53,14 +55,26 @@ class Network:
         self.lines.append(f"cable {name} from {a} to {b} rating {rating}")
         for suffix, place, position in zip("ab", (a, b), positions):
             if position is None:
-                self.links[name + suffix] = Link(name, place, None, True, True)
+                self.links[name + suffix] = Link(name, place, None, True, True, True)
             else:
                 self.add_switch(name + suffix, name, place, position, "on {} at {}")
 
     def add_switch(self, name, a, b, position, form="between {} and {}"):
         location = form.format(a, b)
-        self.links[name] = Link(a, b, location, "closed" in position, "locked" in position)
+        is_closed = "closed" in position
+        self.links[name] = Link(a, b, location, is_closed, "locked" in position, is_closed)
         self.lines.append(f"switch {name} {location} {position}")
+
+    def move_switch(self, name):
+        link = self.links[name]
+        link.starts_closed = not link.starts_closed
+        line = f"switch {name} {link.location} {'closed' if link.starts_closed else 'open'}"
+        if link.starts_closed != link.is_normally_closed:
+            line += " normally closed" if link.is_normally_closed else " normally open"
+        self.lines = [line if old.startswith(f"switch {name} ") else old for old in self.lines]
+
+    def repairs_after(self, cable, options):
+        return self.repairs - {cable} if "--restore" in options else self.repairs | {cable}
 
     def links_where(self, test):
         return {name for name, link in self.links.items() if test(link)}
@@ -82,10 +96,10 @@ class Network:
                 waiting += [other for _, other in neighbors.get(part, [])]
         return found
 
-    def section(self, cable):
-        """The parts of the repair section, and the switches around it."""
+    def section(self, *cables):
+        """The parts of the cables' repair sections, and the switches around them."""
         always_closed = self.links_where(lambda link: link.is_locked and link.starts_closed)
-        parts = self.connected([cable], always_closed)
+        parts = self.connected(cables, always_closed)
         return parts, self.links_where(lambda link: {link.a, link.b} & parts) - always_closed
 
     def state(self, closed):
@@ -136,11 +150,35 @@ def rows_in(block):
 
 
 def replay(network, cable, *options):
-    """Checks the order for a repair, and returns its summary."""
-    result = network.run(cable, *options)
+    """Checks an order, and returns its summary. With --restore, the cable may be None."""
+    return check_order(network, cable, options)[0]
+
+
+def carry_out(network, cable, *options):
+    """Checks an order and its saved file, and changes the network to match. Returns the summary."""
+    with tempfile.TemporaryDirectory() as folder:
+        summary, moved = check_order(network, cable, [*options, "--save", f"{folder}/saved"])
+        with open(f"{folder}/saved") as file:
+            saved = file.read().splitlines()
+
+    for name in moved:
+        network.move_switch(name)
+    if "--restore" not in options:
+        network.lines.append(f"repair {cable}")
+    elif cable:
+        network.lines.remove(f"repair {cable}")
+    network.repairs = network.repairs_after(cable, options)
+    assert saved == network.lines, saved
+    return summary
+
+
+def check_order(network, cable, options):
+    """Returns the summary, and the switches that were moved."""
+    result = network.run(*([cable] if cable else []), *options)
     assert (result.returncode, result.stderr) == (0, ""), result
     summary, before, *steps, after = re.split(r"\n\n(?=\S)", result.stdout)
-    section, boundary = network.section(cable)
+    repairs = network.repairs_after(cable, options)
+    section, boundary = network.section(*repairs)
 
     closed = network.links_where(lambda link: link.starts_closed)
     shown = rows_in(before)  # the latest row for each name
@@ -167,24 +205,32 @@ def replay(network, cable, *options):
     assert after.startswith("After switching\n") and rows_in(after) == shown, after
     assert not closed & boundary and not section & network.connected(network.sources, closed)
 
-    heading = f"DRAFT switching order to take {cable} out of service\n  Steps: {len(steps)}\n"
-    assert summary.startswith(heading), summary
-    assert listed(summary, "Repair section") == section, summary
-    assert listed(summary, "Isolated at") == boundary, summary
+    if "--restore" in options:
+        purpose = f"put {cable} back in service" if cable else "return to normal"
+        normal = network.links_where(lambda link: link.is_normally_closed)
+        lists = {"Still under repair": repairs, "Not at normal": closed ^ normal}
+    else:
+        purpose = f"take {cable} out of service"
+        lists = dict(zip(["Repair section", "Isolated at"], network.section(cable)))
+        if network.repairs:
+            lists["Still under repair"] = network.repairs
+    assert summary.startswith(f"DRAFT switching order to {purpose}\n  Steps: {len(steps)}\n"), summary
+    labels = re.findall(r"^  (\w[^:\n]*):", summary, re.M)
+    assert labels == ["Steps", *lists, "Dark for a time", "Left dark"], summary
+    assert all(listed(summary, label) == names for label, names in lists.items()), summary
     interrupted = set().union(*dark_lists) - dark_lists[0] - dark_lists[-1]
     assert listed(summary, "Dark for a time") == interrupted, summary
     assert listed(summary, "Left dark") == dark_lists[-1], summary
     assert "better order" not in result.stdout or summary.endswith(STOPPED_EARLY), summary
-    check_reasons(network, cable, summary)
-    return summary
+    check_reasons(network, section, boundary, summary)
+    return summary, closed ^ network.links_where(lambda link: link.starts_closed)
 
 
 def reasons_in(summary):
     return dict(re.findall(r"^    (\S+): (.*)$", summary, re.M))
 
 
-def check_reasons(network, cable, summary):
-    section, boundary = network.section(cable)
+def check_reasons(network, section, boundary, summary):
     closable = network.links_where(lambda link: link.starts_closed or not link.is_locked) - boundary
     has_route = network.connected(network.sources, closable)
     assert set(reasons_in(summary)) == listed(summary, "Left dark"), summary
