@@ -3,7 +3,7 @@
 import random
 import time
 
-from replay import STOPPED_EARLY, Network, listed, replay
+from replay import STOPPED_EARLY, Network, carry_out, listed, replay
 
 
 def campus(seed, feeders, length, spares, how_full):
@@ -60,3 +60,17 @@ assert summary.endswith(STOPPED_EARLY) and time.monotonic() - began < 20, summar
 # Far more buildings than any campus has.
 summary = replay(campus(3, feeders=100, length=20, spares=20, how_full=0.8), "C0.0")
 assert "gave up" not in summary, summary
+
+# With 256 buildings, ending the second of two repairs undoes its moves, though the search stops.
+# Ending the first then leads all the way back, with no effort at all.
+for seed in [0, 10]:
+    network = campus(seed, feeders=16, length=16, spares=24, how_full=0.88)
+    usual_lines, began = list(network.lines), time.monotonic()
+    carry_out(network, "C0.2")
+    off_normal = sum("normally" in line for line in network.lines)
+    carry_out(network, "C4.4")
+    summary = carry_out(network, "C4.4", "--restore")
+    assert summary.endswith(STOPPED_EARLY) and not listed(summary, "Left dark"), summary
+    assert len(listed(summary, "Not at normal")) <= off_normal, summary
+    carry_out(network, "C0.2", "--restore", "--effort", "1")
+    assert network.lines == usual_lines and time.monotonic() - began < 60
