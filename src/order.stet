@@ -160,14 +160,30 @@ fn is_fed_for_a_time(network: Network, stages: [Stage], part: PartId) -> Bool {
   false
 }
 
+// No source reaches the cable, or anything that no switch can part from it.
+pub spec fn has_section_dead(network: Network, closed: [Bool], cable: Int) -> Bool {
+  every part in 0..network.parts.size {
+    if section.cannot_be_parted(network, cable, part) { is_isolated(network, closed, part) }
+  }
+}
+
+pub spec fn has_repairs_dead(network: Network, closed: [Bool]) -> Bool {
+  every cable, part in network.parts {
+    if part.is_under_repair { has_section_dead(network, closed, cable) }
+  }
+}
+
 // Fails with the hazard if the network is unsafe as it stands.
 pub fn starting_stage(network: Network) -> Stage {
   claim if succeeds {
     result.closed == starting_positions(network)
       and safety.is_safe(network, result.closed, result.supply)
+      and has_repairs_dead(network, result.closed)
   }
 
-  for cable in network.parts_where(part => part.is_under_repair) { check_repair(network, cable) }
+  for id, part in network.parts {
+    if part.is_under_repair { check_repair(network, id) }
+  }
 
   closed = network.starting_positions()
   traced = supply.of(network, closed)
@@ -180,12 +196,17 @@ pub fn starting_stage(network: Network) -> Stage {
 
 // Fails with the hazard unless every switch around the cable's section starts open.
 fn check_repair(network: Network, cable: PartId) {
+  claim if succeeds {
+    has_section_dead(network, starting_positions(network), cable)
+  }
+
   repair = section.around(network, [cable]) catch tied {
     fail Hazard.repair_tied_to_source(cable, tied.source)
   }
 
   closed = repair.boundary.filter(link => network.links[link].starts_closed())
   if not closed.is_empty() { fail Hazard.repair_not_isolated(cable, closed) }
+  proof section.open_boundary_isolates(network, repair, starting_positions(network))
 }
 
 fn checked_stage(network: Network, closed: [Bool]) -> Stage {

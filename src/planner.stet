@@ -36,6 +36,7 @@ pub spec fn is_sound(network: Network, plan: Plan) -> Bool {
     and section.is_around(network, plan.section.cables, plan.section)
     and order.is_safe_throughout(network, plan.order)
     and order.isolates(network, plan.order, plan.section)
+    and order.has_repairs_dead(network, order.starting_positions(network))
     and lists_interrupted(network, plan.order, plan.interrupted)
     and lists_left_dark(network, plan.order, plan.left_dark)
     and lists_off_normal(network, plan.order, plan.off_normal)
@@ -61,9 +62,9 @@ pub spec fn lists_off_normal(network: Network, drafted: Order, listed: [LinkId])
     and last.closed.size == network.links.size
     and (every id in listed { id < network.links.size })
     and every id, link in network.links {
-      listed.has(id)
-        == (link.switch is some(switch)
-          and switch.starts_off_normal == (last.closed[id] == switch.starts_closed))
+      normally_closed =
+        link.switch.map(switch => switch.starts_closed != switch.starts_off_normal) else true
+      listed.has(id) == (last.closed[id] != normally_closed)
     }
 }
 
@@ -472,4 +473,20 @@ pub proof fn none_is_dark_for_a_lesser_one(
     closable_links(network, drafted.section),
     building,
   )
+}
+
+// Another harm: power on anything that a crew is working on, at any stage of an order that doesn't
+// end their repair.
+pub proof fn no_crew_gets_power(
+  network: Network,
+  drafted: Plan,
+  cable: PartId,
+  part: PartId,
+  stage: Size,
+) {
+  require is_sound(network, drafted), stage < drafted.order.stages.size
+  require cable < network.parts.size, network.parts[cable].is_under_repair
+  require drafted.job is not :restore(some(restored)) or restored != cable
+  require part < network.parts.size, section.cannot_be_parted(network, cable, part)
+  claim order.is_isolated(network, drafted.order.stages[stage].closed, part)
 }
