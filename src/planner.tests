@@ -431,6 +431,19 @@ test "however little the search tries, no restoring order is better unless the p
   }
 }
 
+test "a restoring order keeps the power on where it is, though a smaller building is dark" {
+  network = network_file.parse("""
+    source Main capacity 5
+    building Small load 1 priority 2
+    building Large load 5 priority {each(2, 3)}
+    switch S between Main and Small open normally closed
+    switch L between Main and Large closed normally open
+    """)
+  is_equal = network.parts[2].priority() == 2
+  expect plan_restoring(network, none, plenty).left_dark
+    == [(if is_equal { 1 } else { 2 }, :no_capacity)]
+}
+
 test "when normal feeds everyone, ending the last repair ends exactly there, at any effort" (
   seed: u32,
 ) {

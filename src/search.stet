@@ -289,6 +289,7 @@ fn Search.consider(edit self, network: Network, problem: Problem, chain: Chain) 
     :normal(_) => Cost { off_normal: normal.switches_off(network, closed).size }
   }
 
+  // A search from normal can rule out thousands of settings in a row, so those count as tried too.
   is_promising = @would_improve(so_far)
   if is_promising or @aim is :normal(_) { @tried += 1 }
   if not is_promising { return }

@@ -179,6 +179,12 @@ test "the same holds on the way to any safe setting" (seed: u32, is_crowded: Boo
   expect_best_sequence(network, target, best.found)
 }
 
+test "the same holds for a restoring order, from any safe setting" (seed: u32) {
+  network = model.disturbed(model.small_network(seed), seed)
+  drafted = planner.plan_restoring(network, none, 1_000_000).order
+  expect_best_sequence(network, drafted.stages[drafted.steps.size].closed, drafted.steps)
+}
+
 // The dark buildings after each step, added up. Each step has to be allowed.
 fn modeled_total(network: Network, target: [Bool], steps: [Step]) -> List<Int> {
   var closed = network.starting_positions(), dead = List<PartId>()
