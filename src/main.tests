@@ -134,6 +134,18 @@ test "a cable under repair that isn't isolated makes the network unsafe" with sc
   })
 }
 
+test "a closed switch around a cable under repair is refused, even if it's dead" with scenarios {
+  text = campus_without_c2()
+    .replace("at North    closed", "at North open")
+    .replace("C2 at Library  open", "C2 at Library closed")
+  with_tool(() => {
+    expect run_command("-", input: text) == refusal(
+      1,
+      "the network is unsafe as it stands: C2 is under repair, but its section is closed at L2",
+    )
+  })
+}
+
 test "a file that can't be read is refused" with scenarios {
   with_tool(() => {
     write_file("typo", "bus Yard\nbus Yard\n")
