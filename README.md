@@ -1,7 +1,8 @@
 # Campus Power Switching Order
 
 Drafts the switch operations that take one cable out of service while its buildings are fed from
-other directions. When capacity runs out, the least important buildings are dropped first.
+other directions, and later those that put it back. When capacity runs out, the least important
+buildings are dropped first.
 
     stet build -o switching-order
     ./switching-order examples/campus.txt C2          # the order to repair cable C2
@@ -26,8 +27,49 @@ protection settings and earthing aren't considered.
 
 The exit code is 0 if an order was printed, even one that leaves buildings dark. It's 1 if the
 network is already unsafe or the cable can't be isolated, 2 for a mistake in the file or the command
-line, and 3 if the output couldn't be written. A closed pipe, as with `| head`, ends it quietly
-with 141.
+line, and 3 if the output or the saved file couldn't be written. A closed pipe, as with `| head`,
+ends it quietly with 141.
+
+## A repair from start to finish
+
+**Take the cable out,** and save the network as the order leaves it.
+
+    ./switching-order examples/campus.txt C2 --save during.txt
+
+The new file has every line and comment of the old one. It differs only in these:
+
+    switch L2 on C2 at Library  open normally closed
+    switch H1 on C2 at Hospital open normally closed
+    switch B2 on Spare at Labs  closed normally open
+    switch Y1 on Spare at Yard  closed normally open
+    switch Y2 between Yard and Gym open normally closed
+    repair C2
+
+**While the crew is at work,** plan from that file. A further repair leaves the switches around C2
+open, whoever that leaves dark, and its summary says "Still under repair: C2".
+[examples/campus-C2-C5.txt](examples/campus-C2-C5.txt) has the order for C5.
+
+    ./switching-order during.txt      # the present loads
+    ./switching-order during.txt C5   # with --save too, if it's to be carried out
+
+**Put the cable back** when the work is done.
+[examples/campus-C2-restore.txt](examples/campus-C2-restore.txt) has the whole order, and after.txt
+is the same as the file that we began with.
+
+    ./switching-order during.txt C2 --restore --save after.txt
+
+    DRAFT switching order to put C2 back in service
+      Steps: 5
+      Still under repair: (none)
+      Not at normal: (none)
+      Dark for a time: Hospital, Labs
+      Left dark: (none)
+
+Repairs can be ended in any order. With no cable, `--restore` ends none of them, and just returns
+toward normal, as you might want once a lock is taken off.
+
+It's a mistake (exit 2) to take out a cable that's already under repair, to restore one that isn't,
+or to give `--save` a file that exists, or no order to save.
 
 ## The network's file
 
@@ -46,6 +88,10 @@ word, and is used for only one thing. A file name of `-` reads standard input.
   and an end without one is joined for good.
 - A switch can also join two places directly.
 - A switch is `open` or `closed`. Add `locked` after that if the order mustn't operate it.
+- A switch's line may end with `normally open` or `normally closed`. Without that, its present
+  position is its normal one.
+- A line such as `repair C1` marks a cable as under repair. Every switch around its section has to
+  be open, or the network is unsafe as it stands.
 
 ## How it chooses
 
@@ -59,6 +105,13 @@ building is dark.
 Among the settings that feed those buildings, it takes the one that **interrupts the fewest** of the
 most important, then of the next priority, and so on. Only then does it take the fewest steps. An
 important building is still moved if a lesser one can't otherwise be fed.
+
+A **restoring order** chooses who is fed in the same way. Among the settings that feed them, it
+takes the one with the **fewest switches off normal**, and only then counts interruptions and steps.
+It may move any switch that isn't locked or around a section that's still under repair, so a section
+that two cables share stays dead until both are restored. If no repair remains, no switch is locked
+off normal, and the normal positions safely feed every building, it ends exactly there, at any
+effort.
 
 A building is moved by opening its old feed and then closing its new one, so it's **dark for at
 least one step**. The buildings of each priority that are dark after each step are added up,
@@ -90,14 +143,20 @@ stop even for a short order, mostly where there are many spare links and little 
 | 120 of 64 buildings | 6 | 0.01 s | 1 s |
 | 88 of about 250 buildings | 40 | 0.5 s | 5 s |
 
-A tight campus of 1,000 buildings can take about a minute, and so can a simpler one of 10,000. Time
-and memory grow with `--effort`.
+Restoring takes about as long. When it ended one of two repairs, it said that a better order may
+exist on 19 of 120 campuses of 64 buildings, and on 44 of 80 of about 250, which took 6 s at most.
+Such an order can end much further from normal than it need. The search for a setting also tends to
+stop on a large campus where three or more switches are locked closed but are normally open.
+
+A tight campus of 1,000 buildings can take about a minute, and so can a simpler one of 10,000. An
+order that switches on 2,000 dark buildings one by one takes half a minute. Time and memory grow
+with `--effort`.
 
 ## What's proved, and what's tested
 
 The proofs start from the network as it was read, and end at the plan that's handed over to be
 printed. `is_sound` in src/planner.stet says what holds of it, and no other plan can be printed. They
-don't say that a run ends with an order.
+don't say that a run ends with an order. They cover both kinds of order.
 
 **Proved, for every network:**
 
@@ -105,11 +164,15 @@ don't say that a run ends with an order.
   is only said to be impossible to isolate if that takes in a source.
 - "Isolated at" is every switch that touches the section, apart from those that are locked closed.
   While they're open the section is dead, however the other switches are set.
+- "Still under repair" is exactly the cables that the file marks, less one that's being restored.
+  "Not at normal" is exactly the switches that end off their normal positions.
+- No order and no loads are shown if a source reaches the section of a cable that the file marks.
 - "Left dark" is exactly the buildings that no source reaches at the end. "Dark for a time" is
   exactly those that are fed at the start and the end, and dark after some step.
 - The dark list after each step is exactly the buildings that are worked out to have no source.
-- A dark building is said to be in the repair section exactly when it is. Any other is said to have
-  no route exactly when it would stay dark with every switch closed that may be.
+- A dark building is said to be in the repair section exactly when it's in that of a cable which is
+  under repair at the end. Any other is said to have no route exactly when it would stay dark with
+  every switch closed that may be.
 - If "there isn't the capacity" for a building, then no safe setting of the switches feeds it
   together with the buildings that rank ahead of it and end up fed. The ranking is by priority, and
   then by the tie rule in NOTES.md. This relies on two checks in each run: that the search moved no
@@ -127,27 +190,38 @@ that passes, it's proved that:
   to it, and a building that's worked out to be dark has no such path.
 - At each stage, a cable's or a source's load is the sum of the loads that it feeds, and is within
   its rating or capacity.
-- At the end, every path from a source to the repair section has an open switch, and every "Isolated
-  at" switch is open. No step closes one of those, or switches any of the section back on.
+- For each cable that's under repair at the end, every path from a source to its section then has an
+  open switch, and every switch around the section is open. No step closes one of those, or switches
+  any of the section back on.
+- So the section of a cable that stays under repair is dead at every stage.
 - Whatever is switched on keeps its power, so no building loses power twice.
 
 The present loads, shown when no cable is named, get the same check as a stage.
+
+The network that `--save` describes is proved to stand as the order leaves it, with the same normal
+positions and locks. Its text is read back on every run, and is only saved if it gives that network.
 
 **Only tested:**
 
 - Reading the file, and printing the results as text.
   Scripts replay the printed orders on a separate model, and check each line of the summary. They
   use campuses of up to 2,000 buildings, and 300 small ones with joints, locked switches and
-  buildings in the section.
+  buildings in the section. They also carry overlapping repairs from one saved file to the next.
+- That a network is refused if a switch around a section under repair is closed onto a dead part.
+- That a saved file keeps its lines and comments, is written whole or not at all, and never replaces
+  another, with a simulated disk that fails, crashes, and two runs at once.
 - That a safe network gets an order, which passes its rehearsal, and that the search doesn't give up
   when it has effort to spare. Small random networks are compared with a model that tries every
   setting.
 - That closing one more switch at the end wouldn't safely feed a building that the search gave up on.
 - That no order which feeds the same buildings interrupts fewer, or as few in fewer steps, against
-  the same model, on networks of up to 11 switches that can be operated.
+  the same model, on networks of up to 11 switches that can be operated. For a restoring order, that
+  none ends with fewer switches off normal comes first.
+- That a restoring order ends exactly at normal when it should, at any effort.
 - That no allowed sequence of the same steps has a smaller total of dark buildings, and that ties go
   as NOTES.md says, against a model that tries every sequence.
-- That those two hold at any effort, unless the summary says that a better order may exist, and that
-  a sequence is never worse than taking the least harmful step each time.
+- That the best setting and the best sequence are found at any effort, unless the summary says that
+  a better order may exist, and that a sequence is never worse than taking the least harmful step
+  each time.
 - That a building which the search gave up on isn't left dark to spare another an interruption, on
   one example. For any other building, that's proved above.
