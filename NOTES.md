@@ -1,10 +1,12 @@
 # Notes
 
 ## Open questions about the spec
-- Is the "file order" of "Still under repair" that of the `cable` lines or of the `repair` lines?
-  It's taken to be the `cable` lines, as in every other list.
-- Should a comment on a `repair` line outlive the line? It's taken to be about the repair, so
-  `--save` removes them together.
+- What if a sensitive building can only keep its feed by leaving another building dark? The ticket
+  says that it stays on its feed, but rules 5 and 7 are taken to come first. So it's moved if
+  another building, even a lesser one, can't otherwise be fed, and it's dropped if a more important
+  one needs its room. The summary names it either way.
+- When one of two equally important buildings has to be dropped, should a sensitive one be kept
+  first? The ticket only speaks of moving buildings, so the mark plays no part in that choice.
 
 ## Rules that must always hold
 1. No step forms a loop or joins two sources.
@@ -16,17 +18,21 @@
    the truth.
 5. No building is left dark to make room for a less important one.
 6. No building loses power twice.
-7. No building is left dark to spare another an interruption, or to end nearer to normal.
+7. No building is left dark to spare another an interruption, even a sensitive one, or to end nearer
+   to normal.
 8. Unless the summary says that a better order may exist, no order that feeds the same buildings
-   interrupts fewer, by priority, and none that interrupts as few has fewer steps. For a restoring
-   order, having the fewest switches off normal comes before both.
+   interrupts fewer sensitive ones, by priority. Of those that interrupt as few, none interrupts
+   fewer of the others, by priority, and none that ties on both has fewer steps. For a restoring
+   order, having the fewest switches off normal comes before all three.
 9. Unless it says so, no allowed sequence of the same steps has a smaller total of dark buildings,
    by priority.
 10. When no repair remains, no switch is locked off normal, and the normal positions safely feed
     every building, a restoring order ends exactly there, at any effort.
-11. A saved file reads back as the order's "After switching", with every normal position and lock
-    unchanged.
+11. A saved file reads back as the order's "After switching", with every normal position, lock and
+    `sensitive` mark unchanged.
 12. `--save` never replaces a file or leaves part of one, and a refused run writes nothing.
+13. No sensitive building loses power without "Sensitive, losing power" naming it.
+14. A network with no sensitive building gets the same orders as it did before that mark existed.
 
 ## Other rules
 - If the search gives up on a building, the order is still printed, with exit code 0, and names it.
@@ -44,10 +50,12 @@
   those that have power at the start.
 - A lesser building keeps its power while a more important one is dark if dropping it wouldn't help,
   or if it can't be switched off without a building that was kept.
+- A sensitive building that has to lose power is sequenced by its priority, like any other.
 - Where settings tie under rule 8, how long the buildings are dark isn't compared.
 - A repair's order takes no account of normal positions.
 - The normal positions needn't be safe. If they form a loop or join sources, a restoring order gets
   as near to them as it safely can.
+- "Still under repair" follows the order of the `cable` lines, and not of the `repair` lines.
 - "Not at normal" includes switches that are locked, or are around a section that's under repair.
 - Where sequences tie, the next step is the one that leaves the fewest buildings dark, by priority,
   and then the fewest parts of the network dead. After that, the switches on cables go in the order
@@ -59,6 +67,7 @@
 - A load, rating or capacity is at most 4,294,967,295 kW.
 - Names are case-sensitive, and can't be `(none)`, `(dark)` or `(dead)`, which the output uses.
 - A line ends with LF or CR LF. Any other line break inside a line is refused, even in a comment.
-- `--save` adds a `repair` line at the end of the file, with the file's own line ending.
+- `--save` adds a `repair` line at the end of the file, with the file's own line ending. When it
+  removes one, a comment on that line goes with it.
 - If the order can't be printed (exit 3), the file that `--save` wrote is removed again. It stays
   after a closed pipe, as with `| head`.
