@@ -79,11 +79,13 @@ word, and is used for only one thing. A file name of `-` reads standard input.
     source North capacity 2000
     bus Yard
     building Gym load 250 priority 4
+    building Lab load 300 priority 3 sensitive
     cable C1 from North to Yard rating 1600
     switch N1 on C1 at North closed
     switch Y2 between Yard and Gym closed
 
 - Loads, ratings and capacities are whole kW. Priority 1 is the most important.
+- A building's line may end with `sensitive`, if even a short loss of power would do harm there.
 - A cable runs between two places, each a source, a bus or a building. Either end can have a switch,
   and an end without one is joined for good.
 - A switch can also join two places directly.

@@ -17,8 +17,8 @@ pub type Kind =
   | building(load: Kilowatts, priority: Priority)
   | cable(rating: Kilowatts)
 
-// Only a cable can be under repair.
-pub data Part { name: Text, kind: Kind, is_under_repair: Bool = false }
+// Only a cable can be under repair, and only a building can be sensitive.
+pub data Part { name: Text, kind: Kind, is_under_repair: Bool = false, is_sensitive: Bool = false }
 
 pub fn Part.is_source(self) -> Bool { @kind is :source(_) }
 

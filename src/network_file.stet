@@ -1,5 +1,5 @@
 // Reads a network from its text form, which README.md describes, and brings that text up to date.
-import ./network { Kilowatts, Kind, Link, LinkId, Network, Part, PartId, Priority, Switch }
+import ./network { Kilowatts, Link, LinkId, Network, Part, PartId, Priority, Switch }
 
 const byte_order_mark = "\u{feff}"
 
@@ -11,7 +11,7 @@ data Line { number: Int, words: List<Text> }
 table Keyword | form: Str {
   source      | "`source NAME capacity KW`"
   bus         | "`bus NAME`"
-  building    | "`building NAME load KW priority N`"
+  building    | "`building NAME load KW priority N`, which may end with `sensitive`"
   cable       | "`cable NAME from PLACE to PLACE rating KW`"
   switch      | "`switch NAME on CABLE at PLACE POSITION` or `switch NAME between PLACE and PLACE POSITION`"
   repair      | "`repair CABLE`"
@@ -34,7 +34,7 @@ pub fn parse(text: Str) -> Network {
   var draft = Draft {}
   for line in lines {
     if line.keyword() is not :repair { draft.declare_name(line) }
-    if line.keyword() is :source | :bus | :building { draft.add_part(line, line.place_kind()) }
+    if line.keyword() is :source | :bus | :building { draft.add_part(line.place()) }
   }
 
   for line in lines {
@@ -98,11 +98,16 @@ fn Line.priority(self, word: Str) -> Priority {
   fail @mistake("{word} isn't a priority, which is a whole number from 1 up")
 }
 
-fn Line.place_kind(self) -> Kind {
+fn Line.place(self) -> Part {
   match @words {
-    ["source", _, "capacity", capacity] => :source(@kilowatts(capacity))
-    ["bus", _] => :bus
-    ["building", _, "load", load, "priority", rank] => :building(@kilowatts(load), @priority(rank))
+    ["source", name, "capacity", capacity] => Part { name, kind: :source(@kilowatts(capacity)) }
+    ["bus", name] => Part { name, kind: :bus }
+    ["building", name, "load", load, "priority", rank] => {
+      Part { name, kind: :building(@kilowatts(load), @priority(rank)) }
+    }
+    ["building", name, "load", load, "priority", rank, "sensitive"] => {
+      Part { name, kind: :building(@kilowatts(load), @priority(rank)), is_sensitive: true }
+    }
     else => fail @wrong_form()
   }
 }
@@ -144,10 +149,9 @@ fn Draft.declare_name(edit self, line: Line) {
   @line_by_name[name] = line.number
 }
 
-fn Draft.add_part(edit self, line: Line, kind: Kind) {
-  name = line.words[1]
-  @part_by_name[name] = @parts.size
-  @parts.push(Part { name, kind })
+fn Draft.add_part(edit self, take part: Part) {
+  @part_by_name[part.name] = @parts.size
+  @parts.push(part)
 }
 
 fn Draft.place(self, line: Line, name: Str) -> PartId {
@@ -166,14 +170,14 @@ fn Draft.two_places(self, line: Line, first: Str, second: Str) -> [PartId; 2] {
 }
 
 fn Draft.add_cable(edit self, line: Line) {
-  [_, _, "from", from, "to", to, "rating", rating] = line.words else fail line.wrong_form()
+  [_, name, "from", from, "to", to, "rating", rating] = line.words else fail line.wrong_form()
   cable = @parts.size
   for place in @two_places(line, from, to) {
     @cable_ends[(cable, place)] = @links.size
     @links.push(Link { a: cable, b: place })
   }
 
-  @add_part(line, :cable(line.kilowatts(rating)))
+  @add_part(Part { name, kind: :cable(line.kilowatts(rating)) })
 }
 
 fn Draft.add_switch(edit self, line: Line) {

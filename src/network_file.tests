@@ -64,6 +64,33 @@ test mistake_in {
   "repair Yard"                            => "there's no cable named Yard"
 }
 
+fn is_marked(line: Str) -> Bool { parse(line).parts[0].is_sensitive }
+
+test is_marked {
+  "building Lab load 3 priority 2"                    => false
+  "building Lab load 3 priority 2 sensitive"          => true
+  "building Lab load 3 priority 2 sensitive # lasers" => true
+  "building Lab load 3 priority 2 # sensitive"        => false
+  "building sensitive load 3 priority 2"              => false
+}
+
+test "a building's line has no other ending" {
+  ending = each("Sensitive", "locked", "sensitive locked", "not sensitive", "sensitive sensitive")
+  expect mistake_in("building Lab load 3 priority 2 {ending}")
+    == "expected `building NAME load KW priority N`, which may end with `sensitive`"
+}
+
+test "only a building can be sensitive" {
+  line = each(
+    "source South capacity 5",
+    "bus Shed",
+    "cable C2 from North to Yard rating 5",
+    "switch S3 on C1 at Yard open",
+    "repair C1",
+  )
+  expect mistake_in(line) == "nothing" and mistake_in("{line} sensitive") != "nothing"
+}
+
 // Whether a switch with this ending is closed, is locked and is normally closed.
 fn switch_ending(ending: Str) -> (Bool, Bool, Bool) {
   link = parse("bus A\nbus normally\nswitch S between A and normally {ending}").links[0]
@@ -142,6 +169,11 @@ test "a moved switch only says normally if it's now off normal, and keeps its la
   start = "{places} switch S#1  on C at open\t"
   expect toggled("{start}{before}{comment}\n\n# The end\n")
     == "{start}{after}{comment}\n\n# The end\nrepair C\n"
+}
+
+test "a building keeps its mark" {
+  marked = places + "building Lab load 3 priority 2  sensitive  # lasers\n"
+  expect toggled(marked) == marked + "repair C\n"
 }
 
 test "a repair line is added on a line of its own" {
