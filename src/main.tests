@@ -3,7 +3,7 @@ import server/scenarios {
   CommandResult, check_all_or_nothing, check_concurrent, main_host, read_file, run_command,
   write_file,
 }
-import ./samples { campus_text, campus_without_c2 }
+import ./samples { campus_text, campus_without_c2, with_sensitive }
 
 fn with_tool(scene: fn()) { scenarios.run(main, autostart: false, scene) }
 
@@ -777,5 +777,35 @@ test "of two runs that save to the same name, one is refused" with scenarios {
   with_tool(() => {
     write_file("campus", campus_text())
     check_concurrent("campus C2 --save new", "campus C3 --save new")
+  })
+}
+
+fn with_warning(order_text: [u8], names: Str) -> Text {
+  order_text.utf8_lossy()
+    .replace("  Dark for a time:", "  Sensitive, losing power: {names}\n  Dark for a time:")
+}
+
+test "the sensitive buildings that lose power are named, even one that's dropped to make room"
+    with scenarios {
+  marked = with_sensitive(campus_text(), ["Labs", "Dorms", "Gym"])
+  with_tool(() => {
+    expect run_command("- C2", input: marked)
+      == CommandResult { stdout: with_warning(example_order, "Labs, Gym") }
+  })
+}
+
+test "a sensitive building that starts dark isn't named" with scenarios {
+  marked = with_sensitive(campus_without_c2(), ["Labs", "Gym"])
+  with_tool(() => {
+    expect run_command("- C2 --restore", input: marked)
+      == CommandResult { stdout: with_warning(restoring_order, "Labs") }
+  })
+}
+
+test "the output doesn't show the mark unless a sensitive building loses power" with scenarios {
+  arguments = each("-", "- C2", "- C2 --full", "- --restore")
+  with_tool(() => {
+    expect run_command(arguments, input: with_sensitive(campus_text(), ["Dorms", "Library"]))
+      == run_command(arguments, input: campus_text())
   })
 }

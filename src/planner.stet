@@ -23,6 +23,7 @@ pub data Plan {
   job: Job,
   section: Section,  // of all the cables that are under repair at the end
   order: Order,
+  to_warn: List<PartId>,              // the sensitive buildings that lose power, even for good
   interrupted: List<PartId>,          // the buildings that lose power, and get it back
   left_dark: List<(PartId, Reason)>,  // the buildings that are dark at the end
   off_normal: List<LinkId>,           // the switches that end off normal
@@ -37,6 +38,7 @@ pub spec fn is_sound(network: Network, plan: Plan) -> Bool {
     and order.is_safe_throughout(network, plan.order)
     and order.isolates(network, plan.order, plan.section)
     and order.has_repairs_dead(network, order.starting_positions(network))
+    and lists_to_warn(network, plan.order, plan.to_warn)
     and lists_interrupted(network, plan.order, plan.interrupted)
     and lists_left_dark(network, plan.order, plan.left_dark)
     and lists_off_normal(network, plan.order, plan.off_normal)
@@ -72,11 +74,23 @@ pub spec fn ends_dark(network: Network, drafted: Order, part: Int) -> Bool {
   drafted.stages.last() is some(last) and order.is_isolated(network, last.closed, part)
 }
 
-pub spec fn is_interrupted(network: Network, drafted: Order, part: Int) -> Bool {
+pub spec fn loses_power(network: Network, drafted: Order, part: Int) -> Bool {
   drafted.stages.first() is some(first)
     and not order.is_isolated(network, first.closed, part)
-    and (any stage in drafted.stages { order.is_isolated(network, stage.closed, part) })
-    and not ends_dark(network, drafted, part)
+    and any stage in drafted.stages { order.is_isolated(network, stage.closed, part) }
+}
+
+pub spec fn is_interrupted(network: Network, drafted: Order, part: Int) -> Bool {
+  loses_power(network, drafted, part) and not ends_dark(network, drafted, part)
+}
+
+// They're in the order of the file.
+pub spec fn lists_to_warn(network: Network, drafted: Order, listed: [PartId]) -> Bool {
+  (every id in listed { id < network.parts.size })
+    and (every i in 1..listed.size { listed[i - 1] < listed[i] })
+    and every id, part in network.parts {
+      listed.has(id) == (part.is_sensitive and loses_power(network, drafted, id))
+    }
 }
 
 pub spec fn lists_interrupted(network: Network, drafted: Order, listed: [PartId]) -> Bool {
@@ -231,6 +245,7 @@ fn draft(network: Network, job: Job, effort: Effort) -> Plan {
     job,
     section: repair,
     order: rehearsed,
+    to_warn: buildings_to_warn(network, rehearsed),
     interrupted: interrupted_buildings(network, rehearsed),
     left_dark: left_dark_buildings(network, repair, rehearsed, problem, choice),
     off_normal: normal.switches_off(network, rehearsed.stages[steps.size].closed),
@@ -331,6 +346,22 @@ fn target_for(
       counts_interruptions = true
     }
   }
+}
+
+fn buildings_to_warn(network: Network, rehearsed: Order) -> List<PartId> {
+  proved require order.is_safe_throughout(network, rehearsed)
+  claim lists_to_warn(network, rehearsed, result)
+
+  var buildings = List<PartId>()
+  for id, part in network.parts {
+    invariant every listed in buildings { listed < id }
+
+    if not part.is_sensitive { continue }
+    is_dark = rehearsed.stages.map(stage => stage.is_dead(network, id))
+    if not is_dark[0] and is_dark.has(true) { buildings.push(id) }
+  }
+
+  buildings
 }
 
 fn interrupted_buildings(network: Network, rehearsed: Order) -> List<PartId> {

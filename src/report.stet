@@ -57,12 +57,13 @@ pub fn hazard(network: Network, found: Hazard) -> Text {
 
 fn summary(network: Network, plan: Plan) -> Text {
   left_dark = plan.left_dark.map(((building, _)) => building)
-  var body = """
-    Steps: {plan.order.steps.size}
-    {job_lines(network, plan)}
-    Dark for a time: {names(network, plan.interrupted)}
-    Left dark: {names(network, left_dark)}
-    """
+  var body = "Steps: {plan.order.steps.size}\n{job_lines(network, plan)}"
+  if not plan.to_warn.is_empty() {
+    body.add("\nSensitive, losing power: {names(network, plan.to_warn)}")
+  }
+
+  body.add("\nDark for a time: {names(network, plan.interrupted)}")
+  body.add("\nLeft dark: {names(network, left_dark)}")
   for (building, reason) in plan.left_dark {
     body.add("\n  {network.parts[building].name}: {reason.text}")
   }

@@ -34,3 +34,13 @@ pub fn campus_without_c2() -> Text {
       .replace("and Gym closed", "and Gym open normally closed")
     + "repair C2\n"
 }
+
+// The same text, with these buildings marked as sensitive.
+pub fn with_sensitive(text: Str, names: [Str]) -> Text {
+  text.lines()
+    .map(line => {
+      is_named = names.any(name => line.starts_with("building {name} "))
+      if is_named { "{line} sensitive\n" } else { "{line}\n" }
+    })
+    .join("")
+}

@@ -2,13 +2,14 @@
 """Replays the order for every cable of many untidy campuses.
 
 They have permanent joints, locked switches, cables with one switch, and buildings that start dark
-or are inside the repair section. Each safe one then has several repairs, which overlap.
+or are inside the repair section. Half have sensitive buildings. Each safe one then has several
+repairs, which overlap.
 """
 import copy
 import random
 from collections import Counter
 
-from replay import GAVE_UP, IN_SECTION, NO_CAPACITY, NO_ROUTE, STOPPED_EARLY
+from replay import GAVE_UP, IN_SECTION, LOSING_POWER, NO_CAPACITY, NO_ROUTE, STOPPED_EARLY
 from replay import Network, Unsafe, carry_out, listed, reasons_in, replay
 
 
@@ -81,6 +82,8 @@ def check_repair(network, cable, options):
         kinds.add("a locked switch on the boundary")
     if listed(summary, "Dark for a time"):
         kinds.add("dark for a time")
+    if LOSING_POWER in summary:
+        kinds.add(LOSING_POWER)
     return kinds
 
 
@@ -98,6 +101,8 @@ def check_overlapping_repairs(network, rng, most):
         kinds |= {f"restoring: {reason}" for reason in reasons_in(summary).values()}
         if cable in network.section(*network.repairs)[0]:
             kinds.add("a shared section")
+        if LOSING_POWER in summary:
+            kinds.add(f"restoring: {LOSING_POWER}")
     if feeds_everyone:
         assert network.lines == usual_lines, summary
         kinds.add("back to normal")
@@ -109,6 +114,7 @@ seen = Counter()
 for seed in range(300):
     rng = random.Random(seed)
     network = campus(rng)
+    network.mark_sensitive(lambda name: seed % 2 and int(name[1:]) % 3 == seed % 3)
     for cable in [name for name in network.limits if name not in network.sources]:
         options = rng.choice(OPTIONS)
         try:
@@ -131,6 +137,8 @@ for kind in [
     NO_CAPACITY,
     GAVE_UP,
     STOPPED_EARLY,
+    LOSING_POWER,
+    f"restoring: {LOSING_POWER}",
     "tied to a source",
     "unsafe at the start",
     "a joint inside",

@@ -14,6 +14,7 @@ NO_ROUTE = "no other route reaches it"
 NO_CAPACITY = "there isn't the capacity"
 GAVE_UP = "the search gave up, so a way may exist (try a higher --effort)"
 STOPPED_EARLY = "\n  A better order may exist (try a higher --effort)"
+LOSING_POWER = "Sensitive, losing power"
 
 
 class Unsafe(Exception):
@@ -36,6 +37,7 @@ class Network:
     def __init__(self):
         self.lines, self.sources, self.links, self.repairs = [], [], {}, set()
         self.loads, self.priorities, self.limits = {}, {}, {}
+        self.sensitive = []  # in the order of the file
 
     def add_source(self, name, capacity):
         self.sources.append(name)
@@ -48,6 +50,13 @@ class Network:
     def add_building(self, name, load, priority):
         self.loads[name], self.priorities[name] = load, priority
         self.lines.append(f"building {name} load {load} priority {priority}")
+
+    def mark_sensitive(self, is_chosen):
+        for at, line in enumerate(self.lines):
+            keyword, name = line.split()[:2]
+            if keyword == "building" and is_chosen(name):
+                self.lines[at] += " sensitive"
+                self.sensitive.append(name)
 
     def add_cable(self, name, a, b, rating, positions):
         """`positions` has a switch's position for each end, or None for a permanent joint."""
@@ -214,12 +223,15 @@ def check_order(network, cable, options):
         lists = dict(zip(["Repair section", "Isolated at"], network.section(cable)))
         if network.repairs:
             lists["Still under repair"] = network.repairs
+    lose_power = set().union(*dark_lists) - dark_lists[0]
+    if to_warn := [name for name in network.sensitive if name in lose_power]:
+        lists[LOSING_POWER] = set(to_warn)
+        assert f"\n  {LOSING_POWER}: {', '.join(to_warn)}\n" in summary, summary
     assert summary.startswith(f"DRAFT switching order to {purpose}\n  Steps: {len(steps)}\n"), summary
     labels = re.findall(r"^  (\w[^:\n]*):", summary, re.M)
     assert labels == ["Steps", *lists, "Dark for a time", "Left dark"], summary
     assert all(listed(summary, label) == names for label, names in lists.items()), summary
-    interrupted = set().union(*dark_lists) - dark_lists[0] - dark_lists[-1]
-    assert listed(summary, "Dark for a time") == interrupted, summary
+    assert listed(summary, "Dark for a time") == lose_power - dark_lists[-1], summary
     assert listed(summary, "Left dark") == dark_lists[-1], summary
     assert "better order" not in result.stdout or summary.endswith(STOPPED_EARLY), summary
     check_reasons(network, section, boundary, summary)
