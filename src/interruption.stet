@@ -3,14 +3,18 @@
 import ./network { Network, PartId }
 import ./supply { Forest, Inlet }
 
-// The priority of each building that's interrupted, negated, from the most important. So the lesser
-// list has fewer at the first priority where they differ. A search keeps thousands of these, and a
-// count for each priority could be as long as the network is large.
+// How many of the spared buildings come strictly before one. The sensitive ones come first, by
+// priority, and then the others, by priority.
+type Rank = Int
+
+// The rank of each building that's interrupted, negated, from the first. So the lesser list has
+// fewer at the first rank where they differ. A search keeps thousands of these, and a count for
+// each rank could be as long as the network is large.
 pub type Interrupted = List<Int>
 
 // The buildings that a search tries not to interrupt, and how they're fed at the start.
 pub type Spared {
-  buildings: List<(Int, PartId)>,  // with their priorities, from the most important
+  buildings: List<(Rank, PartId)>,  // in order of rank
   forest: Forest,
 }
 
@@ -21,21 +25,22 @@ pub fn Spared.nobody() -> Spared {
 // Those of the wanted buildings that have power at `start`.
 pub fn Spared.new(network: Network, start: [Bool], is_wanted: [Bool]) -> Spared {
   forest = supply.trace(network, start) catch _ { panic("the start has no loop or joined sources") }
-  buildings = forest.order
+  keyed = forest.order
     .filter(part => is_wanted[part] and forest.positions[part].is_live(network))
-    .filter_map(part => (try network.parts[part].priority(), part))
-  Spared { buildings: buildings.sorted(), forest }
+    .filter_map(id => ((not network.parts[id].is_sensitive, try network.parts[id].priority()), id))
+    .sorted()
+  buildings = keyed.map(((key, part)) => (keyed.partition_point(((other, _)) => other < key), part))
+  Spared { buildings, forest }
 }
 
 pub fn Spared.interrupted_by(self, closed: [Bool]) -> Interrupted {
   is_cut_off = @cut_off_by(closed)
-  @buildings.filter_map(((priority, part)) => if is_cut_off[part] { -priority } else { none })
+  @buildings.filter_map(((rank, part)) => if is_cut_off[part] { -rank } else { none })
 }
 
 // The feeds that have to stay as they are, if no more than `most` are to be interrupted.
 pub fn Spared.feeds_to_keep(self, closed: [Bool], most: Interrupted) -> List<Inlet> {
-  // There's room for some more at the first priority that's short of `most`, and for none before
-  // it.
+  // There's room for some more at the first rank that's short of `most`, and for none before it.
   so_far = @interrupted_by(closed)
   var same = 0
   while same < min(so_far.size, most.size) and so_far[same] == most[same] { same += 1 }
@@ -44,9 +49,9 @@ pub fn Spared.feeds_to_keep(self, closed: [Bool], most: Interrupted) -> List<Inl
 
   is_cut_off = @cut_off_by(closed)
   var weights = List.filled(is_cut_off.size, 0)
-  for (priority, part) in @buildings {
-    if is_cut_off[part] or priority > short { continue }
-    weights[part] = if priority == short { 1 } else { room + 1 }
+  for (rank, part) in @buildings {
+    if is_cut_off[part] or rank > short { continue }
+    weights[part] = if rank == short { 1 } else { room + 1 }
   }
 
   at_stake = @forest.carried(part => weights[part])

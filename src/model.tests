@@ -231,6 +231,12 @@ pub fn count_by_priority(network: Network, buildings: [Size]) -> List<Int> {
   counts
 }
 
+// The sensitive ones among these buildings by priority, and then all of them by priority.
+pub fn count_interruptions(network: Network, buildings: [Size]) -> List<Int> {
+  sensitive = buildings.filter(id => network.parts[id].is_sensitive)
+  count_by_priority(network, sensitive) + count_by_priority(network, buildings)
+}
+
 // The buildings that are interrupted on the way to a setting, and then the steps. A building only
 // keeps its power if switches that never move lead to it.
 pub fn cost(network: Network, closed: [Bool]) -> (List<Int>, Int) {
@@ -243,7 +249,7 @@ pub fn cost(network: Network, closed: [Bool]) -> (List<Int>, Int) {
   })
 
   steps = List.filled_by(start.size, id => start[id] != closed[id]).count(is_moved => is_moved)
-  (count_by_priority(network, interrupted), steps)
+  (count_interruptions(network, interrupted), steps)
 }
 
 // The switches that a setting has off normal.
@@ -289,4 +295,12 @@ pub fn disturbed(network: Network, seed: u32) -> Network {
   }
 
   Network(network.parts, links)
+}
+
+// The same network, with some of its buildings marked as sensitive.
+pub fn with_marks(network: Network, seed: u32) -> Network {
+  var rng = random.new(~seed), parts = copy network.parts
+  share = [0.25, 0.5, 0.75][rng.below(3)]
+  for edit part in parts { part.is_sensitive = part.is_building() and rng.chance(share) }
+  Network(parts, network.links)
 }
