@@ -3,8 +3,10 @@
 import ./network { Network, PartId }
 import ./supply { Forest, Inlet }
 
-// How many of the spared buildings come strictly before one. The sensitive ones come first, by
-// priority, and then the others, by priority.
+// Whose interruptions a search counts. Sensitive buildings are ranked by priority among themselves.
+pub type Concern = nobody | by_priority | sensitive_first
+
+// How many of the spared buildings come strictly before one.
 type Rank = Int
 
 // The rank of each building that's interrupted, negated, from the first. So the lesser list has
@@ -23,11 +25,15 @@ pub fn Spared.nobody() -> Spared {
 }
 
 // Those of the wanted buildings that have power at `start`.
-pub fn Spared.new(network: Network, start: [Bool], is_wanted: [Bool]) -> Spared {
+pub fn Spared.new(network: Network, start: [Bool], is_wanted: [Bool], concern: Concern) -> Spared {
+  if concern is :nobody { return Spared.nobody() }
   forest = supply.trace(network, start) catch _ { panic("the start has no loop or joined sources") }
   keyed = forest.order
     .filter(part => is_wanted[part] and forest.positions[part].is_live(network))
-    .filter_map(id => ((not network.parts[id].is_sensitive, try network.parts[id].priority()), id))
+    .filter_map(id => {
+      comes_first = concern is :sensitive_first and network.parts[id].is_sensitive
+      ((not comes_first, try network.parts[id].priority()), id)
+    })
     .sorted()
   buildings = keyed.map(((key, part)) => (keyed.partition_point(((other, _)) => other < key), part))
   Spared { buildings, forest }
@@ -36,6 +42,12 @@ pub fn Spared.new(network: Network, start: [Bool], is_wanted: [Bool]) -> Spared 
 pub fn Spared.interrupted_by(self, closed: [Bool]) -> Interrupted {
   is_cut_off = @cut_off_by(closed)
   @buildings.filter_map(((rank, part)) => if is_cut_off[part] { -rank } else { none })
+}
+
+// The sensitive buildings that a setting interrupts, from the most important.
+pub fn Spared.sensitive_cut_off(self, network: Network, closed: [Bool]) -> List<PartId> {
+  is_cut_off = @cut_off_by(closed)
+  @buildings.map(((_, id)) => id).filter(id => is_cut_off[id] and network.parts[id].is_sensitive)
 }
 
 // The feeds that have to stay as they are, if no more than `most` are to be interrupted.

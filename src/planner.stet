@@ -1,6 +1,6 @@
 // Drafts the switching order that starts a repair, or the one that ends it.
 import ./demand
-import ./interruption { Spared }
+import ./interruption { Concern, Spared }
 import ./network { LinkId, Network, Part, PartId }
 import ./normal
 import ./order { Order, Stage }
@@ -318,16 +318,12 @@ fn target_for(
   var chosen = Problem { ..problem, is_wanted: choice.is_fed }, setting = choice.setting
 
   // Interruptions and normal positions don't count until the shortest order has taken in all the
-  // buildings that it can, so that none of those is left dark for their sake.
-  var counts_interruptions = false
+  // buildings that it can, so that none of those is left dark for their sake. In the same way,
+  // sensitive buildings don't come first until the order that ignores their marks has done so.
+  var concern = Concern.nobody
   loop {
-    spared = if counts_interruptions {
-      Spared(network, problem.start, chosen.is_wanted)
-    } else {
-      Spared.nobody()
-    }
-
-    target = if counts_interruptions and from_normal is some(other) {
+    spared = Spared(network, problem.start, chosen.is_wanted, concern)
+    target = if concern is not :nobody and from_normal is some(other) {
       restoring.target_for(network, other, chosen.is_wanted, setting, spared, effort)
     } else {
       best = search.best_setting(network, chosen, setting, spared, effort)
@@ -340,10 +336,13 @@ fn target_for(
     if choice.top_up(network, edit kept, effort) {
       chosen.is_wanted = kept.is_wanted
       setting = kept.start
-    } else if counts_interruptions {
-      return target
+    } else if concern is :nobody {
+      concern = :by_priority
+    } else if concern is :by_priority
+        and not spared.sensitive_cut_off(network, target.found).is_empty() {
+      concern = :sensitive_first
     } else {
-      counts_interruptions = true
+      return target
     }
   }
 }

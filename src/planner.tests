@@ -490,8 +490,18 @@ test "with sensitive buildings too, no order is better unless the plan says that
   })
 }
 
-test "marks leave no other building dark, and no more switches off normal" (seed: u32) {
-  each_marked_order(seed, plenty, (_, drafted, unmarked) => {
+test "marks leave no other building dark, and no more switches off normal, at any effort" (
+  seed: u32,
+) {
+  effort = each(1, 3, 10, 30, plenty)
+  each_marked_order(seed, effort, (_, drafted, unmarked) => {
+    if effort != plenty and drafted.left_dark != unmarked.left_dark {
+      // A different setting may happen to have room for a building that was given up on.
+      expect drafted.left_dark.all(dark => unmarked.left_dark.has(dark))
+      expect unmarked.left_dark.all(dark => drafted.left_dark.has(dark) or dark.1 == :gave_up)
+      return
+    }
+
     expect drafted.left_dark == unmarked.left_dark
     if drafted.job is :restore(_) { expect drafted.off_normal.size == unmarked.off_normal.size }
   })

@@ -101,7 +101,7 @@ test "no setting that feeds the same buildings is nearer to normal, or as near f
     id => buildings.has(id) and known.state.sources[id] is not none,
   )
   var problem = problem_for(network, is_wanted)
-  spared = Spared(network, problem.start, is_wanted)
+  spared = Spared(network, problem.start, is_wanted, :by_priority)
   problem.start = normal.nearest_setting(network, problem.is_fixed)
 
   best = most_normal_setting(network, problem, known.closed, spared, 1_000_000)

@@ -47,6 +47,14 @@ for options in [[], ["--full"]]:
 summary = replay(campus(262, feeders=8, length=9, spares=9, how_full=0.9), "C0.0")
 assert "B6.5" not in listed(summary, "Left dark"), summary
 
+# At this effort, room for one building is only found from the order that ignores the marks.
+for seed in [169, 1423, 3476, 3821]:
+    network = campus(seed, feeders=4, length=4, spares=12, how_full=0.95)
+    unmarked = replay(network, "C0.0", "--effort", "100")
+    network.mark_sensitive(lambda name: name.endswith(".2"))
+    summary = replay(network, "C0.0", "--effort", "100")
+    assert listed(summary, "Left dark") <= listed(unmarked, "Left dark"), summary
+
 # These only settle in time because the search leaves alone the feeds that it can't afford to open.
 for seed in [1, 13, 24]:
     summary = replay(campus(seed, feeders=8, length=8, spares=10, how_full=0.8), "C0.0")
