@@ -1,6 +1,6 @@
 // Says which buildings a setting interrupts. No step may form a loop or join two sources, so a
 // building goes dark if any switch on the way to it is opened, whatever the sequence of the steps.
-import ./network { Network, PartId }
+import ./network { LinkId, Network, PartId }
 import ./supply { Forest, Inlet }
 
 // Whose interruptions a search counts. Sensitive buildings are ranked by priority among themselves.
@@ -48,6 +48,19 @@ pub fn Spared.interrupted_by(self, closed: [Bool]) -> Interrupted {
 pub fn Spared.sensitive_cut_off(self, network: Network, closed: [Bool]) -> List<PartId> {
   is_cut_off = @cut_off_by(closed)
   @buildings.map(((_, id)) => id).filter(id => is_cut_off[id] and network.parts[id].is_sensitive)
+}
+
+// The links on the way to each sensitive building, apart from those that may be moved.
+pub fn Spared.sensitive_feeds(self, network: Network, may_move: [PartId]) -> List<LinkId> {
+  var weights = List.filled(network.parts.size, 0)
+  for (_, part) in @buildings {
+    if network.parts[part].is_sensitive and not may_move.has(part) { weights[part] = 1 }
+  }
+
+  at_stake = @forest.carried(part => weights[part])
+  @forest.order
+    .filter(part => at_stake[part] > 0)
+    .filter_map(part => @forest.positions[part].feed?.link)
 }
 
 // The feeds that have to stay as they are, if no more than `most` are to be interrupted.

@@ -10,6 +10,7 @@ import ./routing { Route, Routing }
 import ./safety
 import ./search { Best, Effort, Problem }
 import ./section { Section }
+import ./sensitive
 import ./sequence
 import ./shedding { Choice, Reason }
 import ./supply { Feed }
@@ -326,6 +327,10 @@ fn target_for(
     target = if concern is not :nobody and from_normal is some(other) {
       restoring.target_for(network, other, chosen.is_wanted, setting, spared, effort)
     } else {
+      if concern is :sensitive_first {
+        setting = sensitive.put_back(network, chosen, setting, spared, effort)
+      }
+
       best = search.best_setting(network, chosen, setting, spared, effort)
       setting = best.found
       met = demand.assess(network, setting, chosen.is_wanted)

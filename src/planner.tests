@@ -507,6 +507,14 @@ test "marks leave no other building dark, and no more switches off normal, at an
   })
 }
 
+test "marks never make an order interrupt more sensitive buildings, at any effort" (seed: u32) {
+  each_marked_order(seed, each(1, 3, 10, 30), (network, drafted, unmarked) => {
+    if drafted.left_dark != unmarked.left_dark { return }
+    expect model.count_interruptions(network, drafted.interrupted)
+      <= model.count_interruptions(network, unmarked.interrupted)
+  })
+}
+
 // A run of the tests above meets only a few of these.
 test "no order is better, in a hundred where the marks change who is interrupted" {
   set_time_limit(120s)

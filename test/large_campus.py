@@ -65,6 +65,25 @@ began = time.monotonic()
 summary = replay(campus(4, feeders=16, length=16, spares=60, how_full=0.9), "C0.0")
 assert summary.endswith(STOPPED_EARLY) and time.monotonic() - began < 20, summary
 
+# The search for the best setting stops before it finds a way to leave these on their feeds.
+for seed, spares, how_full, cable, spared, others in [
+    (27, 60, 0.8, "C0.0", {"B12.14"}, set()),
+    (96, 40, 0.8, "C0.0", {"B4.15", "B6.14", "B15.11", "B15.13", "B15.15"}, set()),
+    (199, 40, 0.88, "C0.2", {"B6.15"}, {"B12.15"}),
+]:
+    network = campus(seed, feeders=16, length=16, spares=spares, how_full=how_full)
+    network.mark_sensitive(lambda name: name in spared | others)
+    summary = replay(network, cable)
+    assert not spared & listed(summary, "Dark for a time"), summary
+    assert not spared & listed(summary, "Left dark"), summary
+
+# With all 256 buildings sensitive, a repair and its restoring order still take seconds.
+network, began = campus(4, feeders=16, length=16, spares=60, how_full=0.9), time.monotonic()
+network.mark_sensitive(lambda name: True)
+carry_out(network, "C0.0")
+carry_out(network, "C0.0", "--restore")
+assert time.monotonic() - began < 60
+
 # Far more buildings than any campus has.
 summary = replay(campus(3, feeders=100, length=20, spares=20, how_full=0.8), "C0.0")
 assert "gave up" not in summary, summary
