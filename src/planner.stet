@@ -375,6 +375,10 @@ fn interrupted_buildings(network: Network, rehearsed: Order) -> List<PartId> {
   var buildings = List<PartId>()
   for id, part in network.parts {
     invariant every listed in buildings { listed < id }
+    invariant every done in 0..id {
+      buildings.has(done)
+        == (network.parts[done].is_building() and is_interrupted(network, rehearsed, done))
+    }
 
     if not part.is_building() { continue }
     is_dark = rehearsed.stages.map(stage => stage.is_dead(network, id))
@@ -524,4 +528,19 @@ pub proof fn no_crew_gets_power(
   require drafted.job is not :restore(some(restored)) or restored != cable
   require part < network.parts.size, section.cannot_be_parted(network, cable, part)
   claim order.is_isolated(network, drafted.order.stages[stage].closed, part)
+}
+
+// And a third: a sensitive building has power as the file stands, and its staff aren't warned, but
+// it's dark at some stage.
+pub proof fn none_loses_power_unwarned(
+  network: Network,
+  drafted: Plan,
+  building: PartId,
+  stage: Size,
+) {
+  require is_sound(network, drafted), stage < drafted.order.stages.size
+  require building < network.parts.size, network.parts[building].is_sensitive
+  require not order.is_isolated(network, order.starting_positions(network), building)
+  require not drafted.to_warn.has(building)
+  claim not order.is_isolated(network, drafted.order.stages[stage].closed, building)
 }
