@@ -108,12 +108,22 @@ Among the settings that feed those buildings, it takes the one that **interrupts
 most important, then of the next priority, and so on. Only then does it take the fewest steps. An
 important building is still moved if a lesser one can't otherwise be fed.
 
+**Sensitive buildings** are counted before all others, by priority among themselves. So a repair's
+order leaves one on its present feed, and moves other buildings instead, even more important ones,
+and even if that takes more steps. One that's cut off by isolating the section is fed from another
+direction like any other. The mark doesn't count in choosing who is fed: a sensitive building is
+still moved if another can't otherwise be fed, and still dropped in its turn when capacity runs out.
+The summary names each one that has power at the start and is dark after any step, so that its staff
+can be warned. With none to name, the line is left out.
+
+    Sensitive, losing power: Vault, Hall
+
 A **restoring order** chooses who is fed in the same way. Among the settings that feed them, it
-takes the one with the **fewest switches off normal**, and only then counts interruptions and steps.
-It may move any switch that isn't locked or around a section that's still under repair, so a section
-that two cables share stays dead until both are restored. If no repair remains, no switch is locked
-off normal, and the normal positions safely feed every building, it ends exactly there, at any
-effort.
+takes the one with the **fewest switches off normal**, and only then counts interruptions, those of
+sensitive buildings first, and steps. It may move any switch that isn't locked or around a section
+that's still under repair, so a section that two cables share stays dead until both are restored. If
+no repair remains, no switch is locked off normal, and the normal positions safely feed every
+building, it ends exactly there, at any effort.
 
 A building is moved by opening its old feed and then closing its new one, so it's **dark for at
 least one step**. The buildings of each priority that are dark after each step are added up,
@@ -150,6 +160,11 @@ exist on 19 of 120 campuses of 64 buildings, and on 44 of 80 of about 250, which
 Such an order can end much further from normal than it need. The search for a setting also tends to
 stop on a large campus where three or more switches are locked closed but are normally open.
 
+An order that says that a better one may exist might move a sensitive building that it needn't.
+Trying to spare one takes further searches, which can make a run two or three times as long. On 80
+campuses of 256 buildings, 80% to 97% full and with a tenth to all of them sensitive, a repair
+usually took 4 s, and 11 s at most. Restoring took 5 s at most.
+
 A tight campus of 1,000 buildings can take about a minute, and so can a simpler one of 10,000. An
 order that switches on 2,000 dark buildings one by one takes half a minute. Time and memory grow
 with `--effort`.
@@ -171,6 +186,8 @@ don't say that a run ends with an order. They cover both kinds of order.
 - No order and no loads are shown if a source reaches the section of a cable that the file marks.
 - "Left dark" is exactly the buildings that no source reaches at the end. "Dark for a time" is
   exactly those that are fed at the start and the end, and dark after some step.
+- "Sensitive, losing power" is exactly the sensitive buildings that are fed at the start and dark
+  after some step, in file order.
 - The dark list after each step is exactly the buildings that are worked out to have no source.
 - A dark building is said to be in the repair section exactly when it's in that of a cable which is
   under repair at the end. Any other is said to have no route exactly when it would stay dark with
@@ -201,7 +218,8 @@ that passes, it's proved that:
 The present loads, shown when no cable is named, get the same check as a stage.
 
 The network that `--save` describes is proved to stand as the order leaves it, with the same normal
-positions and locks. Its text is read back on every run, and is only saved if it gives that network.
+positions, locks and `sensitive` marks. Its text is read back on every run, and is only saved if it
+gives that network.
 
 **Only tested:**
 
@@ -216,9 +234,12 @@ positions and locks. Its text is read back on every run, and is only saved if it
   when it has effort to spare. Small random networks are compared with a model that tries every
   setting.
 - That closing one more switch at the end wouldn't safely feed a building that the search gave up on.
-- That no order which feeds the same buildings interrupts fewer, or as few in fewer steps, against
-  the same model, on networks of up to 11 switches that can be operated. For a restoring order, that
-  none ends with fewer switches off normal comes first.
+- That no order which feeds the same buildings interrupts fewer, counting the sensitive ones first,
+  or as few in fewer steps, against the same model, on networks of up to 11 switches that can be
+  operated. For a restoring order, that none ends with fewer switches off normal comes first.
+- That at any effort, marking buildings as sensitive leaves no building dark that would have been
+  fed. If the same ones are fed, it interrupts no more sensitive ones, by priority, and a restoring
+  order ends just as near to normal.
 - That a restoring order ends exactly at normal when it should, at any effort.
 - That no allowed sequence of the same steps has a smaller total of dark buildings, and that ties go
   as NOTES.md says, against a model that tries every sequence.
