@@ -495,12 +495,10 @@ test "marks leave no other building dark, and no more switches off normal, at an
 ) {
   effort = each(1, 3, 10, 30, plenty)
   each_marked_order(seed, effort, (_, drafted, unmarked) => {
-    if effort != plenty and drafted.left_dark != unmarked.left_dark {
-      // A different setting may happen to have room for a building that was given up on.
-      expect drafted.left_dark.all(dark => unmarked.left_dark.has(dark))
-      expect unmarked.left_dark.all(dark => drafted.left_dark.has(dark) or dark.1 == :gave_up)
-      return
-    }
+    // A different setting may happen to have room for a building that was given up on.
+    expect drafted.left_dark.all(dark => unmarked.left_dark.has(dark))
+    expect unmarked.left_dark.all(dark => drafted.left_dark.has(dark) or dark.1 == :gave_up)
+    if effort != plenty and drafted.left_dark != unmarked.left_dark { return }
 
     expect drafted.left_dark == unmarked.left_dark
     if drafted.job is :restore(_) { expect drafted.off_normal.size == unmarked.off_normal.size }
