@@ -171,9 +171,10 @@ with `--effort`.
 
 ## What's proved, and what's tested
 
-The proofs start from the network as it was read, and end at the plan that's handed over to be
-printed. `is_sound` in src/planner.stet says what holds of it, and no other plan can be printed. They
-don't say that a run ends with an order. They cover both kinds of order.
+The proofs cover repairs and restoring orders alike. They say that an order is safe, and that its
+lists of switches and buildings are true. They don't say that a run ends with an order, or that the
+order is the best one, so **leaving sensitive buildings on their feeds is only tested**. So are
+reading the file and printing the text. `is_sound` in src/planner.stet has the exact rules.
 
 **Proved, for every network:**
 
@@ -188,16 +189,18 @@ don't say that a run ends with an order. They cover both kinds of order.
   exactly those that are fed at the start and the end, and dark after some step.
 - "Sensitive, losing power" is exactly the sensitive buildings that are fed at the start and dark
   after some step, in file order.
-- The dark list after each step is exactly the buildings that are worked out to have no source.
-- A dark building is said to be in the repair section exactly when it's in that of a cable which is
-  under repair at the end. Any other is said to have no route exactly when it would stay dark with
-  every switch closed that may be.
-- If "there isn't the capacity" for a building, then no safe setting of the switches feeds it
-  together with the buildings that rank ahead of it and end up fed. The ranking is by priority, and
-  then by the tie rule in NOTES.md. This relies on two checks in each run: that the search moved no
-  switch that it mustn't, and that the order does feed the buildings that were chosen.
-- So a building is only left dark if feeding it is impossible, or would darken one that's at least
-  as important. **That leaves out a building that the search gave up on.**
+- The dark list after each step is exactly the buildings that no source then reaches.
+- "It's in the repair section" is said of exactly the buildings in a section that's under repair at
+  the end. "No other route reaches it" is said of exactly the others that no allowed switching could
+  connect to a source. Allowed switching moves no locked switch, and closes none around such a
+  section.
+- If "there isn't the capacity" for a building, then no allowed switching safely feeds it without
+  darkening one that ranks ahead of it. The ranking is by priority, and then by the tie rule in
+  NOTES.md. This relies on two checks in each run: that the search moved no switch that it mustn't,
+  and that the order does feed the buildings that were chosen.
+- So a building is only left dark if allowed switching can't safely feed it, or would darken one
+  that's at least as important. **That leaves out a building that the search gave up on,** and
+  nothing is proved about how often it gives up.
 
 **Checked on every run, by a check that's proved.** Before an order is printed, its steps are
 rehearsed from the starting positions, and the program stops if the rehearsal fails. For any order
@@ -205,21 +208,22 @@ that passes, it's proved that:
 
 - Each step moves one switch, which isn't locked.
 - At the start and after each step, there's no closed loop, and no closed path between two sources.
-- At each of those stages, the source worked out for a building is the only one with a closed path
-  to it, and a building that's worked out to be dark has no such path.
+- At each of those stages, the source that's given for a building is the only one with a closed
+  path to it, and a dark building has no such path.
 - At each stage, a cable's or a source's load is the sum of the loads that it feeds, and is within
   its rating or capacity.
 - For each cable that's under repair at the end, every path from a source to its section then has an
   open switch, and every switch around the section is open. No step closes one of those, or switches
   any of the section back on.
-- So the section of a cable that stays under repair is dead at every stage.
+- The section of a cable that was already under repair, and stays so, is dead at every stage. The
+  cable that's being taken out **may be live until the last step**.
 - Whatever is switched on keeps its power, so no building loses power twice.
 
 The present loads, shown when no cable is named, get the same check as a stage.
 
-The network that `--save` describes is proved to stand as the order leaves it, with the same normal
-positions, locks and `sensitive` marks. Its text is read back on every run, and is only saved if it
-gives that network.
+For `--save`, it's proved that the network to be saved has its switches and repairs as the order
+leaves them, with the same normal positions, locks and `sensitive` marks. Turning that into text is
+checked on every run: the text is read back, and is only saved if it gives that network.
 
 **Only tested:**
 
@@ -235,8 +239,8 @@ gives that network.
   setting.
 - That closing one more switch at the end wouldn't safely feed a building that the search gave up on.
 - That no order which feeds the same buildings interrupts fewer, counting the sensitive ones first,
-  or as few in fewer steps, against the same model, on networks of up to 11 switches that can be
-  operated. For a restoring order, that none ends with fewer switches off normal comes first.
+  or as few in fewer steps. For a restoring order, having the fewest switches off normal comes
+  before both. This uses the same model, on networks of up to 11 switches that can be operated.
 - That at any effort, marking buildings as sensitive leaves no building dark that would have been
   fed. If the same ones are fed, it interrupts no more sensitive ones, by priority, and a restoring
   order ends just as near to normal.
