@@ -35,6 +35,7 @@ pub data Plan {
 pub spec fn is_sound(network: Network, plan: Plan) -> Bool {
   (plan.job is not :repair(named) or section.is_around(network, named.cables, named))
     and lists_repairs(network, plan.job, plan.section.cables)
+    and (every id in 0..network.links.size { not is_stopped_by_lock(network, plan.job, id) })
     and section.is_around(network, plan.section.cables, plan.section)
     and order.is_safe_throughout(network, plan.order)
     and order.isolates(network, plan.order, plan.section)
@@ -58,6 +59,23 @@ pub spec fn lists_repairs(network: Network, job: Job, listed: [PartId]) -> Bool 
       :restore(cable) => part.is_under_repair and cable != id
     }
   }
+}
+
+// The job ends a cable's repair, though this switch around its section is locked open and is
+// normally closed, and no other repair accounts for the lock.
+pub spec fn is_stopped_by_lock(network: Network, job: Job, id: Int) -> Bool {
+  job is :restore(some(cable))
+    and 0 <= id < network.links.size
+    and network.links[id].switch is some(switch)
+    and switch.is_locked
+    and not switch.starts_closed
+    and switch.starts_off_normal
+    and section.touches(network, cable, network.links[id])
+    and every other, part in network.parts {
+      if part.is_under_repair and other != cable {
+        not section.touches(network, other, network.links[id])
+      }
+    }
 }
 
 pub spec fn lists_off_normal(network: Network, drafted: Order, listed: [LinkId]) -> Bool {

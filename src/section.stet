@@ -23,6 +23,11 @@ pub spec fn cannot_be_parted(network: Network, from: Int, to: Int) -> Bool {
   reach.is_connected(network, network.links.map(link => is_always_closed(link)), from, to)
 }
 
+// The link has an end in the cable's section.
+pub spec fn touches(network: Network, cable: Int, link: Link) -> Bool {
+  cannot_be_parted(network, cable, link.a) or cannot_be_parted(network, cable, link.b)
+}
+
 pub spec fn is_tied_to_any(network: Network, cables: [PartId], part: Int) -> Bool {
   any cable in cables { cannot_be_parted(network, cable, part) }
 }
