@@ -33,6 +33,8 @@
 12. `--save` never replaces a file or leaves part of one, and a refused run writes nothing.
 13. No sensitive building loses power without "Sensitive, losing power" naming it.
 14. A network with no sensitive building gets the same orders as it did before that mark existed.
+15. No order ends a cable's repair while a normally closed switch around its section is locked open,
+    unless that switch is also around a section that stays under repair.
 
 ## Other rules
 - If the search gives up on a building, the order is still printed, with exit code 0, and names it.
@@ -40,6 +42,7 @@
   the end would safely feed it.
 - A network that starts with a loop, joined sources or an overload gets no order, even if the
   overloaded cable is the one to be repaired.
+- A network that's unsafe as it stands is refused for that, before any lock on a repair is named.
 - A building's old feed is opened before its new one is closed, however important it is.
 - A building that starts dark is fed, unless the switches that keep it off are `locked`, or are
   around a section that's under repair.

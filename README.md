@@ -26,9 +26,9 @@ It's a draft for an engineer to review. Loads are simply added up: voltage drop,
 protection settings and earthing aren't considered.
 
 The exit code is 0 if an order was printed, even one that leaves buildings dark. It's 1 if the
-network is already unsafe or the cable can't be isolated, 2 for a mistake in the file or the command
-line, and 3 if the output or the saved file couldn't be written. A closed pipe, as with `| head`,
-ends it quietly with 141.
+network is already unsafe, the cable can't be isolated or a crew's lock is still on it, 2 for a
+mistake in the file or the command line, and 3 if the output or the saved file couldn't be written.
+A closed pipe, as with `| head`, ends it quietly with 141.
 
 ## A repair from start to finish
 
@@ -64,6 +64,12 @@ is the same as the file that we began with.
       Not at normal: (none)
       Dark for a time: Hospital, Labs
       Left dark: (none)
+
+A repair isn't ended **while a lock is still on it**, which is while any switch around its section is
+`open locked normally closed`. The run names each one, exits with 1, and prints and saves nothing.
+A switch that's also around a section that stays under repair doesn't count. Nor does one that's
+normally open: **a crew's lock on a normally open switch can't be told from a standing one,** so it
+won't stop the cable from being made live.
 
 Repairs can be ended in any order. With no cable, `--restore` ends none of them, and just returns
 toward normal, as you might want once a lock is taken off.
@@ -184,6 +190,9 @@ reading the file and printing the text. `is_sound` in src/planner.stet has the e
   While they're open the section is dead, however the other switches are set.
 - "Still under repair" is exactly the cables that the file marks, less one that's being restored.
   "Not at normal" is exactly the switches that end off their normal positions.
+- No order ends a repair while a normally closed switch around its section is locked open, unless
+  that switch is also around a section that stays under repair. A run is only refused for a lock if
+  there's such a switch, and it then lists exactly those.
 - No order and no loads are shown if a source reaches the section of a cable that the file marks.
 - "Left dark" is exactly the buildings that no source reaches at the end. "Dark for a time" is
   exactly those that are fed at the start and the end, and dark after some step.

@@ -155,8 +155,14 @@ fn run(options: Options) {
     fail Failure.bad_input("{options.network.text()}:{mistake.line}: {mistake.message}")
   }
 
-  answered = answer(text, network, options) catch supply.Hazard(hazard) {
-    fail Failure.unsafe("the network is unsafe as it stands: {report.hazard(network, hazard)}")
+  answered = answer(text, network, options) catch e {
+    fail match e {
+      supply.Hazard(hazard) => {
+        Failure.unsafe("the network is unsafe as it stands: {report.hazard(network, hazard)}")
+      }
+      planner.StillLocked(locked) => Failure.unsafe(report.still_locked(network, locked))
+      Failure(failure) => failure
+    }
   }
 
   if options.save is some(file) and answered.to_save is some(to_save) {

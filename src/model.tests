@@ -279,6 +279,16 @@ pub fn switches_around(network: Network, cables: [Size]) -> List<Size> {
   })
 }
 
+// The locks that keep a cable's repair from being ended.
+pub fn crew_locks(network: Network, cable: Size) -> List<Size> {
+  others = network.parts_where(part => part.is_under_repair).filter(other => other != cable)
+  switches_around(network, [cable]).filter(id => {
+    network.links[id].switch is some(switch)
+      and (switch.is_locked, switch.starts_closed, switch.starts_off_normal) == (true, false, true)
+      and not switches_around(network, others).has(id)
+  })
+}
+
 // The same network in any of its safe settings, with some of its normal positions changed. So those
 // may be overloaded, have loops, or disagree with a lock.
 pub fn disturbed(network: Network, seed: u32) -> Network {

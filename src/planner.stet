@@ -31,6 +31,9 @@ pub data Plan {
   stopped_early: Bool,                // whether the setting or the sequence might be bettered
 }
 
+// A cable's repair can't be ended, since its crew may not have taken these locks off.
+pub data StillLocked { cable: PartId, switches: List<LinkId> }
+
 // All that the summary says is true of the stages that were checked.
 pub spec fn is_sound(network: Network, plan: Plan) -> Bool {
   (plan.job is not :repair(named) or section.is_around(network, named.cables, named))
@@ -76,6 +79,11 @@ pub spec fn is_stopped_by_lock(network: Network, job: Job, id: Int) -> Bool {
         not section.touches(network, other, network.links[id])
       }
     }
+}
+
+pub spec fn lists_locks(network: Network, job: Job, listed: [LinkId]) -> Bool {
+  (every id in listed { id < network.links.size })
+    and every id in 0..network.links.size { listed.has(id) == is_stopped_by_lock(network, job, id) }
 }
 
 pub spec fn lists_off_normal(network: Network, drafted: Order, listed: [LinkId]) -> Bool {
@@ -205,7 +213,7 @@ pub fn plan(network: Network, cable: PartId, effort: Effort) -> Plan {
 }
 
 // Ends the cable's repair, if there is one, and returns as near to normal as it can. Fails with the
-// hazard if the network is unsafe as it stands.
+// hazard if the network is unsafe as it stands, or else if a lock is still on the cable.
 pub fn plan_restoring(network: Network, cable: PartId?, effort: Effort) -> Plan {
   claim if succeeds { result.job == :restore(cable) and is_sound(network, result) }
 
@@ -215,6 +223,9 @@ pub fn plan_restoring(network: Network, cable: PartId?, effort: Effort) -> Plan 
 fn draft(network: Network, job: Job, effort: Effort) -> Plan {
   proved require job is not :repair(named) or section.is_around(network, named.cables, named)
   claim if succeeds { result.job == job and is_sound(network, result) }
+  claim if fails StillLocked { switches, .. } {
+    not switches.is_empty() and lists_locks(network, job, switches)
+  }
 
   _ = order.starting_stage(network)
   under_repair = network.parts_where(part => part.is_under_repair)
@@ -224,6 +235,11 @@ fn draft(network: Network, job: Job, effort: Effort) -> Plan {
   }
 
   repair = section.around(network, cables) catch _ { panic("each of the cables can be isolated") }
+  if job is :restore(some(cable)) {
+    switches = locks_left_on(network, cable, repair)
+    if not switches.is_empty() { fail StillLocked { cable, switches } }
+  }
+
   problem = problem_for(network, repair)
   from_normal = if job is :restore(_) {
     restoring.problem_for(network, repair, problem.is_wanted)
@@ -270,6 +286,19 @@ fn draft(network: Network, job: Job, effort: Effort) -> Plan {
     off_normal: normal.switches_off(network, rehearsed.stages[steps.size].closed),
     stopped_early: target.stopped_early or sequenced.stopped_early,
   }
+}
+
+// `staying` is the section of the other cables that are under repair.
+fn locks_left_on(network: Network, cable: PartId, staying: Section) -> List<LinkId> {
+  proved require lists_repairs(network, :restore(cable), staying.cables)
+  proved require section.is_around(network, staying.cables, staying)
+  claim lists_locks(network, :restore(cable), result)
+
+  ended = section.around(network, [cable]) catch _ { panic("a cable under repair is isolated") }
+  ended.boundary.filter(id => {
+    link = network.links[id]
+    not link.is_operable() and link.is_normally_closed() and not staying.boundary.has(id)
+  })
 }
 
 // The network as the order leaves it.

@@ -108,7 +108,13 @@ fn each_order(seed: u32, effort: Effort, check: fn(Network, Plan)) {
     if round == 0 and rng.chance(0.5) { network = model.disturbed(network, seed) }
     under_repair = network.parts_where(part => part.is_under_repair)
     for cable in under_repair.map(cable => some(cable)) + [none] {
-      drafted = plan_restoring(network, cable, effort)
+      locks = cable.map(id => model.crew_locks(network, id)) else []
+      drafted = plan_restoring(network, cable, effort) catch StillLocked(locked) {
+        expect (some(locked.cable), locked.switches) == (cable, locks)
+        continue
+      }
+
+      expect locks.is_empty()
       expect drafted.section.cables == under_repair.filter(other => cable != other)
       check(network, drafted)
     }
@@ -462,6 +468,31 @@ test "when normal feeds everyone, ending the last repair ends exactly there, at 
     }
 
     expect network.parts == usual.parts and network.links == usual.links
+  }
+}
+
+test "a repair is ended exactly when no lock that may be its crew's is left on" (seed: u32) {
+  var rng = random.new(seed), network = model.small_network(seed)
+  for cable in network.parts_where(part => part.is_cable()).first_items(rng.between(1, 3)) {
+    drafted = plan(network, cable, plenty) catch section.TiedToSource(_) { continue }
+    network = drafted.network_after(network)
+  }
+
+  var links = copy network.links
+  for edit link in links {
+    if edit link.switch is some(switch) and not switch.starts_closed and rng.chance(0.3) {
+      switch.is_locked = true
+    }
+  }
+
+  network = Network(network.parts, links)
+  for cable in network.parts_where(part => part.is_under_repair) {
+    locks = model.crew_locks(network, cable)
+    if locks.is_empty() {
+      expect plan_restoring(network, cable, plenty).job == :restore(cable)
+    } else {
+      expect plan_restoring(network, cable, plenty) fails StillLocked { cable, switches: locks }
+    }
   }
 }
 

@@ -2,7 +2,7 @@
 import unicode
 import ./network { LinkId, Network, PartId }
 import ./order { Step }
-import ./planner { Plan }
+import ./planner { Plan, StillLocked }
 import ./supply { Hazard, Supply }
 
 // How much of the network's state is shown after each step.
@@ -53,6 +53,11 @@ pub fn hazard(network: Network, found: Hazard) -> Text {
       "{network.parts[cable].name} is under repair, but its section is closed at {switch_names(network, closed)}"
     }
   }
+}
+
+pub fn still_locked(network: Network, locked: StillLocked) -> Text {
+  (cable, switches) = (network.parts[locked.cable].name, switch_names(network, locked.switches))
+  "{cable} can't be put back in service: its section is still locked open at {switches}"
 }
 
 fn summary(network: Network, plan: Plan) -> Text {
