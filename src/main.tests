@@ -1130,3 +1130,27 @@ test "a lock doesn't count if it's normally open, or is around a section that st
       == refusal(1, "C2 can't be put back in service: its section is still locked open at Link")
   })
 }
+
+test "a saved file that loses its last line still keeps the power off the crew" with scenarios {
+  expected = """
+    DRAFT switching order to take C5 out of service
+      Steps: 2
+      Repair section: Yard, C5
+      Isolated at: D1, Y1
+      Still under repair: C2
+      Dark for a time: (none)
+      Left dark: Hospital, Labs, Gym
+        Hospital: no other route reaches it
+        Labs: no other route reaches it
+        Gym: no other route reaches it
+    Step 1: OPEN Y1 (on Spare at Yard)
+      Dark: Hospital, Labs, Gym
+    Step 2: OPEN D1 (on C5 at Dorms)
+      Dark: Hospital, Labs, Gym
+    """
+  with_tool(() => {
+    expect run_command("- C2 --save during.txt", input: campus_text()).exit_code == 0
+    saved = read_file("during.txt") else panic("it was saved")
+    expect outline_of(saved.trim_end().cut_last('\n').0, "C5") == expected
+  })
+}
