@@ -88,13 +88,16 @@ const switched = Style { bare_switch: 0.15, joint: 0.1, has_one_feeder: false }
 const jointed = Style { bare_switch: 0.5, joint: 0.6, has_one_feeder: true }
 
 // A network that's safe as it stands, with few enough switches to try every setting.
-pub fn small_network(seed: u32) -> Network {
+pub fn small_network(seed: u32) -> Network { network_file.parse(small_network_text(seed)) }
+
+pub fn small_network_text(seed: u32) -> Text {
   var rng = random.new(seed)
   style = if rng.chance(0.5) { switched } else { jointed }
   loop {
-    network = network_file.parse(random_text(edit rng, style))
+    text = random_text(edit rng, style)
+    network = network_file.parse(text)
     is_small = network.links.count(link => link.is_operable()) <= 11
-    if is_small and state_of(network, network.starting_positions()) is not none { return network }
+    if is_small and state_of(network, network.starting_positions()) is not none { return text }
   }
 }
 

@@ -496,6 +496,40 @@ test "a repair is ended exactly when no lock that may be its crew's is left on" 
   }
 }
 
+test "however many lines a saved file loses, only restoring puts power on its cable" (seed: u32) {
+  var rng = random.new(seed), lines = model.small_network_text(seed).lines()
+  if each(false, true) { rng.shuffle(edit lines) }
+  var text = lines.join("\n")
+  cables = network_file.parse(text).parts.filter(part => part.is_cable()).map(part => part.name)
+  for name in cables.first_items(3) {
+    network = network_file.parse(text)
+    drafted = plan_for(network, name) catch section.TiedToSource(_) { continue }
+    text = network_file.updated(text, drafted.network_after(network))
+    for kept in 0..=text.lines().size {
+      cut = network_file.parse(text.lines()[..kept].join("\n")) catch _ { continue }
+      if cut.parts.find_where(part => part.name == name) is some(cable) {
+        expect_no_power_on(cut, cable)
+      }
+    }
+  }
+}
+
+// Tries each order that doesn't restore the cable. Any of them may be refused.
+fn expect_no_power_on(network: Network, cable: PartId) {
+  others = network.parts_where(part => part.is_cable()).filter(other => other != cable)
+  for other in others.map(id => some(id)) + [none] {
+    drafted = (if other is some(id) and not network.parts[id].is_under_repair {
+      plan(network, id, plenty)
+    } else {
+      plan_restoring(network, other, plenty)
+    }) catch _ {
+      continue
+    }
+
+    expect not drafted.order.stages.any(stage => model.is_reached(network, stage.closed, cable))
+  }
+}
+
 // Calls `check` with a marked network and its plan, and with the plan that it gets without marks.
 // It covers each repair of some random networks, and a return to normal from far away.
 fn each_marked_order(seed: u32, effort: Effort, check: fn(Network, Plan, Plan)) {
