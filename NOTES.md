@@ -1,6 +1,11 @@
 # Notes
 
 ## Open questions about the spec
+- Should a saved file also record its own length or its repair section? Rule 16 holds for the network
+  that the remaining lines describe. But say that the lost line is a locked-closed switch, or a
+  cable with a joint, that ties the section to a building. What's left is a good file in which that
+  building is merely dark, so an order may feed it, and on the ground the section too. Only more in
+  the saved file could show that, and the ticket asks for just the `repair` line.
 - What if a sensitive building can only keep its feed by leaving another building dark? The ticket
   says that it stays on its feed, but rules 5 and 7 are taken to come first. So it's moved if
   another building, even a lesser one, can't otherwise be fed, and it's dropped if a more important
@@ -35,6 +40,8 @@
 14. A network with no sensitive building gets the same orders as it did before that mark existed.
 15. No order ends a cable's repair while a normally closed switch around its section is locked open,
     unless that switch is also around a section that stays under repair.
+16. However many lines a saved file loses from its end, no order from it puts power on the cable just
+    taken out, except by restoring it.
 
 ## Other rules
 - If the search gives up on a building, the order is still printed, with exit code 0, and names it.
@@ -70,7 +77,7 @@
 - A load, rating or capacity is at most 4,294,967,295 kW.
 - Names are case-sensitive, and can't be `(none)`, `(dark)` or `(dead)`, which the output uses.
 - A line ends with LF or CR LF. Any other line break inside a line is refused, even in a comment.
-- `--save` adds a `repair` line at the end of the file, with the file's own line ending. When it
-  removes one, a comment on that line goes with it.
+- The `repair` line that `--save` adds has the file's own line ending, and comes after a byte order
+  mark. When it removes one, a comment on that line goes with it.
 - If the order can't be printed (exit 3), the file that `--save` wrote is removed again. It stays
   after a closed pipe, as with `| head`.

@@ -38,12 +38,17 @@ A closed pipe, as with `| head`, ends it quietly with 141.
 
 The new file has every line and comment of the old one. It differs only in these:
 
+    repair C2
     switch L2 on C2 at Library  open normally closed
     switch H1 on C2 at Hospital open normally closed
     switch B2 on Spare at Labs  closed normally open
     switch Y1 on Spare at Yard  closed normally open
     switch Y2 between Yard and Gym open normally closed
-    repair C2
+
+The `repair` line goes first, so a copy that's cut short is either refused or still has the cable
+under repair. **Other lost lines may go unnoticed,** and an order only knows the lines that it's
+given. If the lost line is a locked-closed switch or a cable that joins the section to another place,
+an order could feed that place, and the section with it.
 
 **While the crew is at work,** plan from that file. A further repair leaves the switches around C2
 open, whoever that leaves dark, and its summary says "Still under repair: C2".
@@ -243,6 +248,8 @@ checked on every run: the text is read back, and is only saved if it gives that 
 - That a network is refused if a switch around a section under repair is closed onto a dead part.
 - That a saved file keeps its lines and comments, is written whole or not at all, and never replaces
   another, with a simulated disk that fails, crashes, and two runs at once.
+- That however many lines a saved file loses from its end, no order from it puts power on the cable
+  that was just taken out, except by restoring it. That's judged by the lines that are left.
 - That a safe network gets an order, which passes its rehearsal, and that the search doesn't give up
   when it has effort to spare. Small random networks are compared with a model that tries every
   setting.

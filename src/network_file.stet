@@ -240,13 +240,9 @@ fn edit_lines(text: Str, changed: Network) -> Text {
     }
   }
 
-  var edited = contents.join("")
+  // A new repair goes first, so that a copy which is cut short can't have the cable without it.
   line_ending = if body.contains("\r\n") { "\r\n" } else { "\n" }
-  for name in unlisted {
-    if not edited.ends_with("\n") { edited.add(line_ending) }
-    edited.add("repair {name}{line_ending}")
-  }
-
+  edited = unlisted.map(name => "repair {name}{line_ending}").join("") + contents.join("")
   if text.starts_with(byte_order_mark) { byte_order_mark + edited } else { edited }
 }
 

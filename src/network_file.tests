@@ -168,16 +168,25 @@ test "a moved switch only says normally if it's now off normal, and keeps its la
   comment = each("", "  ", "\t# was closed, café")
   start = "{places} switch S#1  on C at open\t"
   expect toggled("{start}{before}{comment}\n\n# The end\n")
-    == "{start}{after}{comment}\n\n# The end\nrepair C\n"
+    == "repair C\n{start}{after}{comment}\n\n# The end\n"
 }
 
 test "a building keeps its mark" {
   marked = places + "building Lab load 3 priority 2  sensitive  # lasers\n"
-  expect toggled(marked) == marked + "repair C\n"
+  expect toggled(marked) == "repair C\n" + marked
 }
 
-test "a repair line is added on a line of its own" {
-  expect toggled(places + "# No line ending") == places + "# No line ending\nrepair C\n"
+test "a repair line is added as the first line, and the others stay where they are" {
+  text = "# A heading\n{places}cable D from open to B rating 1\nrepair D\n# No line ending"
+  network = parse(text)
+  parts = network.parts.map(part => Part { ..part, is_under_repair: part.is_cable() })
+  expect updated(text, Network(parts, network.links)) == "repair C\n{text}"
+}
+
+test "ending a repair gives back the file that it began with" {
+  body = each("", "\n", "# A heading\n") + places + each("", "\n", "# No line ending")
+  text = each("", "\u{feff}") + body.replace("\n", each("\n", "\r\n"))
+  expect toggled(toggled(text)) == text
 }
 
 test "a repair line is removed with its comment, wherever it is" {
@@ -189,5 +198,5 @@ test "a file from Windows stays that way" {
   windows = places.replace("\n", "\r\n")
   expect toggled("\u{feff}repair C\r\n{windows}") == "\u{feff}{windows}"
   expect toggled("\u{feff}switch S on C at B open\r\n{windows}")
-    == "\u{feff}switch S on C at B closed normally open\r\n{windows}repair C\r\n"
+    == "\u{feff}repair C\r\nswitch S on C at B closed normally open\r\n{windows}"
 }

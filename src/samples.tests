@@ -26,13 +26,13 @@ pub fn flags_for(network: Network, names: [Str]) -> List<Bool> {
 
 // The example, as the order for C2 leaves it.
 pub fn campus_without_c2() -> Text {
-  campus_text()
+  "repair C2\n"
+    + campus_text()
       .replace("C2 at Library  closed", "C2 at Library  open normally closed")
       .replace("C2 at Hospital closed", "C2 at Hospital open normally closed")
       .replace("at Labs  open", "at Labs  closed normally open")
       .replace("at Yard  open", "at Yard  closed normally open")
       .replace("and Gym closed", "and Gym open normally closed")
-    + "repair C2\n"
 }
 
 // The same text, with these buildings marked as sensitive.

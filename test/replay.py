@@ -173,7 +173,7 @@ def carry_out(network, cable, *options):
     for name in moved:
         network.move_switch(name)
     if "--restore" not in options:
-        network.lines.append(f"repair {cable}")
+        network.lines.insert(0, f"repair {cable}")
     elif cable:
         network.lines.remove(f"repair {cable}")
     network.repairs = network.repairs_after(cable, options)
