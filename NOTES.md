@@ -6,12 +6,6 @@
   cable with a joint, that ties the section to a building. What's left is a good file in which that
   building is merely dark, so an order may feed it, and on the ground the section too. Only more in
   the saved file could show that, and the ticket asks for just the `repair` line.
-- What if a sensitive building can only keep its feed by leaving another building dark? The ticket
-  says that it stays on its feed, but rules 5 and 7 are taken to come first. So it's moved if
-  another building, even a lesser one, can't otherwise be fed, and it's dropped if a more important
-  one needs its room. The summary names it either way.
-- When one of two equally important buildings has to be dropped, should a sensitive one be kept
-  first? The ticket only speaks of moving buildings, so the mark plays no part in that choice.
 
 ## Rules that must always hold
 1. No step forms a loop or joins two sources.
@@ -57,7 +51,7 @@
   have touched.
 - Among buildings of one priority, those that still have power once the section is isolated are kept
   first, then smaller loads, and then those earlier in the file. In a restoring order, the first are
-  those that have power at the start.
+  those that have power at the start. The `sensitive` mark plays no part in this.
 - A lesser building keeps its power while a more important one is dark if dropping it wouldn't help,
   or if it can't be switched off without a building that was kept.
 - A sensitive building that has to lose power is sequenced by its priority, like any other.
