@@ -10,7 +10,7 @@ import random
 from collections import Counter
 
 from replay import GAVE_UP, IN_SECTION, LOSING_POWER, NO_CAPACITY, NO_ROUTE, STOPPED_EARLY
-from replay import Network, Unsafe, carry_out, listed, reasons_in, replay
+from replay import SWITCHED_ON, Network, Unsafe, carry_out, listed, reasons_in, replay
 
 
 def add_link(network, rng, name, a, b, is_closed):
@@ -82,9 +82,7 @@ def check_repair(network, cable, options):
         kinds.add("a locked switch on the boundary")
     if listed(summary, "Dark for a time"):
         kinds.add("dark for a time")
-    if LOSING_POWER in summary:
-        kinds.add(LOSING_POWER)
-    return kinds
+    return kinds | {label for label in [LOSING_POWER, SWITCHED_ON] if label in summary}
 
 
 def check_overlapping_repairs(network, rng, most):
@@ -101,8 +99,7 @@ def check_overlapping_repairs(network, rng, most):
         kinds |= {f"restoring: {reason}" for reason in reasons_in(summary).values()}
         if cable in network.section(*network.repairs)[0]:
             kinds.add("a shared section")
-        if LOSING_POWER in summary:
-            kinds.add(f"restoring: {LOSING_POWER}")
+        kinds |= {f"restoring: {label}" for label in [LOSING_POWER, SWITCHED_ON] if label in summary}
     if feeds_everyone:
         assert network.lines == usual_lines, summary
         kinds.add("back to normal")
@@ -139,6 +136,8 @@ for kind in [
     STOPPED_EARLY,
     LOSING_POWER,
     f"restoring: {LOSING_POWER}",
+    SWITCHED_ON,
+    f"restoring: {SWITCHED_ON}",
     "tied to a source",
     "unsafe at the start",
     "a joint inside",

@@ -15,6 +15,7 @@ NO_CAPACITY = "there isn't the capacity"
 GAVE_UP = "the search gave up, so a way may exist (try a higher --effort)"
 STOPPED_EARLY = "\n  A better order may exist (try a higher --effort)"
 LOSING_POWER = "Sensitive, losing power"
+SWITCHED_ON = "Normally dark, switched on"
 
 
 class Unsafe(Exception):
@@ -214,9 +215,9 @@ def check_order(network, cable, options):
     assert after.startswith("After switching\n") and rows_in(after) == shown, after
     assert not closed & boundary and not section & network.connected(network.sources, closed)
 
+    normal = network.links_where(lambda link: link.is_normally_closed)
     if "--restore" in options:
         purpose = f"put {cable} back in service" if cable else "return to normal"
-        normal = network.links_where(lambda link: link.is_normally_closed)
         lists = {"Still under repair": repairs, "Not at normal": closed ^ normal}
     else:
         purpose = f"take {cable} out of service"
@@ -227,11 +228,15 @@ def check_order(network, cable, options):
     if to_warn := [name for name in network.sensitive if name in lose_power]:
         lists[LOSING_POWER] = set(to_warn)
         assert f"\n  {LOSING_POWER}: {', '.join(to_warn)}\n" in summary, summary
+    lists["Dark for a time"] = lose_power - dark_lists[-1]
+    if switched_on := dark_lists[0] - dark_lists[-1] - network.connected(network.sources, normal):
+        lists[SWITCHED_ON] = switched_on
+        in_order = [line.split()[1] for line in network.lines if line.split()[1] in switched_on]
+        assert f"\n  {SWITCHED_ON}: {', '.join(in_order)}\n" in summary, summary
     assert summary.startswith(f"DRAFT switching order to {purpose}\n  Steps: {len(steps)}\n"), summary
     labels = re.findall(r"^  (\w[^:\n]*):", summary, re.M)
-    assert labels == ["Steps", *lists, "Dark for a time", "Left dark"], summary
+    assert labels == ["Steps", *lists, "Left dark"], summary
     assert all(listed(summary, label) == names for label, names in lists.items()), summary
-    assert listed(summary, "Dark for a time") == lose_power - dark_lists[-1], summary
     assert listed(summary, "Left dark") == dark_lists[-1], summary
     assert "better order" not in result.stdout or summary.endswith(STOPPED_EARLY), summary
     check_reasons(network, section, boundary, summary)
