@@ -36,6 +36,7 @@
     unless that switch is also around a section that stays under repair.
 16. However many lines a saved file loses from its end, no order from it puts power on the cable just
     taken out, except by restoring it.
+17. No normally dark building is switched on without "Normally dark, switched on" naming it.
 
 ## Other rules
 - If the search gives up on a building, the order is still printed, with exit code 0, and names it.

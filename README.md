@@ -129,6 +129,12 @@ can be warned. With none to name, the line is left out.
 
     Sensitive, losing power: Vault, Hall
 
+A building that starts dark is fed if it can be, since it may only have tripped. In case it's **off on
+purpose**, the summary names each one that ends fed, but would be dark with every switch at normal.
+With none to name, the line is left out. To keep such a building off, mark its switch `locked`.
+
+    Normally dark, switched on: Annex
+
 A **restoring order** chooses who is fed in the same way. Among the settings that feed them, it
 takes the one with the **fewest switches off normal**, and only then counts interruptions, those of
 sensitive buildings first, and steps. It may move any switch that isn't locked or around a section
@@ -203,6 +209,9 @@ reading the file and printing the text. `is_sound` in src/planner.stet has the e
   exactly those that are fed at the start and the end, and dark after some step.
 - "Sensitive, losing power" is exactly the sensitive buildings that are fed at the start and dark
   after some step, in file order.
+- "Normally dark, switched on" is exactly the buildings that are dark at the start, would be dark with
+  every switch at normal, and are fed at the end, in file order. No other building that's dark in
+  both of those ways has power after any step.
 - The dark list after each step is exactly the buildings that no source then reaches.
 - "It's in the repair section" is said of exactly the buildings in a section that's under repair at
   the end. "No other route reaches it" is said of exactly the others that no allowed switching could

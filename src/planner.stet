@@ -26,6 +26,7 @@ pub data Plan {
   order: Order,
   to_warn: List<PartId>,              // the sensitive buildings that lose power, even for good
   interrupted: List<PartId>,          // the buildings that lose power, and get it back
+  switched_on: List<PartId>,          // the buildings that start and are normally dark, but end fed
   left_dark: List<(PartId, Reason)>,  // the buildings that are dark at the end
   off_normal: List<LinkId>,           // the switches that end off normal
   stopped_early: Bool,                // whether the setting or the sequence might be bettered
@@ -45,6 +46,7 @@ pub spec fn is_sound(network: Network, plan: Plan) -> Bool {
     and order.has_repairs_dead(network, order.starting_positions(network))
     and lists_to_warn(network, plan.order, plan.to_warn)
     and lists_interrupted(network, plan.order, plan.interrupted)
+    and lists_switched_on(network, plan.order, plan.switched_on)
     and lists_left_dark(network, plan.order, plan.left_dark)
     and lists_off_normal(network, plan.order, plan.off_normal)
     and every (building, reason) in plan.left_dark {
@@ -86,14 +88,18 @@ pub spec fn lists_locks(network: Network, job: Job, listed: [LinkId]) -> Bool {
     and every id in 0..network.links.size { listed.has(id) == is_stopped_by_lock(network, job, id) }
 }
 
+pub spec fn normal_positions(network: Network) -> [Bool] {
+  network.links.map(link => {
+    link.switch.map(switch => switch.starts_closed != switch.starts_off_normal) else true
+  })
+}
+
 pub spec fn lists_off_normal(network: Network, drafted: Order, listed: [LinkId]) -> Bool {
   drafted.stages.last() is some(last)
     and last.closed.size == network.links.size
     and (every id in listed { id < network.links.size })
-    and every id, link in network.links {
-      normally_closed =
-        link.switch.map(switch => switch.starts_closed != switch.starts_off_normal) else true
-      listed.has(id) == (last.closed[id] != normally_closed)
+    and every id in 0..network.links.size {
+      listed.has(id) == (last.closed[id] != normal_positions(network)[id])
     }
 }
 
@@ -124,6 +130,23 @@ pub spec fn lists_interrupted(network: Network, drafted: Order, listed: [PartId]
   (every id in listed { id < network.parts.size }) and every id, part in network.parts {
     listed.has(id) == (part.kind is :building(_, _) and is_interrupted(network, drafted, id))
   }
+}
+
+pub spec fn is_dark_now_and_normally(network: Network, part: Int) -> Bool {
+  order.is_isolated(network, order.starting_positions(network), part)
+    and order.is_isolated(network, normal_positions(network), part)
+}
+
+// They're in the order of the file.
+pub spec fn lists_switched_on(network: Network, drafted: Order, listed: [PartId]) -> Bool {
+  (every id in listed { id < network.parts.size })
+    and (every i in 1..listed.size { listed[i - 1] < listed[i] })
+    and every id, part in network.parts {
+      listed.has(id)
+        == (part.kind is :building(_, _)
+          and is_dark_now_and_normally(network, id)
+          and not ends_dark(network, drafted, id))
+    }
 }
 
 pub spec fn lists_left_dark(network: Network, drafted: Order, listed: [(PartId, Reason)]) -> Bool {
@@ -282,6 +305,7 @@ fn draft(network: Network, job: Job, effort: Effort) -> Plan {
     order: rehearsed,
     to_warn: buildings_to_warn(network, rehearsed),
     interrupted: interrupted_buildings(network, rehearsed),
+    switched_on: switched_on_buildings(network, rehearsed),
     left_dark: left_dark_buildings(network, repair, rehearsed, problem, choice),
     off_normal: normal.switches_off(network, rehearsed.stages[steps.size].closed),
     stopped_early: target.stopped_early or sequenced.stopped_early,
@@ -432,6 +456,25 @@ fn interrupted_buildings(network: Network, rehearsed: Order) -> List<PartId> {
     if not is_dark[0] and is_dark.has(true) and not is_dark[rehearsed.steps.size] {
       buildings.push(id)
     }
+  }
+
+  buildings
+}
+
+fn switched_on_buildings(network: Network, rehearsed: Order) -> List<PartId> {
+  proved require order.is_safe_throughout(network, rehearsed)
+  claim lists_switched_on(network, rehearsed, result)
+
+  at_normal = network.links.map(link => link.is_normally_closed())
+  prove at_normal == normal_positions(network)
+  is_normally_fed = reach.from_sources(network, at_normal)
+  var buildings = List<PartId>()
+  for id, part in network.parts {
+    invariant every listed in buildings { listed < id }
+
+    if not part.is_building() or is_normally_fed[id] { continue }
+    (first, last) = (rehearsed.stages[0], rehearsed.stages[rehearsed.steps.size])
+    if first.is_dead(network, id) and not last.is_dead(network, id) { buildings.push(id) }
   }
 
   buildings
@@ -590,4 +633,17 @@ pub proof fn none_loses_power_unwarned(
   require not order.is_isolated(network, order.starting_positions(network), building)
   require not drafted.to_warn.has(building)
   claim not order.is_isolated(network, drafted.order.stages[stage].closed, building)
+}
+
+// And a fourth: a building that may be off on purpose gets power at some stage, and isn't named.
+pub proof fn none_is_switched_on_unnamed(
+  network: Network,
+  drafted: Plan,
+  building: PartId,
+  stage: Size,
+) {
+  require is_sound(network, drafted), stage < drafted.order.stages.size
+  require building < network.parts.size, network.parts[building].is_building()
+  require is_dark_now_and_normally(network, building), not drafted.switched_on.has(building)
+  claim order.is_isolated(network, drafted.order.stages[stage].closed, building)
 }

@@ -68,6 +68,10 @@ fn summary(network: Network, plan: Plan) -> Text {
   }
 
   body.add("\nDark for a time: {names(network, plan.interrupted)}")
+  if not plan.switched_on.is_empty() {
+    body.add("\nNormally dark, switched on: {names(network, plan.switched_on)}")
+  }
+
   body.add("\nLeft dark: {names(network, left_dark)}")
   for (building, reason) in plan.left_dark {
     body.add("\n  {network.parts[building].name}: {reason.text}")
