@@ -1,0 +1,56 @@
+#!/usr/bin/env python3
+"""Times the built program on campuses of three long feeders, where a repair leaves little room."""
+import os
+import random
+import sys
+
+from replay import LOSING_POWER, Network, listed, replay
+
+sys.setrecursionlimit(10_000)
+
+# The seconds that a run may take, by the number of buildings on each feeder.
+TIME_LIMITS = {83: 5, 166: 20}
+
+
+def timed(network):
+    """The summary of the order for C0.0, and its processor time, which other scripts don't add to."""
+    before = sum(os.times()[2:4])
+    summary = replay(network, "C0.0")
+    return summary, sum(os.times()[2:4]) - before
+
+
+def add_feeder(network, feeder, loads, capacity, rating):
+    previous = f"S{feeder}"
+    network.add_source(previous, capacity)
+    for at, load in enumerate(loads):
+        name = f"{feeder}.{at}"
+        network.add_bus(f"J{name}")
+        network.add_building(f"B{name}", load, at % 4 + 1)
+        network.add_cable(f"C{name}", previous, f"J{name}", rating, ["closed", "closed"])
+        network.add_cable(f"D{name}", f"J{name}", f"B{name}", 500, ["closed", None])
+        previous = f"J{name}"
+
+
+def with_spare_source(length, draw_load):
+    """There's room for everyone, but only from a source at the far end of the second feeder."""
+    network = Network()
+    for feeder in range(3):
+        loads = [draw_load() for _ in range(length)]
+        add_feeder(network, feeder, loads, sum(loads) * 11 // 10, 99_000)
+    for feeder in range(2):
+        for at in range(5, length - 1, 5):
+            network.add_switch(f"T{feeder}.{at}", f"J{feeder}.{at}", f"J{feeder + 1}.{at}", "open")
+    network.add_source("Spare", 99_000)
+    network.add_switch("Last", "Spare", f"J1.{length - 1}", "open")
+    return network
+
+
+# The building next to the spare source has to move, and it doesn't take long to find that out.
+for length, limit in TIME_LIMITS.items():
+    rng, last = random.Random(1), f"B1.{length - 1}"
+    network = with_spare_source(length, lambda: rng.randint(30, 400))
+    network.mark_sensitive(lambda name: name == last)
+    summary, seconds = timed(network)
+    assert seconds < limit, (length, seconds)
+    assert "Steps: 5\n" in summary and not listed(summary, "Left dark"), summary
+    assert listed(summary, LOSING_POWER) == {last}, summary
