@@ -54,3 +54,15 @@ for length, limit in TIME_LIMITS.items():
     assert seconds < limit, (length, seconds)
     assert "Steps: 5\n" in summary and not listed(summary, "Left dark"), summary
     assert listed(summary, LOSING_POWER) == {last}, summary
+
+# Whatever the loads, and whichever buildings are marked, the marks only add a few searches.
+for seed in range(8):
+    rng = random.Random(seed)
+    least, most = rng.choice([(100, 100), (99, 101), (30, 400), (1, 500)])
+    network = with_spare_source(83, lambda: rng.randint(least, most))
+    unmarked, usual_seconds = timed(network)
+    marked = rng.sample(sorted(network.loads), rng.choice([1, 3, 25, 249]))
+    network.mark_sensitive(lambda name: name in marked)
+    summary, seconds = timed(network)
+    assert seconds < 2 + 5 * usual_seconds, (seed, usual_seconds, seconds)
+    assert listed(summary, "Left dark") <= listed(unmarked, "Left dark"), summary
