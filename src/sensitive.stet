@@ -33,8 +33,7 @@ pub fn put_back(
   // A way to leave them all alone can be far from that setting. It's easier to find by holding
   // every one of their feeds, and taking in the buildings one at a time.
   held = holding(network, problem, spared.sensitive_feeds(network, []), problem.start)
-  choice = shedding.choose(network, held, effort)
-  if choice.dropped.is_empty() { choice.setting } else { setting }
+  shedding.setting_for_all(network, held, effort) else setting
 }
 
 // The problem with these feeds fixed. It starts with each other part fed as the setting has it.

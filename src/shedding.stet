@@ -93,6 +93,25 @@ pub fn choose(network: Network, problem: Problem, effort: Effort) -> Choice {
   Choice { is_fed: take kept.is_wanted, setting: take kept.start, dropped }
 }
 
+// The setting that `choose` would find, unless it would drop a building. That shows at the first
+// one, so no time is spent on the rest.
+pub fn setting_for_all(network: Network, problem: Problem, effort: Effort) -> List<Bool>? {
+  match search.any_setting(network, problem, effort) {
+    :found(setting) => return setting
+    :impossible => return none
+    :gave_up => {}
+  }
+
+  var kept = Problem { ..problem, is_wanted: List.filled(network.parts.size, false) }
+  for building in ranked_buildings(network, problem) {
+    kept.is_wanted[building] = true
+    :found(setting) = search.any_setting(network, kept, effort) else return none
+    kept.start = setting
+  }
+
+  take kept.start
+}
+
 // Takes another quick look at each building that was given up on, and adds it to `kept` if it fits
 // with the rest. Returns whether any did.
 pub fn Choice.top_up(self, network: Network, edit kept: Problem, effort: Effort) -> Bool {
