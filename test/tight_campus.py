@@ -45,6 +45,17 @@ def with_spare_source(length, draw_load):
     return network
 
 
+def with_spare_links(length, draw_load, limit, spacing=5):
+    """Each feeder has links to the next, and two of them can't carry the load of all three."""
+    network = Network()
+    for feeder in range(3):
+        add_feeder(network, feeder, [draw_load() for _ in range(length)], limit, limit)
+        for at in range((length - 1) % spacing, length, spacing):
+            ends = f"J{feeder}.{at}", f"J{(feeder + 1) % 3}.{at}"
+            network.add_cable(f"T{feeder}.{at}", *ends, limit, ["open", None])
+    return network
+
+
 # The building next to the spare source has to move, and it doesn't take long to find that out.
 for length, limit in TIME_LIMITS.items():
     rng, last = random.Random(1), f"B1.{length - 1}"
@@ -66,3 +77,10 @@ for seed in range(8):
     summary, seconds = timed(network)
     assert seconds < 2 + 5 * usual_seconds, (seed, usual_seconds, seconds)
     assert listed(summary, "Left dark") <= listed(unmarked, "Left dark"), summary
+
+# The last 50 kW of each limit is no use, but the search can't tell, so it gives up again and again.
+for length, limit, steps in [(83, 8750, 79), (166, 17450, 155)]:
+    summary, seconds = timed(with_spare_links(length, lambda: 100, limit))
+    assert seconds < TIME_LIMITS[length], (length, seconds)
+    assert len(listed(summary, "Left dark")) == 3 * length - 2 * (limit // 100), summary
+    assert f"Steps: {steps}\n" in summary, summary
