@@ -84,3 +84,11 @@ for length, limit, steps in [(83, 8750, 79), (166, 17450, 155)]:
     assert seconds < TIME_LIMITS[length], (length, seconds)
     assert len(listed(summary, "Left dark")) == 3 * length - 2 * (limit // 100), summary
     assert f"Steps: {steps}\n" in summary, summary
+
+# Whatever the loads, the limits and the number of spare links, it still takes seconds.
+for seed, loads in enumerate([[70], [100, 150], [100] * 30 + [101], range(99, 102), range(20, 501)]):
+    rng = random.Random(seed)
+    limit = int((rng.randint(88, 92) + 0.75) * sum(loads) / len(loads))
+    network = with_spare_links(83, lambda: rng.choice(loads), limit, rng.choice([2, 5, 20, 40]))
+    summary, seconds = timed(network)
+    assert seconds < TIME_LIMITS[83], (seed, seconds)
