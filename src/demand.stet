@@ -18,6 +18,16 @@ pub data Assessment {
 
 pub fn Assessment.is_met(self) -> Bool { @dark_roots.is_empty() and @overloaded.is_empty() }
 
+// How far a setting is from meeting the demand, which is all that it takes to rank it in a search.
+pub data Gap { shortfall: Int, dark_trees: Int, is_overloaded: Bool }
+
+pub fn Gap.is_met(self) -> Bool { @dark_trees == 0 and not @is_overloaded }
+
+pub fn Assessment.gap(self) -> Gap {
+  is_overloaded = not @overloaded.is_empty()
+  Gap { shortfall: @shortfall, dark_trees: @dark_roots.size, is_overloaded }
+}
+
 // An overloaded part that feeds no wanted building is only live because no switch can part it from
 // one that does. Going round that one would also help, so it's that one which counts as starved.
 pub spec fn Assessment.is_starved(self, top: Int) -> Bool {
