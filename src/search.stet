@@ -7,7 +7,8 @@
 // rules out its elder siblings, so no answer is reached twice, and running out of moves shows that
 // there's none.
 import ./capacity
-import ./demand { Assessment }
+import ./demand { Assessment, Gap }
+import ./exchange { Exchanges }
 import ./interruption { Interrupted, Spared }
 import ./network { LinkId, Network, PartId }
 import ./normal
@@ -78,6 +79,20 @@ data Decision { ruling: Ruling, earlier: Chain }
 // The position of a chain's last decision, or none for the start.
 type Chain = Size?
 
+// A setting, and how many of its links differ from the problem's start.
+data Trial { closed: List<Bool>, moved: Int = 0 }
+
+// The link has to be as it starts.
+fn Trial.move(edit self, link: LinkId) {
+  @closed[link] = not @closed[link]
+  @moved += 1
+}
+
+fn Trial.move_back(edit self, link: LinkId) {
+  @closed[link] = not @closed[link]
+  @moved -= 1
+}
+
 // What a chain has decided.
 type Branch {
   closed: List<Bool>,
@@ -131,7 +146,7 @@ pub fn any_setting(network: Network, problem: Problem, effort: Effort) -> Outcom
   }
 
   var search = Search {}
-  search.consider(network, problem, none)
+  search.consider(network, problem, none, Trial { closed: problem.start })
   if search.answer is none
       and not capacity.might_suffice(network, problem.usable_links(), problem.is_wanted) {
     return :impossible
@@ -183,7 +198,7 @@ fn Search.improve_on(
 ) -> Best<List<Bool>> {
   var stopped_early = false
   @offer(network, problem, known, demand.assess(network, known, problem.is_wanted))
-  @consider(network, problem, none)
+  @consider(network, problem, none, Trial { closed: problem.start })
   while not stopped_early and @next_candidate() is some(candidate) {
     if not @would_improve(candidate.least) { continue }
     stopped_early = @tried >= effort
@@ -265,27 +280,24 @@ fn Search.next_candidate(edit self) -> Candidate? {
   }
 }
 
-// Offers a setting as the answer, or queues it to be improved.
-fn Search.consider(edit self, network: Network, problem: Problem, chain: Chain) {
+// Offers a chain's setting as the answer, or queues it to be improved. If it's foreseen to fall
+// short, it needn't be assessed until its turn comes.
+fn Search.consider(
+  edit self,
+  network: Network,
+  problem: Problem,
+  chain: Chain,
+  trial: Trial,
+  foreseen: Gap? = none,
+) {
   proved require is_among(chain, @decisions.size)
   claim @builds_on(old self) and @decisions == old @decisions
   claim @answer is not none or @is_waiting(chain) or @expanded.has(chain)
 
-  var closed = copy problem.start, moved = 0
-  for ruling in @rulings(chain) {
-    (link, is_closed) = match ruling {
-      :feeds(inlet) => (inlet.link, true)
-      :opens(opened) => (opened, false)
-      :never_feeds(_) => continue
-    }
-
-    if closed[link] != is_closed { moved += 1 }
-    closed[link] = is_closed
-  }
-
+  closed = trial.closed
   so_far = match @aim {
     // What a chain has opened stays open, so its interruptions can only grow.
-    :start => Cost { interrupted: @spared.interrupted_by(closed), steps: moved }
+    :start => Cost { interrupted: @spared.interrupted_by(closed), steps: trial.moved }
     :normal(_) => Cost { off_normal: normal.switches_off(network, closed).size }
   }
 
@@ -294,18 +306,23 @@ fn Search.consider(edit self, network: Network, problem: Problem, chain: Chain) 
   if is_promising or @aim is :normal(_) { @tried += 1 }
   if not is_promising { return }
 
-  assessment = demand.assess(network, closed, problem.is_wanted)
-  candidate = if assessment.is_met() {
-    @offer(network, problem, closed, assessment)
+  gap = if foreseen is some(known) and not known.is_met() {
+    known
+  } else {
+    assessment = demand.assess(network, closed, problem.is_wanted)
+    if assessment.is_met() { @offer(network, problem, closed, assessment) }
+    assessment.gap()
+  }
 
+  candidate = if gap.is_met() {
     // Going round a bus takes three steps, which can be fewer than switching off each unwanted
     // building on it. That's rare, so it's the least promising of leads.
     Candidate { chain, shortfall: Int.max_value(), least: @cost_after(so_far, 0, 3) }
   } else {
     // Each dark tree needs a switch closed, and an overload needs one opened and another closed.
-    to_relieve = if assessment.overloaded.is_empty() { 0 } else { 2 }
-    least = @cost_after(so_far, assessment.dark_roots.size, to_relieve)
-    Candidate { chain, shortfall: assessment.shortfall, least }
+    to_relieve = if gap.is_overloaded { 2 } else { 0 }
+    least = @cost_after(so_far, gap.dark_trees, to_relieve)
+    Candidate { chain, shortfall: gap.shortfall, least }
   }
 
   @by_shortfall.push(candidate, has_less_shortfall)
@@ -336,6 +353,8 @@ fn Search.expand(edit self, network: Network, problem: Problem, chain: Chain) {
     branch.fewest_ties(network, assessment)
   }
 
+  exchanges = Exchanges(network, assessment, problem.is_wanted)
+  var trial = Trial { closed: branch.closed, moved: differences(problem.start, branch.closed) }
   var without_ties = chain
   for index, tie in ties {
     invariant @builds_on(old self) and is_among(without_ties, @decisions.size)
@@ -350,11 +369,15 @@ fn Search.expand(edit self, network: Network, problem: Problem, chain: Chain) {
     with_tie = @decide(without_ties, :feeds(tie))
     without_ties = @decide(without_ties, :never_feeds(tie))
     outside = network.links[tie.link].other_end(tie.into)
+    trial.move(tie.link)
     if assessment.forest.is_unsafe_to_join(network, tie.into, outside) {
-      @consider_openings(network, problem, branch, assessment.forest, tie, with_tie)
+      gaps = exchanges.gaps(network, tie)
+      @consider_openings(network, problem, branch, assessment.forest, tie, with_tie, trial, gaps)
     } else {
-      @consider(network, problem, with_tie)
+      @consider(network, problem, with_tie, trial)
     }
+
+    trial.move_back(tie.link)
   }
 }
 
@@ -368,6 +391,8 @@ fn Search.consider_openings(
   forest: Forest,
   tie: Inlet,
   with_tie: Chain,
+  take trial: Trial,  // with the tie closed
+  gaps: List<Gap>?,   // for each link on the way
 ) {
   proved require is_among(with_tie, @decisions.size) and forest.is_trace_of(network, branch.closed)
   proved require is_tie(network, branch.closed, tie)
@@ -395,7 +420,10 @@ fn Search.consider_openings(
 
     proof link_is_open_or_passes_power_on(network, branch, forest, tie, path, index)
     if not branch.is_fixed[inlet.link] {
-      @consider(network, problem, @decide(passed_on, :opens(inlet.link)))
+      opened = @decide(passed_on, :opens(inlet.link))
+      trial.move(inlet.link)
+      @consider(network, problem, opened, trial, gaps.map(foreseen => foreseen[index]))
+      trial.move_back(inlet.link)
     }
 
     if not branch.allows(network, inlet) { return }
