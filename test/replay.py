@@ -17,6 +17,9 @@ STOPPED_EARLY = "\n  A better order may exist (try a higher --effort)"
 LOSING_POWER = "Sensitive, losing power"
 SWITCHED_ON = "Normally dark, switched on"
 
+# Without --thorough the scripts get a development build, whose runtime may say this in a long run.
+DEVELOPMENT_NOTE = r"(?m)^note: Testing a `require` in \S+ is slow, so this development build .*\n"
+
 
 class Unsafe(Exception):
     pass
@@ -185,7 +188,8 @@ def carry_out(network, cable, *options):
 def check_order(network, cable, options):
     """Returns the summary, and the switches that were moved."""
     result = network.run(*([cable] if cable else []), *options)
-    assert (result.returncode, result.stderr) == (0, ""), result
+    errors = re.sub(DEVELOPMENT_NOTE, "", result.stderr)
+    assert (result.returncode, errors) == (0, ""), (result.returncode, errors)
     summary, before, *steps, after = re.split(r"\n\n(?=\S)", result.stdout)
     repairs = network.repairs_after(cable, options)
     section, boundary = network.section(*repairs)
