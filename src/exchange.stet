@@ -65,6 +65,14 @@ pub fn Exchanges.new(network: Network, assessment: Assessment, is_wanted: [Bool]
   Exchanges { assessment, draws, passed, rooms, excess }
 }
 
+// The gap after closing a tie with nothing opened, if that's plain without assessing it. It's no
+// different if the tie only makes a tree live that has no wanted building, such as a spare cable.
+pub fn Exchanges.gap_after_closing(self, network: Network, tie: LinkId) -> Gap? {
+  ends = [network.links[tie].a, network.links[tie].b].map(end => @assessment.forest.positions[end])
+  is_idle = ends.any(end => not end.is_live(network) and @draws[end.root].wanted == 0)
+  if is_idle and ends.any(end => end.is_live(network)) { @assessment.gap() } else { none }
+}
+
 // A part on a circuit, with the draw of itself and of all that it feeds off the circuit.
 data Stop { limit: Int, side: Draw }
 

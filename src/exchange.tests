@@ -43,6 +43,12 @@ fn expect_gaps_as_assessed(seed: u32) -> Int {
   exchanges = Exchanges(network, assessment, is_wanted)
   for id, link in network.links {
     if closed[id] or not link.is_operable() { continue }
+    if exchanges.gap_after_closing(network, id) is some(gap) {
+      var joined = copy closed
+      joined[id] = true
+      expect gap == demand.assess(network, joined, is_wanted).gap()
+    }
+
     for into in [link.a, link.b] {
       gaps = exchanges.gaps(network, Inlet { link: id, into }) else continue
       path = assessment.forest.path_between(into, link.other_end(into))

@@ -374,7 +374,7 @@ fn Search.expand(edit self, network: Network, problem: Problem, chain: Chain) {
       gaps = exchanges.gaps(network, tie)
       @consider_openings(network, problem, branch, assessment.forest, tie, with_tie, trial, gaps)
     } else {
-      @consider(network, problem, with_tie, trial)
+      @consider(network, problem, with_tie, trial, exchanges.gap_after_closing(network, tie.link))
     }
 
     trial.move_back(tie.link)

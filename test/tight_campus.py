@@ -45,14 +45,14 @@ def with_spare_source(length, draw_load):
     return network
 
 
-def with_spare_links(length, draw_load, limit, spacing=5):
+def with_spare_links(length, draw_load, limit, spacing=5, far_end=None):
     """Each feeder has links to the next, and two of them can't carry the load of all three."""
     network = Network()
     for feeder in range(3):
         add_feeder(network, feeder, [draw_load() for _ in range(length)], limit, limit)
         for at in range((length - 1) % spacing, length, spacing):
             ends = f"J{feeder}.{at}", f"J{(feeder + 1) % 3}.{at}"
-            network.add_cable(f"T{feeder}.{at}", *ends, limit, ["open", None])
+            network.add_cable(f"T{feeder}.{at}", *ends, limit, ["open", far_end])
     return network
 
 
@@ -92,3 +92,7 @@ for seed, loads in enumerate([[70], [100, 150], [100] * 30 + [101], range(99, 10
     network = with_spare_links(83, lambda: rng.choice(loads), limit, rng.choice([2, 5, 20, 40]))
     summary, seconds = timed(network)
     assert seconds < TIME_LIMITS[83], (seed, seconds)
+
+# With a switch at each end of a spare link, many of the settings only make that link live.
+summary, seconds = timed(with_spare_links(83, lambda: 100, 8750, spacing=2, far_end="open"))
+assert seconds < TIME_LIMITS[83], seconds
