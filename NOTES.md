@@ -1,11 +1,11 @@
 # Notes
 
 ## Open questions about the spec
-- Should a saved file also record its own length or its repair section? Rule 16 holds for the network
-  that the remaining lines describe. But say that the lost line is a locked-closed switch, or a
-  cable with a joint, that ties the section to a building. What's left is a good file in which that
-  building is merely dark, so an order may feed it, and on the ground the section too. Only more in
-  the saved file could show that, and the ticket asks for just the `repair` line.
+- Should a saved file also record its own length or its repair section? Rule 16 holds for the
+  network that the remaining lines describe. But say that the lost line is a locked-closed switch,
+  or a cable with a joint, that ties the section to a building. What's left is a good file in which
+  that building is merely dark, so an order may feed it, and on the ground the section too. Only
+  more in the saved file could show that, and the ticket asks for just the `repair` line.
 
 ## Rules that must always hold
 1. No step forms a loop or joins two sources.
@@ -34,8 +34,8 @@
 14. A network with no sensitive building gets the same orders as it did before that mark existed.
 15. No order ends a cable's repair while a normally closed switch around its section is locked open,
     unless that switch is also around a section that stays under repair.
-16. However many lines a saved file loses from its end, no order from it puts power on the cable just
-    taken out, except by restoring it.
+16. However many lines a saved file loses from its end, no order from it puts power on the cable
+    just taken out, except by restoring it.
 17. No normally dark building is switched on without "Normally dark, switched on" naming it.
 
 ## Other rules

@@ -47,8 +47,8 @@ The new file has every line and comment of the old one. It differs only in these
 
 The `repair` line goes first, so a copy that's cut short is either refused or still has the cable
 under repair. **Other lost lines may go unnoticed,** and an order only knows the lines that it's
-given. If the lost line is a locked-closed switch or a cable that joins the section to another place,
-an order could feed that place, and the section with it.
+given. If the lost line is a locked-closed switch or a cable that joins the section to another
+place, an order could feed that place, and the section with it.
 
 **While the crew is at work,** plan from that file. A further repair leaves the switches around C2
 open, whoever that leaves dark, and its summary says "Still under repair: C2".
@@ -70,11 +70,11 @@ is the same as the file that we began with.
       Dark for a time: Hospital, Labs
       Left dark: (none)
 
-A repair isn't ended **while a lock is still on it**, which is while any switch around its section is
-`open locked normally closed`. The run names each one, exits with 1, and prints and saves nothing.
-A switch that's also around a section that stays under repair doesn't count. Nor does one that's
-normally open: **a crew's lock on a normally open switch can't be told from a standing one,** so it
-won't stop the cable from being made live.
+A repair isn't ended **while a lock is still on it**, which is while any switch around its section
+is `open locked normally closed`. The run names each one, exits with 1, and prints and saves
+nothing. A switch that's also around a section that stays under repair doesn't count. Nor does one
+that's normally open: **a crew's lock on a normally open switch can't be told from a standing one,**
+so it won't stop the cable from being made live.
 
 Repairs can be ended in any order. With no cable, `--restore` ends none of them, and just returns
 toward normal, as you might want once a lock is taken off.
@@ -129,9 +129,10 @@ can be warned. With none to name, the line is left out.
 
     Sensitive, losing power: Vault, Hall
 
-A building that starts dark is fed if it can be, since it may only have tripped. In case it's **off on
-purpose**, the summary names each one that ends fed, but would be dark with every switch at normal.
-With none to name, the line is left out. To keep such a building off, mark its switch `locked`.
+A building that starts dark is fed if it can be, since it may only have tripped. In case it's **off
+on purpose**, the summary names each one that ends fed, but would be dark with every switch at
+normal. With none to name, the line is left out. To keep such a building off, mark its switch
+`locked`.
 
     Normally dark, switched on: Annex
 
@@ -178,13 +179,23 @@ Such an order can end much further from normal than it need. The search for a se
 stop on a large campus where three or more switches are locked closed but are normally open.
 
 An order that says that a better one may exist might move a sensitive building that it needn't.
-Trying to spare one takes further searches, which can make a run two or three times as long. On 80
-campuses of 256 buildings, 80% to 97% full and with a tenth to all of them sensitive, a repair
-usually took 4 s, and 11 s at most. Restoring took 5 s at most.
+Trying to spare one takes a few further searches. On 53 campuses of 256 buildings, 80% to 97% full
+and with a tenth to all of them sensitive, a repair usually took about a second, and 3 s at most. A
+second repair, or restoring, took 5 s at most.
 
-A tight campus of 1,000 buildings can take about a minute, and so can a simpler one of 10,000. An
-order that switches on 2,000 dark buildings one by one takes half a minute. Time and memory grow
-with `--effort`.
+The **longest times** come where a search gives up on one building after another, as it does when
+the loads are all much alike and there isn't room for them. These campuses had three long feeders,
+with many mixes of loads, limits, spare links and `sensitive` marks.
+
+| Buildings | Campuses tried | Usual time | Longest |
+|-|-|-|-|
+| 249 | 400 | 0.6 s | 3 s |
+| 498 | 250 | 1.4 s | 9 s |
+| 999, all of 100 kW | 1 | | 24 s |
+| 1,998, all of 100 kW | 1 | | 3 minutes |
+
+A simpler campus of 10,000 buildings takes about a minute, and an order that switches on 2,000 dark
+buildings one by one takes 40 s. Time and memory grow with `--effort`.
 
 ## What's proved, and what's tested
 
@@ -209,9 +220,9 @@ reading the file and printing the text. `is_sound` in src/planner.stet has the e
   exactly those that are fed at the start and the end, and dark after some step.
 - "Sensitive, losing power" is exactly the sensitive buildings that are fed at the start and dark
   after some step, in file order.
-- "Normally dark, switched on" is exactly the buildings that are dark at the start, would be dark with
-  every switch at normal, and are fed at the end, in file order. No other building that's dark in
-  both of those ways has power after any step.
+- "Normally dark, switched on" is exactly the buildings that are dark at the start, would be dark
+  with every switch at normal, and are fed at the end, in file order. No other building that's dark
+  in both of those ways has power after any step.
 - The dark list after each step is exactly the buildings that no source then reaches.
 - "It's in the repair section" is said of exactly the buildings in a section that's under repair at
   the end. "No other route reaches it" is said of exactly the others that no allowed switching could
@@ -262,6 +273,8 @@ checked on every run: the text is read back, and is only saved if it gives that 
 - That a safe network gets an order, which passes its rehearsal, and that the search doesn't give up
   when it has effort to spare. Small random networks are compared with a model that tries every
   setting.
+- How long a run takes, and that the search's shortcut for judging a setting agrees with the full
+  assessment. Nothing that's proved relies on that shortcut.
 - That closing one more switch at the end wouldn't safely feed a building that the search gave up on.
 - That no order which feeds the same buildings interrupts fewer, counting the sensitive ones first,
   or as few in fewer steps. For a restoring order, having the fewest switches off normal comes
