@@ -1,6 +1,7 @@
 // Judges how well a setting of the switches feeds the buildings that are wanted. Other buildings
 // count only where no switch could cut them off, so a setting may be unsafe until it's settled.
 import ./network { Network, PartId }
+import ./radial
 import ./routing { Routing }
 import ./safety
 import ./supply { Forest }
@@ -110,7 +111,7 @@ pub fn assess(network: Network, closed: [Bool], is_wanted: [Bool]) -> Assessment
   require is_wanted.size == network.parts.size
   claim result.is_for(network, closed) and result.demands_ties(network, closed, is_wanted)
 
-  forest = trace(network, closed)
+  forest = radial.trace(network, closed)
   is_on_the_way = parts_on_the_way(forest, is_wanted)
   is_needed = needed_parts(network, forest, is_on_the_way)
   var flows = List.filled(network.parts.size, 0), shortfall = 0
@@ -189,7 +190,7 @@ pub fn Assessment.settle(self, network: Network, start: [Bool]) -> List<Bool> {
   }
 
   // A leftover tree with no building in it does no harm, so it can stay live from one side.
-  positions = trace(network, closed).positions
+  positions = radial.trace(network, closed).positions
   var must_stay_apart = List.filled(positions.size, false)
   for id, part in network.parts {
     if part.is_building() { must_stay_apart[positions[id].root] = true }
@@ -205,8 +206,4 @@ pub fn Assessment.settle(self, network: Network, start: [Bool]) -> List<Bool> {
   }
 
   closed
-}
-
-fn trace(network: Network, closed: [Bool]) -> Forest {
-  supply.trace(network, closed) catch _ { panic("the setting has no loop or joined sources") }
 }

@@ -1,6 +1,7 @@
 // Says which buildings a setting interrupts. No step may form a loop or join two sources, so a
 // building goes dark if any switch on the way to it is opened, whatever the sequence of the steps.
 import ./network { LinkId, Network, PartId }
+import ./radial
 import ./supply { Forest, Inlet }
 
 // Whose interruptions a search counts. Sensitive buildings are ranked by priority among themselves.
@@ -27,7 +28,7 @@ pub fn Spared.nobody() -> Spared {
 // Those of the wanted buildings that have power at `start`.
 pub fn Spared.new(network: Network, start: [Bool], is_wanted: [Bool], concern: Concern) -> Spared {
   if concern is :nobody { return Spared.nobody() }
-  forest = supply.trace(network, start) catch _ { panic("the start has no loop or joined sources") }
+  forest = radial.trace(network, start)
   keyed = forest.order
     .filter(part => is_wanted[part] and forest.positions[part].is_live(network))
     .filter_map(id => {

@@ -5,6 +5,7 @@
 import graph
 import ./network { LinkId, Network, PartId }
 import ./order { Step }
+import ./radial
 import ./supply { Forest }
 import ./tally { Rank, Scale, Tally }
 
@@ -41,8 +42,8 @@ pub data Outlook {
 // Both the network as it stands and the target have to be safe.
 pub fn Moves.new(network: Network, target: [Bool]) -> Moves {
   start = network.starting_positions()
-  unmoved = trace(network, List.filled_by(start.size, link => start[link] and target[link]))
-  after = trace(network, target)
+  unmoved = radial.trace(network, List.filled_by(start.size, link => start[link] and target[link]))
+  after = radial.trace(network, target)
   links = List<LinkId>.filled_by(start.size, link => link).filter(id => start[id] != target[id])
   switch_counts =
     unmoved.carried(part => network.links_at(part).count(id => start[id] != target[id]))
@@ -77,15 +78,11 @@ pub fn Moves.new(network: Network, target: [Bool]) -> Moves {
     ends: links.map(id => (piece_of[network.links[id].a], piece_of[network.links[id].b])),
     pieces,
     steady_feeds,
-    old_feeds: hops_in(network, trace(network, start), links, piece_of),
+    old_feeds: hops_in(network, radial.trace(network, start), links, piece_of),
     new_feeds: hops_in(network, after, links, piece_of),
     buildings,
     scale,
   }
-}
-
-fn trace(network: Network, closed: [Bool]) -> Forest {
-  supply.trace(network, closed) catch _ { panic("the start and the target are safe") }
 }
 
 fn hops_in(

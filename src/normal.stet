@@ -1,7 +1,7 @@
 // Measures settings against the switches' normal positions, for a restoring order.
-import graph
 import ./demand { Assessment }
 import ./network { LinkId, Network }
+import ./radial
 
 // The switches that a setting has off normal, in the order of their links.
 pub fn switches_off(network: Network, closed: [Bool]) -> List<LinkId> {
@@ -21,22 +21,13 @@ pub fn switches_off(network: Network, closed: [Bool]) -> List<LinkId> {
 // The normal positions, except that the fixed links stay as they start, and that a switch stays
 // open if it would form a loop or join two sources. It may be overloaded.
 pub fn nearest_setting(network: Network, is_fixed: [Bool]) -> List<Bool> {
-  var closed = network.starting_positions(), joined = graph.UnionFind()
-  sources = network.parts_where(part => part.is_source())
-  for source in sources { _ = joined.union(source, sources[0]) }
-
+  var closed = network.starting_positions(), to_close = List<LinkId>()
   for id, link in network.links {
-    if not is_fixed[id] and not link.is_normally_closed() { closed[id] = false }
-    if closed[id] { _ = joined.union(link.a, link.b) }
+    if is_fixed[id] { continue }
+    if link.is_normally_closed() { to_close.push(id) } else { closed[id] = false }
   }
 
-  for id, link in network.links {
-    if not is_fixed[id] and link.is_normally_closed() and joined.union(link.a, link.b) {
-      closed[id] = true
-    }
-  }
-
-  closed
+  radial.extended(network, closed, to_close)
 }
 
 // Turns a setting that meets the demand into a safe one, by switching off each building that isn't

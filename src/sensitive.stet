@@ -1,11 +1,10 @@
 // Gives the search for a repair's setting a head start. On a large campus that search may stop
 // before it has found any way to leave a sensitive building on its feed.
-import graph
 import ./interruption { Spared }
 import ./network { LinkId, Network }
+import ./radial
 import ./search { Effort, Problem }
 import ./shedding
-import ./supply
 
 // Returns a setting that meets the demand, as this one does, and moves no other sensitive building.
 // It may move fewer of them.
@@ -41,22 +40,11 @@ fn holding(network: Network, problem: Problem, feeds: [LinkId], setting: [Bool])
   var is_fixed = copy problem.is_fixed
   for link in feeds { is_fixed[link] = true }
 
-  var start = List.filled_by(setting.size, id => is_fixed[id] and problem.start[id])
-  var joined = graph.UnionFind()
-  sources = network.parts_where(part => part.is_source())
-  for source in sources { _ = joined.union(source, sources[0]) }
-  for id, link in network.links {
-    if start[id] { _ = joined.union(link.a, link.b) }
-  }
-
-  forest = supply.trace(network, setting) catch _ {
-    panic("the setting has no loop or joined sources")
-  }
-
-  for part in forest.order {
-    feed = forest.positions[part].feed else continue
-    if not is_fixed[feed.link] and joined.union(feed.from, part) { start[feed.link] = true }
-  }
-
+  held = List.filled_by(setting.size, id => is_fixed[id] and problem.start[id])
+  forest = radial.trace(network, setting)
+  other_feeds = forest.order
+    .filter_map(part => forest.positions[part].feed?.link)
+    .filter(id => not is_fixed[id])
+  start = radial.extended(network, held, other_feeds)
   Problem { start, is_fixed, is_wanted: problem.is_wanted }
 }
