@@ -361,12 +361,7 @@ pub spec fn is_left_by(network: Network, plan: Plan, after: Network) -> Bool {
 
 // If the search gives up on a building, it may yet feed them all by setting out from normal.
 fn choice_for(network: Network, problem: Problem, from_normal: Problem?, effort: Effort) -> Choice {
-  claim every _, reason in result.dropped { reason is :no_capacity | :gave_up }
-  claim every building, reason in result.dropped {
-    if reason is :no_capacity {
-      shedding.has_no_room(network, problem, result.is_fed, building)
-    }
-  }
+  claim result.has_true_reasons(network, problem)
 
   choice = shedding.choose(network, problem, effort)
   if from_normal is some(other)

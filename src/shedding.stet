@@ -45,17 +45,49 @@ pub spec fn has_no_room(network: Network, problem: Problem, is_fed: [Bool], buil
   }
 }
 
-// `problem` wants every building that has a route to a source. If they don't all fit, each is taken
-// in turn, and is kept if some setting feeds it together with all that were kept before it.
+pub spec fn Choice.has_true_reasons(self, network: Network, problem: Problem) -> Bool {
+  (every _, reason in @dropped { reason is :no_capacity | :gave_up })
+    and every building, reason in @dropped {
+      if reason is :no_capacity { has_no_room(network, problem, @is_fed, building) }
+    }
+}
+
+// `problem` wants every building that has a route to a source. If they don't all fit, they're taken
+// in turn, from the most important.
 pub fn choose(network: Network, problem: Problem, effort: Effort) -> Choice {
-  claim every _, reason in result.dropped { reason is :no_capacity | :gave_up }
-  claim every building, reason in result.dropped {
-    if reason is :no_capacity { has_no_room(network, problem, result.is_fed, building) }
-  }
+  claim result.has_true_reasons(network, problem)
 
   if search.any_setting(network, problem, effort) is :found(setting) {
     return Choice { is_fed: problem.is_wanted, setting, dropped: Map() }
   }
+
+  take_in_turn(network, problem, :carry_on, effort)
+}
+
+// The setting that `choose` would find, unless it would drop a building.
+pub fn setting_for_all(network: Network, problem: Problem, effort: Effort) -> List<Bool>? {
+  match search.any_setting(network, problem, effort) {
+    :found(setting) => setting
+    :impossible => none
+    :gave_up => {
+      choice = take_in_turn(network, problem, :stop, effort)
+      if choice.dropped.is_empty() { choice.setting } else { none }
+    }
+  }
+}
+
+// Stopping at the first building that's dropped saves a search for each of the rest, which are then
+// neither fed nor dropped.
+type AfterDrop = carry_on | stop
+
+// Keeps each building in turn if some setting feeds it together with all that were kept before it.
+fn take_in_turn(
+  network: Network,
+  problem: Problem,
+  after_a_drop: AfterDrop,
+  effort: Effort,
+) -> Choice {
+  claim result.has_true_reasons(network, problem)
 
   // Each search starts from the last one's answer, which usually feeds the next building too.
   var kept = Problem { ..problem, is_wanted: List.filled(network.parts.size, false) }
@@ -88,28 +120,10 @@ pub fn choose(network: Network, problem: Problem, effort: Effort) -> Choice {
     }
 
     kept.is_wanted[building] = not dropped.has(building)
+    if after_a_drop is :stop and not dropped.is_empty() { break }
   }
 
   Choice { is_fed: take kept.is_wanted, setting: take kept.start, dropped }
-}
-
-// The setting that `choose` would find, unless it would drop a building. That shows at the first
-// one, so no time is spent on the rest.
-pub fn setting_for_all(network: Network, problem: Problem, effort: Effort) -> List<Bool>? {
-  match search.any_setting(network, problem, effort) {
-    :found(setting) => return setting
-    :impossible => return none
-    :gave_up => {}
-  }
-
-  var kept = Problem { ..problem, is_wanted: List.filled(network.parts.size, false) }
-  for building in ranked_buildings(network, problem) {
-    kept.is_wanted[building] = true
-    :found(setting) = search.any_setting(network, kept, effort) else return none
-    kept.start = setting
-  }
-
-  take kept.start
 }
 
 // Takes another quick look at each building that was given up on, and adds it to `kept` if it fits
