@@ -104,6 +104,10 @@ fn answer(text: Str, network: Network, options: Options) -> Answer {
   }
 }
 
+fn unsafe_as_it_stands(reason: Str) -> Failure {
+  :unsafe("the network is unsafe as it stands: {reason}")
+}
+
 fn failure_to_save(file: cli.File, e: io.Error) -> Failure {
   if e.reason is :exists {
     :bad_input("{file.text()} already exists")
@@ -157,9 +161,8 @@ fn run(options: Options) {
 
   answered = answer(text, network, options) catch e {
     fail match e {
-      supply.Hazard(hazard) => {
-        Failure.unsafe("the network is unsafe as it stands: {report.hazard(network, hazard)}")
-      }
+      supply.Hazard(hazard) => unsafe_as_it_stands(report.hazard(network, hazard))
+      order.UnsafeRepair(repair) => unsafe_as_it_stands(report.unsafe_repair(network, repair))
       planner.StillLocked(locked) => Failure.unsafe(report.still_locked(network, locked))
       Failure(failure) => failure
     }

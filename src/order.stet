@@ -3,7 +3,7 @@
 import ./network { LinkId, Network, PartId }
 import ./safety
 import ./section { Section }
-import ./supply { Hazard, Supply }
+import ./supply { Supply }
 
 pub data Step { link: LinkId, closes: Bool }
 
@@ -173,7 +173,12 @@ pub spec fn has_repairs_dead(network: Network, closed: [Bool]) -> Bool {
   }
 }
 
-// Fails with the hazard if the network is unsafe as it stands.
+// The file marks a cable as under repair, but its section isn't cut off.
+pub type UnsafeRepair =
+  | tied_to_source(cable: PartId, source: PartId)
+  | not_isolated(cable: PartId, closed: List<LinkId>)
+
+// Fails with an UnsafeRepair, or else a supply.Hazard, if the network is unsafe as it stands.
 pub fn starting_stage(network: Network) -> Stage {
   claim if succeeds {
     result.closed == starting_positions(network)
@@ -194,18 +199,18 @@ pub fn starting_stage(network: Network) -> Stage {
   Stage { closed, supply: traced }
 }
 
-// Fails with the hazard unless every switch around the cable's section starts open.
+// Fails unless every switch around the cable's section starts open.
 fn check_repair(network: Network, cable: PartId) {
   claim if succeeds {
     has_section_dead(network, starting_positions(network), cable)
   }
 
   repair = section.around(network, [cable]) catch tied {
-    fail Hazard.repair_tied_to_source(cable, tied.source)
+    fail UnsafeRepair.tied_to_source(cable, tied.source)
   }
 
   closed = repair.boundary.filter(link => network.links[link].starts_closed())
-  if not closed.is_empty() { fail Hazard.repair_not_isolated(cable, closed) }
+  if not closed.is_empty() { fail UnsafeRepair.not_isolated(cable, closed) }
   proof section.open_boundary_isolates(network, repair, starting_positions(network))
 }
 

@@ -221,8 +221,7 @@ pub spec fn is_crowded_out(
   }
 }
 
-// Fails if the cable can't be isolated, or else with the hazard if the network is unsafe as it
-// stands.
+// Fails if the cable can't be isolated, or else if the network is unsafe as it stands.
 pub fn plan(network: Network, cable: PartId, effort: Effort) -> Plan {
   claim if succeeds {
     result.job is :repair(named) and named.cables == [cable] and is_sound(network, result)
@@ -235,8 +234,8 @@ pub fn plan(network: Network, cable: PartId, effort: Effort) -> Plan {
   draft(network, :repair(section.around(network, [cable])), effort)
 }
 
-// Ends the cable's repair, if there is one, and returns as near to normal as it can. Fails with the
-// hazard if the network is unsafe as it stands, or else if a lock is still on the cable.
+// Ends the cable's repair, if there is one, and returns as near to normal as it can. Fails if the
+// network is unsafe as it stands, or else if a lock is still on the cable.
 pub fn plan_restoring(network: Network, cable: PartId?, effort: Effort) -> Plan {
   claim if succeeds { result.job == :restore(cable) and is_sound(network, result) }
 

@@ -1,7 +1,7 @@
 // Turns results into text for the engineer.
 import unicode
 import ./network { LinkId, Network, PartId }
-import ./order { Step }
+import ./order { Step, UnsafeRepair }
 import ./planner { Plan, StillLocked }
 import ./supply { Hazard, Supply }
 
@@ -46,10 +46,15 @@ pub fn hazard(network: Network, found: Hazard) -> Text {
     :overload(part, carried) => {
       "{network.parts[part].name} carries {carried} kW, and its limit is {limit_of(network, part)} kW"
     }
-    :repair_tied_to_source(cable, source) => {
+  }
+}
+
+pub fn unsafe_repair(network: Network, found: UnsafeRepair) -> Text {
+  match found {
+    :tied_to_source(cable, source) => {
       "{network.parts[cable].name} is under repair, but no switch can part it from {network.parts[source].name}"
     }
-    :repair_not_isolated(cable, closed) => {
+    :not_isolated(cable, closed) => {
       "{network.parts[cable].name} is under repair, but its section is closed at {switch_names(network, closed)}"
     }
   }

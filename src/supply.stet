@@ -29,8 +29,6 @@ pub type Hazard =
   | loop_through(parts: List<PartId>)
   | sources_joined(first: PartId, second: PartId)
   | overload(part: PartId, carried: Int)
-  | repair_tied_to_source(cable: PartId, source: PartId)
-  | repair_not_isolated(cable: PartId, closed: List<LinkId>)
 
 // Fails if the setting is unsafe.
 pub fn of(network: Network, closed: [Bool]) -> Supply {
