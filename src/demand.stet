@@ -178,7 +178,7 @@ fn needed_parts(network: Network, forest: Forest, is_on_the_way: [Bool]) -> List
 
 // Turns a setting that meets the demand into a safe one. It feeds the needed parts in the same way
 // and no other building, and otherwise differs from `start` as little as it can.
-pub fn Assessment.settle(self, network: Network, start: [Bool]) -> List<Bool> {
+pub fn Assessment.settle_near(self, network: Network, start: [Bool]) -> List<Bool> {
   require @is_met()
 
   var closed = List.filled_by(start.size, id => {

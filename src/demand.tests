@@ -19,6 +19,6 @@ test "settling cuts off what isn't wanted, and undoes what isn't needed" {
   network = campus()
   closed = after_operating(network, ["H2", "B1", "B2", "Y1", "L2"])
   found = assess(network, closed, flags_for(network, ["Library", "Labs"]))
-  expect found.settle(network, network.starting_positions())
+  expect found.settle_near(network, network.starting_positions())
     == after_operating(network, ["L2", "B1", "B2", "Y1", "Y2"])
 }

@@ -8,16 +8,16 @@ import ./supply { Forest, Inlet }
 pub type Concern = nobody | by_priority | sensitive_first
 
 // How many of the spared buildings come strictly before one.
-type Rank = Int
+type Precedence = Int
 
-// The rank of each building that's interrupted, negated, from the first. So the lesser list has
-// fewer at the first rank where they differ. A search keeps thousands of these, and a count for
-// each rank could be as long as the network is large.
+// The precedence of each building that's interrupted, negated, from the first. So the lesser list
+// has fewer at the first precedence where they differ. A search keeps thousands of these, and a
+// tally could be as long as the network is large.
 pub type Interrupted = List<Int>
 
 // The buildings that a search tries not to interrupt, and how they're fed at the start.
 pub type Spared {
-  buildings: List<(Rank, PartId)>,  // in order of rank
+  buildings: List<(Precedence, PartId)>,  // in order of precedence
   forest: Forest,
 }
 
@@ -42,7 +42,7 @@ pub fn Spared.new(network: Network, start: [Bool], is_wanted: [Bool], concern: C
 
 pub fn Spared.interrupted_by(self, closed: [Bool]) -> Interrupted {
   is_cut_off = @cut_off_by(closed)
-  @buildings.filter_map(((rank, part)) => if is_cut_off[part] { -rank } else { none })
+  @buildings.filter_map(((precedence, part)) => if is_cut_off[part] { -precedence } else { none })
 }
 
 // The sensitive buildings that a setting interrupts, from the most important.
@@ -66,7 +66,7 @@ pub fn Spared.sensitive_feeds(self, network: Network, may_move: [PartId]) -> Lis
 
 // The feeds that have to stay as they are, if no more than `most` are to be interrupted.
 pub fn Spared.feeds_to_keep(self, closed: [Bool], most: Interrupted) -> List<Inlet> {
-  // There's room for some more at the first rank that's short of `most`, and for none before it.
+  // There's room for more at the first precedence that's short of `most`, and for none before it.
   so_far = @interrupted_by(closed)
   var same = 0
   while same < min(so_far.size, most.size) and so_far[same] == most[same] { same += 1 }
@@ -75,9 +75,9 @@ pub fn Spared.feeds_to_keep(self, closed: [Bool], most: Interrupted) -> List<Inl
 
   is_cut_off = @cut_off_by(closed)
   var weights = List.filled(is_cut_off.size, 0)
-  for (rank, part) in @buildings {
-    if is_cut_off[part] or rank > short { continue }
-    weights[part] = if rank == short { 1 } else { room + 1 }
+  for (precedence, part) in @buildings {
+    if is_cut_off[part] or precedence > short { continue }
+    weights[part] = if precedence == short { 1 } else { room + 1 }
   }
 
   at_stake = @forest.carried(part => weights[part])

@@ -32,7 +32,11 @@ pub fn nearest_setting(network: Network, is_fixed: [Bool]) -> List<Bool> {
 
 // Turns a setting that meets the demand into a safe one, by switching off each building that isn't
 // needed. It opens the switches that leave the fewest off normal, and then take the fewest steps.
-pub fn settle(network: Network, take closed: List<Bool>, met: Assessment) -> List<Bool> {
+pub fn settle_near_normal(
+  network: Network,
+  take closed: List<Bool>,
+  met: Assessment,
+) -> List<Bool> {
   require met.is_met()
 
   // For each part, the least price of switching off the buildings below it, if that can be done.

@@ -43,7 +43,8 @@ fn cuts(open_at_start: Str) -> Text {
 
   network = network_file.parse(text)
   closed = List.filled(4, true)
-  settled = settle(network, closed, demand.assess(network, closed, flags_for(network, [])))
+  settled =
+    settle_near_normal(network, closed, demand.assess(network, closed, flags_for(network, [])))
   switches_off(network, settled).filter_map(id => network.links[id].switch?.name).join(" ")
 }
 

@@ -399,7 +399,7 @@ fn target_for(
       best = search.best_setting(network, chosen, setting, spared, effort)
       setting = best.found
       met = demand.assess(network, setting, chosen.is_wanted)
-      Best { ..best, found: met.settle(network, problem.start) }
+      Best { ..best, found: met.settle_near(network, problem.start) }
     }
 
     var kept = chosen.starting_at(target.found)

@@ -42,5 +42,5 @@ pub fn target_for(
   problem = Problem { ..from_normal, is_wanted: is_chosen }
   best = search.most_normal_setting(network, problem, nearer, spared, effort)
   met = demand.assess(network, best.found, is_chosen)
-  Best { ..best, found: normal.settle(network, best.found, met) }
+  Best { ..best, found: normal.settle_near_normal(network, best.found, met) }
 }

@@ -218,10 +218,13 @@ fn Search.offer(edit self, network: Network, problem: Problem, closed: [Bool], m
   interrupted = @spared.interrupted_by(closed)
   cost = match @aim {
     :start => {
-      Cost { interrupted, steps: differences(problem.start, met.settle(network, problem.start)) }
+      Cost {
+        interrupted,
+        steps: differences(problem.start, met.settle_near(network, problem.start)),
+      }
     }
     :normal(_) => {
-      settled = normal.settle(network, closed, met)
+      settled = normal.settle_near_normal(network, closed, met)
       steps = differences(network.starting_positions(), settled)
       Cost { off_normal: normal.switches_off(network, settled).size, interrupted, steps }
     }
@@ -529,7 +532,7 @@ fn Branch.fewest_ties(self, network: Network, assessment: Assessment) -> List<In
   tie_counts = assessment.forest.carried(part => ties_into[part])
   starved: PartId = assessment.starved().min_by(part => tie_counts[part])
     else panic("a setting that falls short has a starved part")
-  is_starved = assessment.forest.fed_through(starved)
+  is_starved = assessment.forest.parts_below(starved)
   proof @one_of_the_ties_is_used(network, assessment.forest, ties, starved)
   ties.filter(tie => is_starved[tie.into])
 }

@@ -53,7 +53,8 @@ test "a setting is found exactly when the model has one" (seed: u32) {
     .filter(setting => wanted.all(part => setting.state.sources[part] is not none))
   match any_setting(network, problem, 1_000_000) {
     :found(closed) => {
-      settled = demand.assess(network, closed, problem.is_wanted).settle(network, problem.start)
+      settled =
+        demand.assess(network, closed, problem.is_wanted).settle_near(network, problem.start)
       expect answers.any(setting => setting.closed == settled)
     }
     outcome => expect outcome == :impossible and answers.is_empty()
@@ -84,7 +85,7 @@ test "a spare link can bypass a building that isn't wanted" {
     """)
   problem = problem_for(network, flags_for(network, ["Wanted"]))
   :found(closed) = any_setting(network, problem, 100) else panic("there's a way")
-  expect demand.assess(network, closed, problem.is_wanted).settle(network, problem.start)
+  expect demand.assess(network, closed, problem.is_wanted).settle_near(network, problem.start)
     == after_operating(network, ["In", "Out", "Bypass"])
 }
 
@@ -105,7 +106,8 @@ test "no setting that feeds the same buildings is nearer to normal, or as near f
   problem.start = normal.nearest_setting(network, problem.is_fixed)
 
   best = most_normal_setting(network, problem, known.closed, spared, 1_000_000)
-  settled = normal.settle(network, best.found, demand.assess(network, best.found, is_wanted))
+  settled =
+    normal.settle_near_normal(network, best.found, demand.assess(network, best.found, is_wanted))
   state = model.state_of(network, settled) else panic("the setting is safe")
   expect not best.stopped_early
     and buildings.all(id => state.sources[id] is not none or not is_wanted[id])

@@ -256,7 +256,7 @@ pub spec fn Forest.is_below(self, top: Int, part: Int) -> Bool {
 }
 
 // For each part, whether it's `top` or is fed through it.
-pub fn Forest.fed_through(self, top: PartId) -> List<Bool> {
+pub fn Forest.parts_below(self, top: PartId) -> List<Bool> {
   proved require @is_in_order()
   claim result.size == @positions.size
   claim every part in @order {
