@@ -32,10 +32,16 @@ pub type Moves {
   pub readonly scale: Scale,
 }
 
+// What's left without power. Compared in this order, and less is better. Counting dead parts opens
+// the far end of a cable before the near one, since the buildings beyond can then be picked up a
+// step sooner.
+pub data Harm { dark: Tally, dead_parts: Int }
+
+Harm is Ordered
+
 // This leaves out whatever is dead throughout and touches no moving switch.
 pub data Outlook {
-  dark: Tally,
-  dead_parts: Int,
+  harm: Harm,
   least_to_come: Tally,  // the dark buildings after each later step add up to at least this
 }
 
@@ -119,17 +125,17 @@ pub fn Moves.outlook(self, is_done: [Bool]) -> Outlook? {
   if not @keeps_feeds_apart(is_done, power) or not @fits_limits(power) { return none }
 
   dark_steps = @least_dark_steps(is_done, power)
-  var outlook = Outlook { dark: @scale.zero(), dead_parts: 0, least_to_come: @scale.zero() }
+  var harm = Harm { dark: @scale.zero(), dead_parts: 0 }, least_to_come = @scale.zero()
   for (piece, rank) in @buildings {
-    if power[piece] is :dead { outlook.dark[rank] += 1 }
-    outlook.least_to_come[rank] += dark_steps[piece]
+    if power[piece] is :dead { harm.dark[rank] += 1 }
+    least_to_come[rank] += dark_steps[piece]
   }
 
   for id, piece in @pieces {
-    if power[id] is :dead { outlook.dead_parts += piece.part_count }
+    if power[id] is :dead { harm.dead_parts += piece.part_count }
   }
 
-  outlook
+  Outlook { harm, least_to_come }
 }
 
 // No new switch is closed on an old feed, no old one is still closed on a new feed, and the dead

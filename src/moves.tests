@@ -40,7 +40,7 @@ test "no step lowers the least total that's to come by more than it leaves dark"
       next[move] = true
       after = moves.outlook(next) else continue
       for rank, least in before.least_to_come {
-        expect least <= after.dark[rank] + after.least_to_come[rank]
+        expect least <= after.harm.dark[rank] + after.least_to_come[rank]
       }
     }
   }

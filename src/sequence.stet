@@ -3,18 +3,18 @@
 //
 // It can't get stuck. Opening a switch is always safe, and once every opening is done, each stage
 // is a part of the target, which is safe too.
+import ./greedy
 import ./moves { MoveId, Moves, Outlook }
-import ./network { LinkId, Network, PartId }
+import ./network { Network }
 import ./order { Step }
 import ./search { Best, Effort }
-import ./supply { Supply }
-import ./tally { Scale, Tally }
+import ./tally { Tally }
 
 // Moves each switch that differs from `target` once. Both the network as it stands and the target
 // have to be safe.
 pub fn steps_to(network: Network, target: [Bool], effort: Effort) -> Best<List<Step>> {
   moves = Moves(network, target)
-  draft: List<MoveId> = one_at_a_time(network, target)
+  draft: List<MoveId> = greedy.one_at_a_time(network, target)
     .map(step => moves.steps.find(step) else panic("the draft moves the same switches"))
   best = best_sequence(moves, draft, effort)
   sequence = best else improved(moves, draft, effort)
@@ -26,7 +26,7 @@ fn total_dark(moves: Moves, done_before: [Bool], sequence: [MoveId]) -> Tally? {
   var is_done = copy done_before, total = moves.scale.zero()
   for move in sequence {
     is_done[move] = true
-    total = tally.sum(total, (try moves.outlook(is_done)).dark)
+    total = tally.sum(total, (try moves.outlook(is_done)).harm.dark)
   }
 
   total
@@ -58,7 +58,7 @@ fn best_sequence(moves: Moves, draft: [MoveId], effort: Effort) -> List<MoveId>?
     expanded.add(is_done)
 
     for turn, (move, outlook) in next_moves(moves, is_done, edit tried) {
-      total = tally.sum(lead.total, outlook.dark)
+      total = tally.sum(lead.total, outlook.harm.dark)
       next = Lead {
         least_total: tally.sum(total, outlook.least_to_come),
         turns: lead.turns + [turn],
@@ -89,7 +89,7 @@ fn next_moves(
     }
   }
 
-  allowed.sorted_by(((_, outlook)) => (outlook.dark, outlook.dead_parts))
+  allowed.sorted_by(((_, outlook)) => outlook.harm)
 }
 
 // Swaps two runs of steps that are next to each other whenever that lowers the total, starting with
@@ -119,100 +119,4 @@ fn improved(moves: Moves, take sequence: List<MoveId>, effort: Effort) -> List<M
   }
 
   sequence
-}
-
-// How many more are dark after a step, which is negative if it restores some. Compared in this
-// order, and less is better. Counting dead parts opens the far end of a cable before the near one,
-// since the buildings beyond can then be picked up a step sooner.
-type Harm { dark_by_priority: Tally, dead_parts: Int }
-
-Harm is Ordered
-
-// Always takes the step that leaves the least harm.
-fn one_at_a_time(network: Network, target: [Bool]) -> List<Step> {
-  var closed = network.starting_positions(), steps = List<Step>()
-  scale = Scale(network, network.parts_where(part => part.is_building()))
-  loop {
-    now = supply.of(network, closed) catch _ { panic("only safe steps are taken") }
-    var options = List<(Harm, LinkId)>()
-    for link, is_closed in closed {
-      if is_closed == target[link] { continue }
-      if is_closed {
-        options.push((harm(network, fed_through(network, now, link), 1, scale), link))
-      } else if restored_by(network, closed, now, link, target) is some(restored) {
-        options.push((harm(network, restored, -1, scale), link))
-      }
-    }
-
-    (_, link) = options.min() else return steps
-    closed[link] = target[link]
-    steps.push(Step { link, closes: target[link] })
-  }
-}
-
-// The parts that closing this switch would feed. Returns none if it's too early: it would be
-// unsafe, or it would feed a part through a switch that has yet to be opened, so that the part
-// would lose power again.
-fn restored_by(
-  network: Network,
-  closed: [Bool],
-  now: Supply,
-  link: LinkId,
-  target: [Bool],
-) -> List<PartId>? {
-  // Most switches wait with both sides live, which shows without tracing the network again.
-  ends = [network.links[link].a, network.links[link].b]
-  if ends.all(end => now.positions[end].is_live(network)) { return none }
-
-  var next = copy closed
-  next[link] = true
-  after = supply.of(network, next) catch _ { return none }
-  restored = fed_through(network, after, link)
-  if restored.any(part => after.positions[part].feed is some(feed) and not target[feed.link]) {
-    return none
-  }
-
-  if restored.first() is some(nearest) and not is_fed_for_good(after, nearest, target) {
-    return none
-  }
-
-  restored
-}
-
-// The parts that get their power through a link, from the nearest.
-fn fed_through(network: Network, supply: Supply, link: LinkId) -> List<PartId> {
-  var parts = [network.links[link].a, network.links[link].b].filter(end => {
-    supply.positions[end].feed?.link == link and supply.positions[end].is_live(network)
-  })
-
-  var visited = 0
-  while parts.get(visited) is some(part) {
-    visited += 1
-    for onward in network.links_at(part) {
-      next = network.links[onward].other_end(part)
-      if supply.positions[next].feed?.link == onward { parts.push(next) }
-    }
-  }
-
-  parts
-}
-
-fn is_fed_for_good(supply: Supply, part: PartId, target: [Bool]) -> Bool {
-  var at = part
-  while supply.positions[at].feed is some(feed) {
-    if not target[feed.link] { return false }
-    at = feed.from
-  }
-
-  true
-}
-
-// `change` is 1 if the parts lose power, and -1 if they get it back.
-fn harm(network: Network, parts: [PartId], change: Int, scale: Scale) -> Harm {
-  var dark_by_priority = scale.zero()
-  for part in parts {
-    if scale.rank(network, part) is some(rank) { dark_by_priority[rank] += change }
-  }
-
-  Harm { dark_by_priority, dead_parts: change * parts.size }
 }

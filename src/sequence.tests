@@ -1,8 +1,9 @@
 import random
 import ./model { State }
-import ./network { Part }
+import ./network { PartId }
 import ./network_file
 import ./planner
+import ./supply
 
 // Calls `check` with the target and the steps for each repair of a random network.
 fn each_sequence(seed: u32, check: fn(Network, [Bool], [Step])) {
@@ -55,7 +56,7 @@ test "in the draft, no other step could have come next and left less important b
 ) {
   each_sequence(seed, (network, target, _) => {
     var closed = network.starting_positions()
-    for step in one_at_a_time(network, target) {
+    for step in greedy.one_at_a_time(network, target) {
       choices = next_settings(network, closed, target)
       closed[step.link] = step.closes
       expect choices.has(closed)
@@ -185,6 +186,23 @@ test "the same holds for a restoring order, from any safe setting" (seed: u32) {
   expect_best_sequence(network, drafted.stages[drafted.steps.size].closed, drafted.steps)
 }
 
+test "each step of the draft is the least harmful one that the outlooks allow" (
+  seed: u32,
+  is_crowded: Bool,
+) {
+  network = if is_crowded { model.crowded_source(seed) } else { model.small_network(seed) }
+  target = random_target(network, seed)
+  moves = Moves(network, target)
+  var is_done = List.filled(moves.steps.size, false), tried = Map<List<Bool>, Outlook?>()
+  for step in greedy.one_at_a_time(network, target) {
+    move = next_moves(moves, is_done, edit tried)[0].0
+    expect moves.steps[move] == step
+    is_done[move] = true
+  }
+
+  expect not is_done.has(false)
+}
+
 // The dark buildings after each step, added up. Each step has to be allowed.
 fn modeled_total(network: Network, target: [Bool], steps: [Step]) -> List<Int> {
   var closed = network.starting_positions(), dead = List<PartId>()
@@ -206,7 +224,7 @@ test "however little the search tries, it betters or keeps the draft, and says i
 ) {
   network = if is_crowded { model.crowded_source(seed) } else { model.small_network(seed) }
   target = random_target(network, seed)
-  draft = one_at_a_time(network, target)
+  draft = greedy.one_at_a_time(network, target)
   Best { found: steps, stopped_early } = steps_to(network, target, each(1, 5, 25))
   if not stopped_early { expect_best_sequence(network, target, steps) }
   expect steps == draft
