@@ -6,15 +6,17 @@
 // that's between the two from the tie. The search tries each such move, and repeats. A move also
 // rules out its elder siblings, so no answer is reached twice, and running out of moves shows that
 // there's none.
+import ./aim { Aim, Cost, NearNormal, NearStart }
 import ./capacity
 import ./demand { Assessment, Gap }
 import ./exchange { Exchanges }
-import ./interruption { Interrupted, Spared }
+import ./interruption { Spared }
 import ./network { LinkId, Network, PartId }
 import ./normal
 import ./routing { Routing }
 import ./safety
 import ./supply { Forest, Inlet }
+import ./trial { Trial }
 
 part proofs/search
 
@@ -79,20 +81,6 @@ data Decision { ruling: Ruling, earlier: Chain }
 // The position of a chain's last decision, or none for the start.
 type Chain = Size?
 
-// A setting, and how many of its links differ from the problem's start.
-data Trial { closed: List<Bool>, moved: Int = 0 }
-
-// The link has to be as it starts.
-fn Trial.move(edit self, link: LinkId) {
-  @closed[link] = not @closed[link]
-  @moved += 1
-}
-
-fn Trial.move_back(edit self, link: LinkId) {
-  @closed[link] = not @closed[link]
-  @moved -= 1
-}
-
 // What a chain has decided.
 type Branch {
   closed: List<Bool>,
@@ -101,23 +89,13 @@ type Branch {
   refused: Set<Inlet> = Set(),
 }
 
-// What it takes to reach a setting once it's settled. Compared in this order, and less is better.
-data Cost { off_normal: Int = 0, interrupted: Interrupted = [], steps: Int = 0 }
-
-Cost is Ordered
-
-// What an answer has to be near. A search sets out from there, so each move takes it further away.
-// The exception is when the normal positions have a loop, which may as well be open anywhere.
-type Aim = start | normal(has_loop: Bool)
-
 // No answer that follows from it costs less than `least`.
 data Candidate { chain: Chain, shortfall: Int, least: Cost }
 
 data Answer { closed: List<Bool>, cost: Cost }
 
-type Search {
-  aim: Aim = :start,
-  spared: Spared = Spared.nobody(),
+type Search<A: Aim> {
+  aim: A,
   decisions: List<Decision> = [],
   // Taking from each queue in turn follows a promising lead a long way, and still tries all the
   // small changes early, including those that only pay off later.
@@ -145,8 +123,8 @@ pub fn any_setting(network: Network, problem: Problem, effort: Effort) -> Outcom
     every routing: Routing { not problem.is_solved_by(network, routing) }
   }
 
-  var search = Search {}
-  search.consider(network, problem, none, Trial { closed: problem.start })
+  var search = Search { aim: NearStart { start: problem.start, spared: Spared.nobody() } }
+  search.consider(network, problem, none, Trial(problem.start, problem.start))
   if search.answer is none
       and not capacity.might_suffice(network, problem.usable_links(), problem.is_wanted) {
     return :impossible
@@ -173,7 +151,9 @@ pub fn best_setting(
   take spared: Spared,
   effort: Effort,
 ) -> Best<List<Bool>> {
-  Search { spared }.improve_on(network, problem, known, effort)
+  Search { aim: NearStart { start: problem.start, spared } }.improve_on(
+    network, problem, known, effort,
+  )
 }
 
 // The same, except that the fewest switches off normal comes first. The problem has to start at
@@ -186,7 +166,7 @@ pub fn most_normal_setting(
   effort: Effort,
 ) -> Best<List<Bool>> {
   has_loop = normal.switches_off(network, problem.start).any(link => not problem.is_fixed[link])
-  Search { aim: :normal(has_loop), spared }.improve_on(network, problem, known, effort)
+  Search { aim: NearNormal { has_loop, spared } }.improve_on(network, problem, known, effort)
 }
 
 fn Search.improve_on(
@@ -197,8 +177,8 @@ fn Search.improve_on(
   effort: Effort,
 ) -> Best<List<Bool>> {
   var stopped_early = false
-  @offer(network, problem, known, demand.assess(network, known, problem.is_wanted))
-  @consider(network, problem, none, Trial { closed: problem.start })
+  @offer(network, known, demand.assess(network, known, problem.is_wanted))
+  @consider(network, problem, none, Trial(problem.start, problem.start))
   while not stopped_early and @next_candidate() is some(candidate) {
     if not @would_improve(candidate.least) { continue }
     stopped_early = @tried >= effort
@@ -212,45 +192,11 @@ fn Search.would_improve(self, cost: Cost) -> Bool {
   if @answer is some(best) { cost < best.cost } else { true }
 }
 
-fn Search.offer(edit self, network: Network, problem: Problem, closed: [Bool], met: Assessment) {
+fn Search.offer(edit self, network: Network, closed: [Bool], met: Assessment) {
   claim @answer is not none and identical(self, Search { ..old self, answer: @answer })
 
-  interrupted = @spared.interrupted_by(closed)
-  cost = match @aim {
-    :start => {
-      Cost {
-        interrupted,
-        steps: differences(problem.start, met.settle_near(network, problem.start)),
-      }
-    }
-    :normal(_) => {
-      settled = normal.settle_near_normal(network, closed, met)
-      steps = differences(network.starting_positions(), settled)
-      Cost { off_normal: normal.switches_off(network, settled).size, interrupted, steps }
-    }
-  }
-
+  cost = @aim.cost_of(network, closed, met)
   if @would_improve(cost) { @answer = Answer { closed, cost } }
-}
-
-fn differences(before: [Bool], after: [Bool]) -> Int {
-  var count = 0
-  for link, is_closed in after {
-    if is_closed != before[link] { count += 1 }
-  }
-
-  count
-}
-
-// The least that an answer can cost, if it has to feed this many dark trees, and move this many
-// other switches.
-fn Search.cost_after(self, so_far: Cost, dark_trees: Int, others: Int) -> Cost {
-  match @aim {
-    :start => Cost { ..so_far, steps: so_far.steps + dark_trees + others }
-    :normal(has_loop) => {
-      Cost { off_normal: so_far.off_normal + dark_trees + if has_loop { 0 } else { others } }
-    }
-  }
 }
 
 fn Search.next_candidate(edit self) -> Candidate? {
@@ -298,33 +244,27 @@ fn Search.consider(
   claim @answer is not none or @is_waiting(chain) or @expanded.has(chain)
 
   closed = trial.closed
-  so_far = match @aim {
-    // What a chain has opened stays open, so its interruptions can only grow.
-    :start => Cost { interrupted: @spared.interrupted_by(closed), steps: trial.moved }
-    :normal(_) => Cost { off_normal: normal.switches_off(network, closed).size }
-  }
-
-  // A search from normal can rule out thousands of settings in a row, so those count as tried too.
+  so_far = @aim.cost_so_far(network, trial)
   is_promising = @would_improve(so_far)
-  if is_promising or @aim is :normal(_) { @tried += 1 }
+  if is_promising or A.counts_ruled_out { @tried += 1 }
   if not is_promising { return }
 
   gap = if foreseen is some(known) and not known.is_met() {
     known
   } else {
     assessment = demand.assess(network, closed, problem.is_wanted)
-    if assessment.is_met() { @offer(network, problem, closed, assessment) }
+    if assessment.is_met() { @offer(network, closed, assessment) }
     assessment.gap()
   }
 
   candidate = if gap.is_met() {
     // Going round a bus takes three steps, which can be fewer than switching off each unwanted
     // building on it. That's rare, so it's the least promising of leads.
-    Candidate { chain, shortfall: Int.max_value(), least: @cost_after(so_far, 0, 3) }
+    Candidate { chain, shortfall: Int.max_value(), least: @aim.cost_after(so_far, 0, 3) }
   } else {
     // Each dark tree needs a switch closed, and an overload needs one opened and another closed.
     to_relieve = if gap.is_overloaded { 2 } else { 0 }
-    least = @cost_after(so_far, gap.dark_trees, to_relieve)
+    least = @aim.cost_after(so_far, gap.dark_trees, to_relieve)
     Candidate { chain, shortfall: gap.shortfall, least }
   }
 
@@ -357,7 +297,7 @@ fn Search.expand(edit self, network: Network, problem: Problem, chain: Chain) {
   }
 
   exchanges = Exchanges(network, assessment, problem.is_wanted)
-  var trial = Trial { closed: branch.closed, moved: differences(problem.start, branch.closed) }
+  var trial = Trial(problem.start, branch.closed)
   var without_ties = chain
   for index, tie in ties {
     invariant @builds_on(old self) and is_among(without_ties, @decisions.size)
@@ -468,16 +408,11 @@ fn Search.narrowed(self, network: Network, take branch: Branch) -> Branch {
   claim if @answer is none { identical(result, old branch) }
 
   best = @answer else return branch
-  match @aim {
-    :start => for inlet in @spared.feeds_to_keep(branch.closed, best.cost.interrupted) {
-      branch.is_fixed[inlet.link] = true
-      branch.feeds[inlet.into] = inlet.link
-    }
-    :normal(_) => if normal.switches_off(network, branch.closed).size >= best.cost.off_normal {
-      for id, link in network.links {
-        if not link.is_normally_closed() { branch.is_fixed[id] = true }
-      }
-    }
+  held = @aim.held_by(network, branch.closed, best.cost)
+  for link in held.links { branch.is_fixed[link] = true }
+  for inlet in held.feeds {
+    branch.is_fixed[inlet.link] = true
+    branch.feeds[inlet.into] = inlet.link
   }
 
   branch

@@ -38,7 +38,7 @@ spec fn Search.leads_to(self, routing: Routing) -> Bool {
   @answer is not none or any chain: Chain { @is_waiting(chain) and @describes(chain, routing) }
 }
 
-spec fn Search.builds_on(self, before: Search) -> Bool {
+spec fn Search.builds_on(self, before: Search<A>) -> Bool {
   @decisions.size >= before.decisions.size
     and identical(@expanded, before.expanded)
     and (before.answer is none or @answer is not none)
