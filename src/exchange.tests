@@ -50,15 +50,20 @@ fn expect_gaps_as_assessed(seed: u32) -> Int {
     }
 
     for into in [link.a, link.b] {
-      gaps = exchanges.gaps(network, Inlet { link: id, into }) else continue
-      path = assessment.forest.path_between(into, link.other_end(into))
-      expect gaps == path.map(inlet => {
+      ends = [into, link.other_end(into)]
+      openings = exchanges.circuit(network, Inlet { link: id, into }).openings
+      if not ends.all(end => assessment.forest.positions[end].is_live(network)) {
+        expect openings.all(opening => opening.gap is none)
+        continue
+      }
+
+      expect openings == assessment.forest.path_between(ends[0], ends[1]).map(inlet => {
         var exchanged = copy closed
         exchanged.swap(id, inlet.link)
-        demand.assess(network, exchanged, is_wanted).gap()
+        Opening { inlet, gap: demand.assess(network, exchanged, is_wanted).gap() }
       })
 
-      compared += gaps.size
+      compared += openings.size
     }
   }
 

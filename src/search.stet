@@ -9,7 +9,7 @@
 import ./aim { Aim, Cost, NearNormal, NearStart }
 import ./capacity
 import ./demand { Assessment, Gap }
-import ./exchange { Exchanges }
+import ./exchange { Circuit, Exchanges }
 import ./interruption { Spared }
 import ./network { LinkId, Network, PartId }
 import ./normal
@@ -314,8 +314,9 @@ fn Search.expand(edit self, network: Network, problem: Problem, chain: Chain) {
     outside = network.links[tie.link].other_end(tie.into)
     trial.move(tie.link)
     if assessment.forest.is_unsafe_to_join(network, tie.into, outside) {
-      gaps = exchanges.gaps(network, tie)
-      @consider_openings(network, problem, branch, assessment.forest, tie, with_tie, trial, gaps)
+      circuit = exchanges.circuit(network, tie)
+      proof circuit_is_broken(network, branch, assessment.forest, circuit)
+      @consider_openings(network, problem, branch, circuit, with_tie, trial)
     } else {
       @consider(network, problem, with_tie, trial, exchanges.gap_after_closing(network, tie.link))
     }
@@ -331,49 +332,44 @@ fn Search.consider_openings(
   network: Network,
   problem: Problem,
   branch: Branch,
-  forest: Forest,
-  tie: Inlet,
+  circuit: Circuit,
   with_tie: Chain,
   take trial: Trial,  // with the tie closed
-  gaps: List<Gap>?,   // for each link on the way
 ) {
-  proved require is_among(with_tie, @decisions.size) and forest.is_trace_of(network, branch.closed)
-  proved require is_tie(network, branch.closed, tie)
-  proved require would_form_a_circuit(network, forest, tie.link)
+  proved require is_among(with_tie, @decisions.size)
+  proved require branch.must_break(network, circuit.tie, circuit.path())
   claim @builds_on(old self)
   claim every routing: Routing {
     if branch.describes(network, routing)
         and (old self).describes(with_tie, routing)
-        and routing.feeds(tie.link, tie.into) {
+        and routing.feeds(circuit.tie.link, circuit.tie.into) {
       @leads_to(routing)
     }
   }
 
-  path = forest.path_between(tie.into, network.links[tie.link].other_end(tie.into))
   var passed_on = with_tie
-  for index, inlet in path {
+  for index, opening in circuit.openings {
     invariant every routing: Routing {
       if branch.describes(network, routing)
           and (old self).describes(with_tie, routing)
-          and routing.feeds(tie.link, tie.into) {
+          and routing.feeds(circuit.tie.link, circuit.tie.into) {
         @leads_to(routing)
-          or (@describes(passed_on, routing) and follows_path(routing, tie, path, index))
+          or (@describes(passed_on, routing)
+            and follows_path(routing, circuit.tie, circuit.path(), index))
       }
     }
 
-    proof link_is_open_or_passes_power_on(network, branch, forest, tie, path, index)
+    inlet = opening.inlet
     if not branch.is_fixed[inlet.link] {
       opened = @decide(passed_on, :opens(inlet.link))
       trial.move(inlet.link)
-      @consider(network, problem, opened, trial, gaps.map(foreseen => foreseen[index]))
+      @consider(network, problem, opened, trial, opening.gap)
       trial.move_back(inlet.link)
     }
 
     if not branch.allows(network, inlet) { return }
     passed_on = @decide(passed_on, :feeds(inlet))
   }
-
-  proof power_never_gets_to_the_end(network, branch, tie, path)
 }
 
 fn Search.branch(self, network: ProofOnly<Network>, problem: Problem, chain: Chain) -> Branch {

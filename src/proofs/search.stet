@@ -117,34 +117,30 @@ spec fn follows_path(routing: Routing, tie: Inlet, path: [Inlet], steps: Int) ->
     and (steps == 0 or feed.from == supply.part_after(tie.into, path, steps - 1))
 }
 
-proof fn link_is_open_or_passes_power_on(
-  network: Network,
-  branch: Branch,
-  forest: Forest,
-  tie: Inlet,
-  path: [Inlet],
-  steps: Int,
-) {
-  require forest.is_trace_of(network, branch.closed), is_tie(network, branch.closed, tie)
-  require forest.has_path(tie.into, path), 0 <= steps < path.size
-  claim every routing: Routing {
-    if branch.describes(network, routing) and follows_path(routing, tie, path, steps) {
-      inlet = path[steps]
-      if routing.feeds(inlet.link, inlet.into) {
-        follows_path(routing, tie, path, steps + 1)
-      } else {
-        not branch.is_fixed[inlet.link] and Ruling.opens(inlet.link).holds(routing)
-      }
+// Each link that the power from the tie comes to either passes it on or is opened, and it never
+// gets to the end of the path.
+spec fn Branch.must_break(self, network: Network, tie: Inlet, path: [Inlet]) -> Bool {
+  every routing: Routing {
+    if @describes(network, routing) {
+      (if routing.feeds(tie.link, tie.into) { follows_path(routing, tie, path, 0) })
+        and not follows_path(routing, tie, path, path.size)
+        and every steps, inlet in path {
+          if follows_path(routing, tie, path, steps) {
+            if routing.feeds(inlet.link, inlet.into) {
+              follows_path(routing, tie, path, steps + 1)
+            } else {
+              @is_fixed.get(inlet.link) == false and Ruling.opens(inlet.link).holds(routing)
+            }
+          }
+        }
     }
   }
 }
 
 // The path ends at a source, which is never fed, or else at the part that feeds the tie.
-proof fn power_never_gets_to_the_end(network: Network, branch: Branch, tie: Inlet, path: [Inlet]) {
-  require is_tie(network, branch.closed, tie)
-  require safety.is_source(network, supply.part_after(tie.into, path, path.size))
-    or supply.part_after(tie.into, path, path.size) == network.links[tie.link].other_end(tie.into)
-  claim every routing: Routing {
-    not (branch.describes(network, routing) and follows_path(routing, tie, path, path.size))
-  }
+proof fn circuit_is_broken(network: Network, branch: Branch, forest: Forest, circuit: Circuit) {
+  require forest.is_trace_of(network, branch.closed), circuit.follows(network, forest)
+  require is_tie(network, branch.closed, circuit.tie)
+  require would_form_a_circuit(network, forest, circuit.tie.link)
+  claim branch.must_break(network, circuit.tie, circuit.path())
 }
