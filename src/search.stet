@@ -95,6 +95,8 @@ data Candidate { chain: Chain, shortfall: Int, least: Cost }
 data Answer { closed: List<Bool>, cost: Cost }
 
 type Search<A: Aim> {
+  network: read Network,
+  problem: read Problem,
   aim: A,
   decisions: List<Decision> = [],
   // Taking from each queue in turn follows a promising lead a long way, and still tries all the
@@ -123,8 +125,9 @@ pub fn any_setting(network: Network, problem: Problem, effort: Effort) -> Outcom
     every routing: Routing { not problem.is_solved_by(network, routing) }
   }
 
-  var search = Search { aim: NearStart { start: problem.start, spared: Spared.nobody() } }
-  search.consider(network, problem, none, Trial(problem.start, problem.start))
+  aim = NearStart { start: problem.start, spared: Spared.nobody() }
+  var search = Search { network, problem, aim }
+  search.consider(none, Trial(problem.start, problem.start))
   if search.answer is none
       and not capacity.might_suffice(network, problem.usable_links(), problem.is_wanted) {
     return :impossible
@@ -138,7 +141,7 @@ pub fn any_setting(network: Network, problem: Problem, effort: Effort) -> Outcom
     if search.answer is some(answer) { return :found(answer.closed) }
     candidate = search.next_candidate() else return :impossible
     if search.tried >= effort { return :gave_up }
-    search.expand(network, problem, candidate.chain)
+    search.expand(candidate.chain)
   }
 }
 
@@ -151,9 +154,8 @@ pub fn best_setting(
   take spared: Spared,
   effort: Effort,
 ) -> Best<List<Bool>> {
-  Search { aim: NearStart { start: problem.start, spared } }.improve_on(
-    network, problem, known, effort,
-  )
+  aim = NearStart { start: problem.start, spared }
+  Search { network, problem, aim }.improve_on(known, effort)
 }
 
 // The same, except that the fewest switches off normal comes first. The problem has to start at
@@ -166,23 +168,17 @@ pub fn most_normal_setting(
   effort: Effort,
 ) -> Best<List<Bool>> {
   has_loop = normal.switches_off(network, problem.start).any(link => not problem.is_fixed[link])
-  Search { aim: NearNormal { has_loop, spared } }.improve_on(network, problem, known, effort)
+  Search { network, problem, aim: NearNormal { has_loop, spared } }.improve_on(known, effort)
 }
 
-fn Search.improve_on(
-  take self,
-  network: Network,
-  problem: Problem,
-  known: [Bool],
-  effort: Effort,
-) -> Best<List<Bool>> {
+fn Search.improve_on(take self, known: [Bool], effort: Effort) -> Best<List<Bool>> {
   var stopped_early = false
-  @offer(network, known, demand.assess(network, known, problem.is_wanted))
-  @consider(network, problem, none, Trial(problem.start, problem.start))
+  @offer(known, demand.assess(@network, known, @problem.is_wanted))
+  @consider(none, Trial(@problem.start, @problem.start))
   while not stopped_early and @next_candidate() is some(candidate) {
     if not @would_improve(candidate.least) { continue }
     stopped_early = @tried >= effort
-    if not stopped_early { @expand(network, problem, candidate.chain) }
+    if not stopped_early { @expand(candidate.chain) }
   }
 
   Best { found: @answer?.closed else panic("the known setting was an answer"), stopped_early }
@@ -192,10 +188,10 @@ fn Search.would_improve(self, cost: Cost) -> Bool {
   if @answer is some(best) { cost < best.cost } else { true }
 }
 
-fn Search.offer(edit self, network: Network, closed: [Bool], met: Assessment) {
+fn Search.offer(edit self, closed: [Bool], met: Assessment) {
   claim @answer is not none and identical(self, Search { ..old self, answer: @answer })
 
-  cost = @aim.cost_of(network, closed, met)
+  cost = @aim.cost_of(@network, closed, met)
   if @would_improve(cost) { @answer = Answer { closed, cost } }
 }
 
@@ -229,35 +225,40 @@ fn Search.next_candidate(edit self) -> Candidate? {
   }
 }
 
-// Offers a chain's setting as the answer, or queues it to be improved. If it's foreseen to fall
-// short, it needn't be assessed until its turn comes.
-fn Search.consider(
-  edit self,
-  network: Network,
-  problem: Problem,
-  chain: Chain,
-  trial: Trial,
-  foreseen: Gap? = none,
-) {
+// Queues a chain's setting to be improved, unless it already costs too much.
+fn Search.consider(edit self, chain: Chain, trial: Trial, foreseen: Gap? = none) {
   proved require is_among(chain, @decisions.size)
   claim @builds_on(old self) and @decisions == old @decisions
   claim @answer is not none or @is_waiting(chain) or @expanded.has(chain)
 
-  closed = trial.closed
-  so_far = @aim.cost_so_far(network, trial)
+  so_far = @aim.cost_so_far(@network, trial)
   is_promising = @would_improve(so_far)
   if is_promising or A.counts_ruled_out { @tried += 1 }
   if not is_promising { return }
 
+  // If it's foreseen to fall short, it needn't be assessed until its turn comes.
   gap = if foreseen is some(known) and not known.is_met() {
     known
   } else {
-    assessment = demand.assess(network, closed, problem.is_wanted)
-    if assessment.is_met() { @offer(network, closed, assessment) }
-    assessment.gap()
+    @try_as_answer(trial.closed)
   }
 
-  candidate = if gap.is_met() {
+  @queue(@candidate_for(chain, so_far, gap))
+}
+
+// Offers the setting if it meets the demand. Returns how far it is from that.
+fn Search.try_as_answer(edit self, closed: [Bool]) -> Gap {
+  claim @builds_on(old self) and @decisions == old @decisions
+
+  assessment = demand.assess(@network, closed, @problem.is_wanted)
+  if assessment.is_met() { @offer(closed, assessment) }
+  assessment.gap()
+}
+
+fn Search.candidate_for(self, chain: Chain, so_far: Cost, gap: Gap) -> Candidate {
+  claim result.chain == chain
+
+  if gap.is_met() {
     // Going round a bus takes three steps, which can be fewer than switching off each unwanted
     // building on it. That's rare, so it's the least promising of leads.
     Candidate { chain, shortfall: Int.max_value(), least: @aim.cost_after(so_far, 0, 3) }
@@ -267,42 +268,48 @@ fn Search.consider(
     least = @aim.cost_after(so_far, gap.dark_trees, to_relieve)
     Candidate { chain, shortfall: gap.shortfall, least }
   }
+}
+
+fn Search.queue(edit self, take candidate: Candidate) {
+  proved require is_among(candidate.chain, @decisions.size)
+  claim @builds_on(old self) and @decisions == old @decisions
+  claim @is_waiting(old candidate.chain) or @expanded.has(old candidate.chain)
 
   @by_shortfall.push(candidate, has_less_shortfall)
   @by_cost.push(candidate, costs_less)
 }
 
 // Considers every move that could relieve one starved part, or else could better an answer.
-fn Search.expand(edit self, network: Network, problem: Problem, chain: Chain) {
+fn Search.expand(edit self, chain: Chain) {
   proved require is_among(chain, @decisions.size)
   claim @builds_on(old self)
   claim every routing: Routing {
-    if problem.is_solved_by(network, routing) and (old self).describes(chain, routing) {
+    if @problem.is_solved_by(@network, routing) and (old self).describes(chain, routing) {
       @leads_to(routing)
     }
   }
 
-  branch = @narrowed(network, @branch(proof_only(network), problem, chain))
+  branch = @narrowed(@branch(chain))
   prove every routing: Routing {
-    if @answer is none and problem.is_solved_by(network, routing) and @describes(chain, routing) {
-      branch.describes(network, routing)
+    if @answer is none and @problem.is_solved_by(@network, routing) and @describes(chain, routing) {
+      branch.describes(@network, routing)
     }
   }
 
-  assessment = demand.assess(network, branch.closed, problem.is_wanted)
+  assessment = demand.assess(@network, branch.closed, @problem.is_wanted)
   ties = if @answer is not none and assessment.is_met() {
-    branch.ties(network)
+    branch.ties(@network)
   } else {
-    branch.fewest_ties(network, assessment)
+    branch.fewest_ties(@network, assessment)
   }
 
-  exchanges = Exchanges(network, assessment, problem.is_wanted)
-  var trial = Trial(problem.start, branch.closed)
+  exchanges = Exchanges(@network, assessment, @problem.is_wanted)
+  var trial = Trial(@problem.start, branch.closed)
   var without_ties = chain
   for index, tie in ties {
     invariant @builds_on(old self) and is_among(without_ties, @decisions.size)
     invariant every routing: Routing {
-      if problem.is_solved_by(network, routing) and (old self).describes(chain, routing) {
+      if @problem.is_solved_by(@network, routing) and (old self).describes(chain, routing) {
         @leads_to(routing)
           or (@describes(without_ties, routing)
             and any i in index..ties.size { routing.feeds(ties[i].link, ties[i].into) })
@@ -311,14 +318,14 @@ fn Search.expand(edit self, network: Network, problem: Problem, chain: Chain) {
 
     with_tie = @decide(without_ties, :feeds(tie))
     without_ties = @decide(without_ties, :never_feeds(tie))
-    outside = network.links[tie.link].other_end(tie.into)
+    outside = @network.links[tie.link].other_end(tie.into)
     trial.move(tie.link)
-    if assessment.forest.is_unsafe_to_join(network, tie.into, outside) {
-      circuit = exchanges.circuit(network, tie)
-      proof circuit_is_broken(network, branch, assessment.forest, circuit)
-      @consider_openings(network, problem, branch, circuit, with_tie, trial)
+    if assessment.forest.is_unsafe_to_join(@network, tie.into, outside) {
+      circuit = exchanges.circuit(@network, tie)
+      proof circuit_is_broken(@network, branch, assessment.forest, circuit)
+      @consider_openings(branch, circuit, with_tie, trial)
     } else {
-      @consider(network, problem, with_tie, trial, exchanges.gap_after_closing(network, tie.link))
+      @consider(with_tie, trial, exchanges.gap_after_closing(@network, tie.link))
     }
 
     trial.move_back(tie.link)
@@ -329,18 +336,16 @@ fn Search.expand(edit self, network: Network, problem: Problem, chain: Chain) {
 // passes it on.
 fn Search.consider_openings(
   edit self,
-  network: Network,
-  problem: Problem,
   branch: Branch,
   circuit: Circuit,
   with_tie: Chain,
   take trial: Trial,  // with the tie closed
 ) {
   proved require is_among(with_tie, @decisions.size)
-  proved require branch.must_break(network, circuit.tie, circuit.path())
+  proved require branch.must_break(@network, circuit.tie, circuit.path())
   claim @builds_on(old self)
   claim every routing: Routing {
-    if branch.describes(network, routing)
+    if branch.describes(@network, routing)
         and (old self).describes(with_tie, routing)
         and routing.feeds(circuit.tie.link, circuit.tie.into) {
       @leads_to(routing)
@@ -350,7 +355,7 @@ fn Search.consider_openings(
   var passed_on = with_tie
   for index, opening in circuit.openings {
     invariant every routing: Routing {
-      if branch.describes(network, routing)
+      if branch.describes(@network, routing)
           and (old self).describes(with_tie, routing)
           and routing.feeds(circuit.tie.link, circuit.tie.into) {
         @leads_to(routing)
@@ -363,24 +368,24 @@ fn Search.consider_openings(
     if not branch.is_fixed[inlet.link] {
       opened = @decide(passed_on, :opens(inlet.link))
       trial.move(inlet.link)
-      @consider(network, problem, opened, trial, opening.gap)
+      @consider(opened, trial, opening.gap)
       trial.move_back(inlet.link)
     }
 
-    if not branch.allows(network, inlet) { return }
+    if not branch.allows(@network, inlet) { return }
     passed_on = @decide(passed_on, :feeds(inlet))
   }
 }
 
-fn Search.branch(self, network: ProofOnly<Network>, problem: Problem, chain: Chain) -> Branch {
+fn Search.branch(self, chain: Chain) -> Branch {
   proved require is_among(chain, @decisions.size)
   claim every routing: Routing {
-    if problem.is_solved_by(network, routing) and @describes(chain, routing) {
-      result.describes(network, routing)
+    if @problem.is_solved_by(@network, routing) and @describes(chain, routing) {
+      result.describes(@network, routing)
     }
   }
 
-  var branch = Branch { closed: problem.start, is_fixed: problem.is_fixed }
+  var branch = Branch { closed: @problem.start, is_fixed: @problem.is_fixed }
   for ruling in @rulings(chain) {
     match ruling {
       :feeds(inlet) => {
@@ -400,11 +405,11 @@ fn Search.branch(self, network: ProofOnly<Network>, problem: Problem, chain: Cha
 }
 
 // Fixes each link that can't be moved without costing more than the best answer does.
-fn Search.narrowed(self, network: Network, take branch: Branch) -> Branch {
+fn Search.narrowed(self, take branch: Branch) -> Branch {
   claim if @answer is none { identical(result, old branch) }
 
   best = @answer else return branch
-  held = @aim.held_by(network, branch.closed, best.cost)
+  held = @aim.held_by(@network, branch.closed, best.cost)
   for link in held.links { branch.is_fixed[link] = true }
   for inlet in held.feeds {
     branch.is_fixed[inlet.link] = true

@@ -39,7 +39,8 @@ spec fn Search.leads_to(self, routing: Routing) -> Bool {
 }
 
 spec fn Search.builds_on(self, before: Search<A>) -> Bool {
-  @decisions.size >= before.decisions.size
+  identical((@network, @problem), (before.network, before.problem))
+    and @decisions.size >= before.decisions.size
     and identical(@expanded, before.expanded)
     and (before.answer is none or @answer is not none)
     and (every chain: Chain {
