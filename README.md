@@ -202,7 +202,7 @@ buildings one by one takes 40 s. Time and memory grow with `--effort`.
 The proofs cover repairs and restoring orders alike. They say that an order is safe, and that its
 lists of switches and buildings are true. They don't say that a run ends with an order, or that the
 order is the best one, so **leaving sensitive buildings on their feeds is only tested**. So are
-reading the file and printing the text. `is_sound` in src/planner.stet has the exact rules.
+reading the file and printing the text. `is_sound` in src/soundness.stet has the exact rules.
 
 **Proved, for every network:**
 

@@ -9,6 +9,7 @@ import ./planner { Plan }
 import ./report
 import ./search { Effort }
 import ./section
+import ./soundness
 import ./supply
 
 // Drafts the switch operations that take a cable out of service, and feed its buildings from other
@@ -44,7 +45,7 @@ spec fn is_cable_named(network: Network, id: PartId, name: Str) -> Bool {
 }
 
 fn plan_repair(network: Network, name: Str, effort: Effort) -> Plan {
-  claim if succeeds { planner.is_sound(network, result) }
+  claim if succeeds { soundness.is_sound(network, result) }
   claim if succeeds {
     result.job is :repair(named)
       and named.cables is [cable]
@@ -63,7 +64,7 @@ fn plan_repair(network: Network, name: Str, effort: Effort) -> Plan {
 }
 
 fn plan_restoring(network: Network, name: Text?, effort: Effort) -> Plan {
-  claim if succeeds { planner.is_sound(network, result) }
+  claim if succeeds { soundness.is_sound(network, result) }
   claim if succeeds {
     result.job is :restore(cable)
       and if name is some(named) {

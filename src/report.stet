@@ -3,13 +3,14 @@ import unicode
 import ./network { LinkId, Network, PartId }
 import ./order { Step, UnsafeRepair }
 import ./planner { Plan, StillLocked }
+import ./soundness
 import ./supply { Hazard, Supply }
 
 // How much of the network's state is shown after each step.
 pub type Detail = changes | everything
 
 pub fn switching_order(network: Network, plan: Plan, detail: Detail) -> Text {
-  proved require planner.is_sound(network, plan)
+  proved require soundness.is_sound(network, plan)
 
   stages = plan.order.stages
   var blocks: List<Text> = [

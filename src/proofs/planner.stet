@@ -22,7 +22,7 @@ spec fn covers_alternatives(
   is_fixed: [Bool],
 ) -> Bool {
   every stage: Stage {
-    if is_alternative(network, repair, stage) {
+    if soundness.is_alternative(network, repair, stage) {
       any routing: Routing {
         is_permitted(network, start, is_fixed, routing) and feeds_as_much(network, routing, stage)
       }
@@ -85,7 +85,7 @@ proof fn alternatives_have_routings(
   start: [Bool],
   is_fixed: [Bool],
 ) {
-  require start == once_isolated(network, repair), is_fixed.size == network.links.size
+  require start == soundness.once_isolated(network, repair), is_fixed.size == network.links.size
   require every id, link in network.links {
     is_fixed[id] == (not link.is_operable() or repair.boundary.has(id))
   }
@@ -93,7 +93,7 @@ proof fn alternatives_have_routings(
   claim covers_alternatives(network, repair, start, is_fixed)
 
   prove every stage: Stage {
-    if is_alternative(network, repair, stage) {
+    if soundness.is_alternative(network, repair, stage) {
       is_permitted(network, start, is_fixed, routing_of(network, stage))
         and feeds_as_much(network, routing_of(network, stage), stage)
     }
@@ -216,22 +216,13 @@ proof fn no_room_means_crowded_out(
   drafted: Order,
   building: PartId,
 ) {
-  require problem.start == once_isolated(network, repair),
+  require problem.start == soundness.once_isolated(network, repair),
     covers_alternatives(network, repair, problem.start, problem.is_fixed)
   require shedding.has_no_room(network, problem, is_fed, building)
   require building < network.parts.size, network.parts[building].is_building()
   require every part, is_chosen in is_fed {
-    if is_chosen { not ends_dark(network, drafted, part) }
+    if is_chosen { not soundness.ends_dark(network, drafted, part) }
   }
 
-  claim is_crowded_out(network, repair, drafted, building)
-}
-
-proof fn closing_more_reaches_more(network: Network, closed: [Bool], more: [Bool], part: Int) {
-  require more.size == closed.size,
-    every link, is_closed in closed {
-      if is_closed { more[link] }
-    }
-
-  claim if order.is_isolated(network, more, part) { order.is_isolated(network, closed, part) }
+  claim soundness.is_crowded_out(network, repair, drafted, building)
 }
