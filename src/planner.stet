@@ -3,20 +3,17 @@ import ./demand
 import ./interruption { Concern, Spared }
 import ./network { LinkId, Network, Part, PartId }
 import ./normal
-import ./order { Order, Stage }
+import ./order { Order }
 import ./reach
 import ./restoring
-import ./routing { Route, Routing }
 import ./safety
 import ./search { Best, Effort, Problem }
 import ./section { Section }
 import ./sensitive
 import ./sequence
+import ./setup
 import ./shedding { Choice, Reason }
 import ./soundness
-import ./supply { Feed }
-
-part proofs/planner
 
 // A repair has the section of the cable that it takes out. Restoring needn't put any cable back.
 pub type Job = repair(Section) | restore(PartId?)
@@ -79,9 +76,9 @@ fn draft(network: Network, job: Job, effort: Effort) -> Plan {
     if not switches.is_empty() { fail StillLocked { cable, switches } }
   }
 
-  problem = problem_for(network, repair)
+  problem = setup.from_start(network, repair)
   from_normal = if job is :restore(_) {
-    restoring.problem_for(network, repair, problem.is_wanted)
+    setup.from_normal(network, repair, problem.is_wanted)
   } else {
     none
   }
@@ -112,7 +109,7 @@ fn draft(network: Network, job: Job, effort: Effort) -> Plan {
       soundness.is_crowded_out(network, repair, rehearsed, building)
     }
   } by {
-    no_room_means_crowded_out(network, repair, problem, choice.is_fed, rehearsed, building)
+    setup.no_room_means_crowded_out(network, repair, problem, choice.is_fed, rehearsed, building)
   }
 
   Plan {
@@ -279,7 +276,7 @@ fn left_dark_buildings(
   choice: Choice,
 ) -> List<(PartId, Reason)> {
   proved require order.is_safe_throughout(network, rehearsed)
-  proved require wants_all_with_a_route(network, repair, problem.is_wanted)
+  proved require setup.wants_all_with_a_route(network, repair, problem.is_wanted)
   proved require every _, reason in choice.dropped { reason is :no_capacity | :gave_up }
   claim soundness.lists_left_dark(network, rehearsed, result)
   claim every (building, reason) in result {
@@ -319,51 +316,4 @@ fn left_dark_buildings(
   }
 
   buildings
-}
-
-spec fn wants_all_with_a_route(network: Network, repair: Section, is_wanted: [Bool]) -> Bool {
-  is_wanted.size == network.parts.size and every id, part in network.parts {
-    is_wanted[id]
-      == (part.kind is :building(_, _)
-        and not order.is_isolated(network, soundness.closable_links(network, repair), id))
-  }
-}
-
-// With the section isolated, feed every building that has a route to a source.
-fn problem_for(network: Network, repair: Section) -> Problem {
-  claim wants_all_with_a_route(network, repair, result.is_wanted)
-  claim result.start == soundness.once_isolated(network, repair)
-    and covers_alternatives(network, repair, result.start, result.is_fixed)
-
-  start = repair.isolated(network)
-  var is_fixed = network.links.map(link => not link.is_operable())
-  for index, link in repair.boundary {
-    invariant every id in 0..is_fixed.size {
-      is_fixed[id] == (not network.links[id].is_operable() or repair.boundary[..index].has(id))
-    }
-
-    is_fixed[link] = true
-  }
-
-  usable = List.filled_by(start.size, link => start[link] or not is_fixed[link])
-  prove usable == soundness.closable_links(network, repair)
-  has_route = reach.from_sources(network, usable)
-  is_wanted =
-    List.filled_by(has_route.size, id => has_route[id] and network.parts[id].is_building())
-
-  proof alternatives_have_routings(network, repair, start, is_fixed)
-
-  // Opening either end of a cable moves the same loads, so the search only needs one of them.
-  for cable in network.parts_where(part => part.is_cable()) {
-    // Fixing a link must never take an alternative away from the search.
-    invariant covers_alternatives(network, repair, start, is_fixed)
-
-    [first, second] = network.links_at(cable) else panic("a cable has two ends")
-    if is_fixed[first] or is_fixed[second] or not (start[first] or start[second]) { continue }
-    (kept_closed, other) = if start[second] { (second, first) } else { (first, second) }
-    proof one_end_is_enough(network, repair, start, is_fixed, cable, kept_closed, other)
-    is_fixed[kept_closed] = true
-  }
-
-  Problem { start, is_fixed, is_wanted }
 }

@@ -4,24 +4,6 @@ import ./interruption { Spared }
 import ./network { Network }
 import ./normal
 import ./search { Best, Effort, Problem }
-import ./section { Section }
-
-// `repair` is the section of the cables that stay under repair.
-pub fn problem_for(network: Network, repair: Section, is_wanted: [Bool]) -> Problem {
-  var is_fixed = network.links.map(link => not link.is_operable())
-  for link in repair.boundary { is_fixed[link] = true }
-  start = normal.nearest_setting(network, is_fixed)
-
-  // One end of a cable is enough here too. If an end is open now, it saves steps to use that one.
-  for cable in network.parts_where(part => part.is_cable()) {
-    [first, second] = network.links_at(cable) else panic("a cable has two ends")
-    if is_fixed[first] or is_fixed[second] or not (start[first] or start[second]) { continue }
-    keeps_second = start[second] and (not start[first] or network.links[second].starts_closed())
-    is_fixed[if keeps_second { second } else { first }] = true
-  }
-
-  Problem { start, is_fixed, is_wanted }
-}
 
 // Returns a safe setting that feeds the chosen buildings, as `known` does.
 pub fn target_for(

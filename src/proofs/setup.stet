@@ -1,5 +1,5 @@
 // Shows that the problem which the search is given leaves out no alternative.
-part of planner
+part of setup
 
 spec fn feeds_as_much(network: Network, routing: Routing, stage: Stage) -> Bool {
   every id, part in network.parts {
@@ -15,14 +15,14 @@ spec fn is_permitted(network: Network, start: [Bool], is_fixed: [Bool], routing:
     and routing.obeys(network, start, is_fixed)
 }
 
-spec fn covers_alternatives(
+pub spec fn covers_alternatives(
   network: Network,
   repair: Section,
   start: [Bool],
   is_fixed: [Bool],
 ) -> Bool {
   every stage: Stage {
-    if soundness.is_alternative(network, repair, stage) {
+    if is_alternative(network, repair, stage) {
       any routing: Routing {
         is_permitted(network, start, is_fixed, routing) and feeds_as_much(network, routing, stage)
       }
@@ -85,7 +85,7 @@ proof fn alternatives_have_routings(
   start: [Bool],
   is_fixed: [Bool],
 ) {
-  require start == soundness.once_isolated(network, repair), is_fixed.size == network.links.size
+  require start == once_isolated(network, repair), is_fixed.size == network.links.size
   require every id, link in network.links {
     is_fixed[id] == (not link.is_operable() or repair.boundary.has(id))
   }
@@ -93,7 +93,7 @@ proof fn alternatives_have_routings(
   claim covers_alternatives(network, repair, start, is_fixed)
 
   prove every stage: Stage {
-    if soundness.is_alternative(network, repair, stage) {
+    if is_alternative(network, repair, stage) {
       is_permitted(network, start, is_fixed, routing_of(network, stage))
         and feeds_as_much(network, routing_of(network, stage), stage)
     }
@@ -208,7 +208,7 @@ proof fn one_end_is_enough(
   }
 }
 
-proof fn no_room_means_crowded_out(
+pub proof fn no_room_means_crowded_out(
   network: Network,
   repair: Section,
   problem: Problem,
@@ -216,7 +216,7 @@ proof fn no_room_means_crowded_out(
   drafted: Order,
   building: PartId,
 ) {
-  require problem.start == soundness.once_isolated(network, repair),
+  require problem.start == once_isolated(network, repair),
     covers_alternatives(network, repair, problem.start, problem.is_fixed)
   require shedding.has_no_room(network, problem, is_fed, building)
   require building < network.parts.size, network.parts[building].is_building()
