@@ -12,7 +12,7 @@ pub data Stage { closed: List<Bool>, supply: Supply }
 // The first stage is the start, and each step leads to the next.
 pub type Order { pub readonly steps: List<Step>, pub readonly stages: List<Stage> }
 
-pub fn Order.last_supply(self) -> read Supply { @stages[@steps.size].supply }
+pub fn Order.last_stage(self) -> read Stage { @stages[@steps.size] }
 
 pub type Fault =
   | impossible_step

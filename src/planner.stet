@@ -4,7 +4,6 @@ import ./interruption { Concern, Spared }
 import ./network { LinkId, Network, Part, PartId }
 import ./normal
 import ./order { Order }
-import ./reach
 import ./restoring
 import ./safety
 import ./search { Best, Effort, Problem }
@@ -14,6 +13,7 @@ import ./sequence
 import ./setup
 import ./shedding { Choice, Reason }
 import ./soundness
+import ./summary
 
 // A repair has the section of the cable that it takes out. Restoring needn't put any cable back.
 pub type Job = repair(Section) | restore(PartId?)
@@ -97,7 +97,7 @@ fn draft(network: Network, job: Job, effort: Effort) -> Plan {
       if choice.is_fed[done] { not soundness.ends_dark(network, rehearsed, done) }
     }
 
-    if is_chosen and rehearsed.stages[steps.size].is_dead(network, part) {
+    if is_chosen and rehearsed.last_stage().is_dead(network, part) {
       panic("a building that was chosen is fed")
     }
   }
@@ -116,11 +116,11 @@ fn draft(network: Network, job: Job, effort: Effort) -> Plan {
     job,
     section: repair,
     order: rehearsed,
-    to_warn: buildings_to_warn(network, rehearsed),
-    interrupted: interrupted_buildings(network, rehearsed),
-    switched_on: switched_on_buildings(network, rehearsed),
-    left_dark: left_dark_buildings(network, repair, rehearsed, problem, choice),
-    off_normal: normal.switches_off(network, rehearsed.stages[steps.size].closed),
+    to_warn: summary.to_warn(network, rehearsed),
+    interrupted: summary.interrupted(network, rehearsed),
+    switched_on: summary.switched_on(network, rehearsed),
+    left_dark: summary.left_dark(network, repair, rehearsed, problem, choice),
+    off_normal: normal.switches_off(network, rehearsed.last_stage().closed),
     stopped_early: target.stopped_early or sequenced.stopped_early,
   }
 }
@@ -143,7 +143,7 @@ pub fn Plan.network_after(self, network: Network) -> Network {
   proved require soundness.is_sound(network, self)
   claim soundness.is_left_by(network, self, result)
 
-  closed = @order.stages[@order.steps.size].closed
+  closed = @order.last_stage().closed
   parts = List.filled_by(network.parts.size, id => {
     Part { ..network.parts[id], is_under_repair: @section.cables.has(id) }
   })
@@ -208,112 +208,4 @@ fn target_for(
       return target
     }
   }
-}
-
-fn buildings_to_warn(network: Network, rehearsed: Order) -> List<PartId> {
-  proved require order.is_safe_throughout(network, rehearsed)
-  claim soundness.lists_to_warn(network, rehearsed, result)
-
-  var buildings = List<PartId>()
-  for id, part in network.parts {
-    invariant every listed in buildings { listed < id }
-
-    if not part.is_sensitive { continue }
-    is_dark = rehearsed.stages.map(stage => stage.is_dead(network, id))
-    if not is_dark[0] and is_dark.has(true) { buildings.push(id) }
-  }
-
-  buildings
-}
-
-fn interrupted_buildings(network: Network, rehearsed: Order) -> List<PartId> {
-  proved require order.is_safe_throughout(network, rehearsed)
-  claim soundness.lists_interrupted(network, rehearsed, result)
-
-  var buildings = List<PartId>()
-  for id, part in network.parts {
-    invariant every listed in buildings { listed < id }
-    invariant every done in 0..id {
-      buildings.has(done)
-        == (network.parts[done].is_building()
-          and soundness.is_interrupted(network, rehearsed, done))
-    }
-
-    if not part.is_building() { continue }
-    is_dark = rehearsed.stages.map(stage => stage.is_dead(network, id))
-    if not is_dark[0] and is_dark.has(true) and not is_dark[rehearsed.steps.size] {
-      buildings.push(id)
-    }
-  }
-
-  buildings
-}
-
-fn switched_on_buildings(network: Network, rehearsed: Order) -> List<PartId> {
-  proved require order.is_safe_throughout(network, rehearsed)
-  claim soundness.lists_switched_on(network, rehearsed, result)
-
-  at_normal = network.links.map(link => link.is_normally_closed())
-  prove at_normal == soundness.normal_positions(network)
-  is_normally_fed = reach.from_sources(network, at_normal)
-  var buildings = List<PartId>()
-  for id, part in network.parts {
-    invariant every listed in buildings { listed < id }
-
-    if not part.is_building() or is_normally_fed[id] { continue }
-    (first, last) = (rehearsed.stages[0], rehearsed.stages[rehearsed.steps.size])
-    if first.is_dead(network, id) and not last.is_dead(network, id) { buildings.push(id) }
-  }
-
-  buildings
-}
-
-fn left_dark_buildings(
-  network: Network,
-  repair: Section,
-  rehearsed: Order,
-  problem: Problem,
-  choice: Choice,
-) -> List<(PartId, Reason)> {
-  proved require order.is_safe_throughout(network, rehearsed)
-  proved require setup.wants_all_with_a_route(network, repair, problem.is_wanted)
-  proved require every _, reason in choice.dropped { reason is :no_capacity | :gave_up }
-  claim soundness.lists_left_dark(network, rehearsed, result)
-  claim every (building, reason) in result {
-    soundness.is_true_reason(network, repair, building, reason)
-  }
-
-  claim every (building, reason) in result {
-    if reason is :no_capacity { choice.dropped.get(building) == reason }
-  }
-
-  var buildings = List<(PartId, Reason)>()
-  for id, part in network.parts {
-    invariant every (building, reason) in buildings {
-      building < id
-        and soundness.is_true_reason(network, repair, building, reason)
-        and (reason is not :no_capacity or choice.dropped.get(building) == reason)
-    }
-
-    invariant every done in 0..id {
-      (any (building, _) in buildings { building == done })
-        == (network.parts[done].is_building() and soundness.ends_dark(network, rehearsed, done))
-    }
-
-    if not part.is_building() or not rehearsed.stages[rehearsed.steps.size].is_dead(network, id) {
-      continue
-    }
-
-    reason: Reason = if repair.parts.has(id) {
-      :in_section
-    } else if problem.is_wanted[id] {
-      choice.dropped.get(id) else panic("a building is either chosen or dropped")
-    } else {
-      :no_route
-    }
-
-    buildings.push((id, reason))
-  }
-
-  buildings
 }

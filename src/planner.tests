@@ -223,7 +223,7 @@ test "the same buildings end dark as in the model, for the same reasons" (seed: 
 
 fn expect_no_better_setting(network: Network, drafted: Plan) {
   expect not drafted.stopped_early
-  dark = drafted.order.last_supply().dark_buildings(network)
+  dark = drafted.order.last_stage().supply.dark_buildings(network)
   buildings = network.parts_where(part => part.is_building())
   rivals = model.safe_settings(network, drafted.section.boundary)
     .filter(setting => buildings.filter(id => setting.state.sources[id] is none) == dark)
@@ -298,7 +298,7 @@ test "the plan says that the search for a setting stopped, though its sequence i
     switch T4 between Shed and Labs open
     """)
   drafted = plan_for(network, "C", effort: 5)
-  target = drafted.order.stages[drafted.order.steps.size].closed
+  target = drafted.order.last_stage().closed
   expect drafted.stopped_early and not sequence.steps_to(network, target, 5).stopped_early
   expect not plan_for(network, "C").stopped_early
 }
@@ -415,7 +415,7 @@ test "closing one more switch never feeds a dark building, however little the se
   seed: u32,
 ) {
   each_order(seed, each(1, 2, 5), (network, drafted) => {
-    last = drafted.order.stages[drafted.order.steps.size]
+    last = drafted.order.last_stage()
     for id, link in network.links {
       if not link.is_operable() or drafted.section.boundary.has(id) { continue }
       var closed = copy last.closed

@@ -28,7 +28,7 @@ pub fn switching_order(network: Network, plan: Plan, detail: Detail) -> Text {
     blocks.push(block("Step {index + 1}: {instruction(network, step)}", "{body}Dark: {dark}"))
   }
 
-  blocks.push(block("After switching", state(network, plan.order.last_supply())))
+  blocks.push(block("After switching", state(network, plan.order.last_stage().supply)))
   blocks.join("\n")
 }
 

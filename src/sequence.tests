@@ -10,7 +10,7 @@ fn each_sequence(seed: u32, check: fn(Network, [Bool], [Step])) {
   network = model.small_network(seed)
   for cable in network.parts_where(part => part.is_cable()) {
     drafted = planner.plan(network, cable, 1_000_000) catch _ { continue }
-    check(network, drafted.order.stages[drafted.order.steps.size].closed, drafted.order.steps)
+    check(network, drafted.order.last_stage().closed, drafted.order.steps)
   }
 }
 
@@ -183,7 +183,7 @@ test "the same holds on the way to any safe setting" (seed: u32, is_crowded: Boo
 test "the same holds for a restoring order, from any safe setting" (seed: u32) {
   network = model.disturbed(model.small_network(seed), seed)
   drafted = planner.plan_restoring(network, none, 1_000_000).order
-  expect_best_sequence(network, drafted.stages[drafted.steps.size].closed, drafted.steps)
+  expect_best_sequence(network, drafted.last_stage().closed, drafted.steps)
 }
 
 test "each step of the draft is the least harmful one that the outlooks allow" (
