@@ -1,19 +1,16 @@
 // Drafts the switching order that starts a repair, or the one that ends it.
-import ./demand
-import ./interruption { Concern, Spared }
 import ./network { LinkId, Network, Part, PartId }
 import ./normal
 import ./order { Order }
-import ./restoring
 import ./safety
-import ./search { Best, Effort, Problem }
+import ./search { Effort }
 import ./section { Section }
-import ./sensitive
 import ./sequence
 import ./setup
-import ./shedding { Choice, Reason }
+import ./shedding { Reason }
 import ./soundness
 import ./summary
+import ./target { Target }
 
 // A repair has the section of the cable that it takes out. Restoring needn't put any cable back.
 pub type Job = repair(Section) | restore(PartId?)
@@ -77,15 +74,15 @@ fn draft(network: Network, job: Job, effort: Effort) -> Plan {
   }
 
   problem = setup.from_start(network, repair)
-  from_normal = if job is :restore(_) {
-    setup.from_normal(network, repair, problem.is_wanted)
-  } else {
-    none
+  Target { choice, setting } = match job {
+    :repair(_) => target.for_repair(network, problem, effort)
+    :restore(_) => {
+      from_normal = setup.from_normal(network, repair, problem.is_wanted)
+      target.for_restoring(network, problem, from_normal, effort)
+    }
   }
 
-  choice = choice_for(network, problem, from_normal, effort)
-  target = target_for(network, problem, from_normal, choice, effort)
-  sequenced = sequence.steps_to(network, target.found, effort)
+  sequenced = sequence.steps_to(network, setting.found, effort)
   steps = sequenced.found
   rehearsed = order.rehearse(network, steps, repair) catch fault {
     panic("the planned steps failed their rehearsal: {fault}")
@@ -121,7 +118,7 @@ fn draft(network: Network, job: Job, effort: Effort) -> Plan {
     switched_on: summary.switched_on(network, rehearsed),
     left_dark: summary.left_dark(network, repair, rehearsed, problem, choice),
     off_normal: normal.switches_off(network, rehearsed.last_stage().closed),
-    stopped_early: target.stopped_early or sequenced.stopped_early,
+    stopped_early: setting.stopped_early or sequenced.stopped_early,
   }
 }
 
@@ -149,63 +146,4 @@ pub fn Plan.network_after(self, network: Network) -> Network {
   })
 
   Network(parts, List.filled_by(network.links.size, id => network.links[id].set_to(closed[id])))
-}
-
-// If the search gives up on a building, it may yet feed them all by setting out from normal.
-fn choice_for(network: Network, problem: Problem, from_normal: Problem?, effort: Effort) -> Choice {
-  claim result.has_true_reasons(network, problem)
-
-  choice = shedding.choose(network, problem, effort)
-  if from_normal is some(other)
-      and choice.dropped.any((_, reason) => reason is :gave_up)
-      and search.any_setting(network, other, effort) is :found(setting) {
-    return Choice { is_fed: other.is_wanted, setting, dropped: Map() }
-  }
-
-  choice
-}
-
-// The setting that the order ends at. It can have room for a building that the search gave up on
-// when it started from elsewhere, so each of those is tried again from there.
-fn target_for(
-  network: Network,
-  problem: Problem,
-  from_normal: Problem?,
-  choice: Choice,
-  effort: Effort,
-) -> Best<List<Bool>> {
-  var chosen = Problem { ..problem, is_wanted: choice.is_fed }, setting = choice.setting
-
-  // Interruptions and normal positions don't count until the shortest order has taken in all the
-  // buildings that it can, so that none of those is left dark for their sake. In the same way,
-  // sensitive buildings don't come first until the order that ignores their marks has done so.
-  var concern = Concern.nobody
-  loop {
-    spared = Spared(network, problem.start, chosen.is_wanted, concern)
-    target = if concern is not :nobody and from_normal is some(other) {
-      restoring.target_for(network, other, chosen.is_wanted, setting, spared, effort)
-    } else {
-      if concern is :sensitive_first {
-        setting = sensitive.put_back(network, chosen, setting, spared, effort)
-      }
-
-      best = search.best_setting(network, chosen, setting, spared, effort)
-      setting = best.found
-      met = demand.assess(network, setting, chosen.is_wanted)
-      Best { ..best, found: met.settle_near(network, problem.start) }
-    }
-
-    var kept = chosen.starting_at(target.found)
-    if choice.top_up(network, edit kept, effort) {
-      chosen.is_wanted = kept.is_wanted
-      setting = kept.start
-    } else if concern is :nobody {
-      concern = :by_priority
-    } else if concern is :by_priority
-        and not spared.sensitive_cut_off(network, target.found).is_empty() {
-      concern = :sensitive_first
-    } else {
-      return target
-    }
-  }
 }

@@ -89,7 +89,8 @@ pub fn left_dark(
   buildings
 }
 
-// The parts that pass a test, in the order of the file.
+// The parts that pass a test, in the order of the file. It's inline so that each list's proof sees
+// its own test in the loop.
 inline fn parts_listed(network: Network, is_listed: fn(PartId, Part) -> Bool) -> List<PartId> {
   var listed = List<PartId>()
   for id, part in network.parts {
