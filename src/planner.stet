@@ -40,7 +40,8 @@ pub fn plan(network: Network, cable: PartId, effort: Effort) -> Plan {
     safety.is_source(network, source) and section.cannot_be_parted(network, cable, source)
   }
 
-  draft(network, :repair(section.around(network, [cable])), effort)
+  job = Job.repair(section.around(network, [cable]))
+  draft(network, job, section_after(network, job), effort)
 }
 
 // Ends the cable's repair, if there is one, and returns as near to normal as it can. Fails if the
@@ -50,14 +51,26 @@ pub fn plan_restoring(network: Network, cable: PartId?, effort: Effort) -> Plan 
     result.job == :restore(cable) and soundness.is_sound(network, result)
   }
 
-  draft(network, :restore(cable), effort)
+  claim if fails StillLocked { switches, .. } {
+    not switches.is_empty() and soundness.lists_locks(network, :restore(cable), switches)
+  }
+
+  staying = section_after(network, :restore(cable))
+  if cable is some(ended) {
+    switches = locks_left_on(network, ended, staying)
+    if not switches.is_empty() { fail StillLocked { cable: ended, switches } }
+  }
+
+  draft(network, :restore(cable), staying, effort)
 }
 
-fn draft(network: Network, job: Job, effort: Effort) -> Plan {
+// The section of all the cables that are under repair once the job is done. Fails if the network is
+// unsafe as it stands.
+fn section_after(network: Network, job: Job) -> Section {
   proved require job is not :repair(named) or section.is_around(network, named.cables, named)
-  claim if succeeds { result.job == job and soundness.is_sound(network, result) }
-  claim if fails StillLocked { switches, .. } {
-    not switches.is_empty() and soundness.lists_locks(network, job, switches)
+  claim if succeeds { is_section_after(network, job, result) }
+  claim if succeeds {
+    order.has_repairs_dead(network, order.starting_positions(network))
   }
 
   _ = order.starting_stage(network)
@@ -67,11 +80,31 @@ fn draft(network: Network, job: Job, effort: Effort) -> Plan {
     :restore(cable) => under_repair.filter(other => cable != other)
   }
 
-  repair = section.around(network, cables) catch _ { panic("each of the cables can be isolated") }
-  if job is :restore(some(cable)) {
-    switches = locks_left_on(network, cable, repair)
-    if not switches.is_empty() { fail StillLocked { cable, switches } }
-  }
+  section.around(network, cables) catch _ { panic("each of the cables can be isolated") }
+}
+
+spec fn is_section_after(network: Network, job: Job, repair: Section) -> Bool {
+  (job is not :repair(named) or section.is_around(network, named.cables, named))
+    and soundness.lists_repairs(network, job, repair.cables)
+    and section.is_around(network, repair.cables, repair)
+}
+
+// `staying` is the section of the other cables that are under repair.
+fn locks_left_on(network: Network, cable: PartId, staying: Section) -> List<LinkId> {
+  proved require is_section_after(network, :restore(cable), staying)
+  claim soundness.lists_locks(network, :restore(cable), result)
+
+  ended = section.around(network, [cable]) catch _ { panic("a cable under repair is isolated") }
+  ended.boundary.filter(id => {
+    link = network.links[id]
+    not link.is_operable() and link.is_normally_closed() and not staying.boundary.has(id)
+  })
+}
+
+fn draft(network: Network, job: Job, repair: Section, effort: Effort) -> Plan {
+  proved require is_section_after(network, job, repair) and soundness.lists_locks(network, job, [])
+  proved require order.has_repairs_dead(network, order.starting_positions(network))
+  claim result.job == job and soundness.is_sound(network, result)
 
   problem = setup.from_start(network, repair)
   Target { choice, setting } = match job {
@@ -83,8 +116,7 @@ fn draft(network: Network, job: Job, effort: Effort) -> Plan {
   }
 
   sequenced = sequence.steps_to(network, setting.found, effort)
-  steps = sequenced.found
-  rehearsed = order.rehearse(network, steps, repair) catch fault {
+  rehearsed = order.rehearse(network, sequenced.found, repair) catch fault {
     panic("the planned steps failed their rehearsal: {fault}")
   }
 
@@ -120,19 +152,6 @@ fn draft(network: Network, job: Job, effort: Effort) -> Plan {
     off_normal: normal.switches_off(network, rehearsed.last_stage().closed),
     stopped_early: setting.stopped_early or sequenced.stopped_early,
   }
-}
-
-// `staying` is the section of the other cables that are under repair.
-fn locks_left_on(network: Network, cable: PartId, staying: Section) -> List<LinkId> {
-  proved require soundness.lists_repairs(network, :restore(cable), staying.cables)
-  proved require section.is_around(network, staying.cables, staying)
-  claim soundness.lists_locks(network, :restore(cable), result)
-
-  ended = section.around(network, [cable]) catch _ { panic("a cable under repair is isolated") }
-  ended.boundary.filter(id => {
-    link = network.links[id]
-    not link.is_operable() and link.is_normally_closed() and not staying.boundary.has(id)
-  })
 }
 
 // The network as the order leaves it.
