@@ -74,7 +74,7 @@ test "each exchange's gap is the one that assessing its setting finds" (seed: u3
   _ = expect_gaps_as_assessed(seed)
 }
 
-test "the same holds for a hundred thousand exchanges" {
+test "a hundred thousand exchanges have the gaps that assessing their settings finds" {
   var compared = 0
   for seed in 0..4000 { compared += expect_gaps_as_assessed(u32(seed)) }
   expect compared >= 100_000

@@ -224,6 +224,17 @@ pub fn crowded_source(seed: u32) -> Network {
   }
 }
 
+// One random network of each kind.
+pub fn networks(seed: u32) -> List<Network> {
+  [small_network(seed), crowded_source(seed), crowded_bus(seed)]
+}
+
+// Any safe setting. It takes more steps than a repair would, and they get in each other's way.
+pub fn random_target(network: Network, seed: u32) -> List<Bool> {
+  var rng = random.new(seed)
+  rng.choice(safe_settings(network, []))?.closed else panic("the start is safe")
+}
+
 // How many of these buildings have each of the priorities that the random networks use.
 pub fn count_by_priority(network: Network, buildings: [Size]) -> List<Int> {
   var counts = List.filled(6, 0)

@@ -1,4 +1,3 @@
-import random
 import ./model
 import ./network_file
 import ./samples { after_operating }
@@ -26,9 +25,7 @@ test "no step lowers the least total that's to come by more than it leaves dark"
   is_crowded: Bool,
 ) {
   network = if is_crowded { model.crowded_source(seed) } else { model.small_network(seed) }
-  var rng = random.new(seed)
-  target = rng.choice(model.safe_settings(network, []))?.closed else panic("the start is safe")
-  moves = Moves(network, target)
+  moves = Moves(network, model.random_target(network, seed))
   count = moves.steps.size
   for bits in 0..1 << count {
     is_done = List.filled_by(count, move => (bits >> move) % 2 == 1)

@@ -2,7 +2,7 @@ import random
 import ./model
 import ./network { Part }
 import ./network_file
-import ./samples { campus, campus_text, part_named }
+import ./samples { campus_text, part_named }
 
 const plenty = 1_000_000
 
@@ -162,7 +162,7 @@ test "no dark building could be fed, even by dropping all that are less importan
   expect_no_dark_building_could_be_fed(seed)
 }
 
-test "the same holds on a random network that once had an overload behind a joint" {
+test "no dark building could be fed, on a network that once had an overload behind a joint" {
   expect_no_dark_building_could_be_fed(3975214918)
 }
 
@@ -269,7 +269,7 @@ test "however little the search tries, no order is better unless the plan says t
   seed: u32,
 ) {
   effort = each(1, 3, 10, 30)
-  for network in [model.small_network(seed), model.crowded_source(seed), model.crowded_bus(seed)] {
+  for network in model.networks(seed) {
     for cable in network.parts_where(part => part.is_cable()) {
       drafted = plan(network, cable, effort) catch section.TiedToSource(_) { continue }
       if not drafted.stopped_early { expect_no_better_setting(network, drafted) }
@@ -430,7 +430,7 @@ test "however little the search tries, no restoring order is better unless the p
   seed: u32,
 ) {
   effort = each(1, 3, 10, 30, plenty)
-  for usual in [model.small_network(seed), model.crowded_source(seed), model.crowded_bus(seed)] {
+  for usual in model.networks(seed) {
     network = model.disturbed(usual, seed)
     drafted = plan_restoring(network, none, effort)
     if effort == plenty or not drafted.stopped_early { expect_no_better_setting(network, drafted) }
@@ -454,7 +454,7 @@ test "when normal feeds everyone, ending the last repair ends exactly there, at 
   seed: u32,
 ) {
   effort = each(1, 2, plenty)
-  for usual in [model.small_network(seed), model.crowded_source(seed), model.crowded_bus(seed)] {
+  for usual in model.networks(seed) {
     if not order.starting_stage(usual).supply.dark_buildings(usual).is_empty() { continue }
 
     var network = copy usual
@@ -533,7 +533,7 @@ fn expect_no_power_on(network: Network, cable: PartId) {
 // Calls `check` with a marked network and its plan, and with the plan that it gets without marks.
 // It covers each repair of some random networks, and a return to normal from far away.
 fn each_marked_order(seed: u32, effort: Effort, check: fn(Network, Plan, Plan)) {
-  for usual in [model.small_network(seed), model.crowded_source(seed), model.crowded_bus(seed)] {
+  for usual in model.networks(seed) {
     network = model.with_marks(usual, seed)
     for cable in network.parts_where(part => part.is_cable()) {
       unmarked = plan(usual, cable, effort) catch section.TiedToSource(_) { continue }

@@ -1,7 +1,7 @@
 import random
 import ./model
 import ./network_file
-import ./samples { after_operating, campus, flags_for }
+import ./samples { after_operating, flags_for }
 
 fn problem_for(network: Network, take is_wanted: List<Bool>) -> Problem {
   is_fixed = network.links.map(link => not link.is_operable())
@@ -92,7 +92,7 @@ test "a spare link can bypass a building that isn't wanted" {
 test "no setting that feeds the same buildings is nearer to normal, or as near for less" (
   seed: u32,
 ) {
-  usual = each(model.small_network(seed), model.crowded_source(seed), model.crowded_bus(seed))
+  usual = each(model.networks(seed))
   network = model.disturbed(usual, seed)
   buildings = network.parts_where(part => part.is_building())
   settings = model.safe_settings(network, [])

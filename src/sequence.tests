@@ -1,4 +1,3 @@
-import random
 import ./model { State }
 import ./network { PartId }
 import ./network_file
@@ -39,16 +38,13 @@ fn next_settings(network: Network, closed: [Bool], target: [Bool]) -> List<List<
   settings
 }
 
-// The dark buildings of each priority that the random networks use.
-fn dark_counts(network: Network, closed: [Bool]) -> List<Int> {
-  var counts = List.filled(3, 0)
-  for id, source in state_at(network, closed).sources {
-    if source is none and network.parts[id].kind is :building(_, priority) {
-      counts[priority - 1] += 1
-    }
-  }
+fn dead_parts(network: Network, closed: [Bool]) -> List<PartId> {
+  sources = state_at(network, closed).sources
+  List<PartId>.filled_by(sources.size, part => part).filter(part => sources[part] is none)
+}
 
-  counts
+fn dark_counts(network: Network, closed: [Bool]) -> List<Int> {
+  model.count_by_priority(network, dead_parts(network, closed))
 }
 
 test "in the draft, no other step could have come next and left less important buildings dark" (
@@ -133,8 +129,7 @@ fn modeled_best(
 
   var choices = List<(List<Int>, List<Int>, Int, Int, List<List<Bool>>)>()
   for position, next in next_settings(network, closed, target) {
-    sources = state_at(network, next).sources
-    dead = List<PartId>.filled_by(sources.size, part => part).filter(part => sources[part] is none)
+    dead = dead_parts(network, next)
     dark = model.count_by_priority(network, dead)
     rest = modeled_best(network, next, target, edit known)
     total = List.filled_by(dark.size, rank => dark[rank] + rest.total[rank])
@@ -166,21 +161,18 @@ test "no sequence of a repair's steps leaves fewer dark, and ties go by the next
   each_sequence(seed, expect_best_sequence)
 }
 
-// Such a target takes more steps than a repair would, and they get in each other's way.
-fn random_target(network: Network, seed: u32) -> List<Bool> {
-  var rng = random.new(seed)
-  rng.choice(model.safe_settings(network, []))?.closed else panic("the start is safe")
-}
-
-test "the same holds on the way to any safe setting" (seed: u32, is_crowded: Bool) {
+test "no sequence of the steps to any safe setting leaves fewer dark" (
+  seed: u32,
+  is_crowded: Bool,
+) {
   network = if is_crowded { model.crowded_source(seed) } else { model.small_network(seed) }
-  target = random_target(network, seed)
+  target = model.random_target(network, seed)
   best = steps_to(network, target, 20_000)
   expect not best.stopped_early
   expect_best_sequence(network, target, best.found)
 }
 
-test "the same holds for a restoring order, from any safe setting" (seed: u32) {
+test "no sequence of a restoring order's steps leaves fewer dark" (seed: u32) {
   network = model.disturbed(model.small_network(seed), seed)
   drafted = planner.plan_restoring(network, none, 1_000_000).order
   expect_best_sequence(network, drafted.last_stage().closed, drafted.steps)
@@ -191,7 +183,7 @@ test "each step of the draft is the least harmful one that the outlooks allow" (
   is_crowded: Bool,
 ) {
   network = if is_crowded { model.crowded_source(seed) } else { model.small_network(seed) }
-  target = random_target(network, seed)
+  target = model.random_target(network, seed)
   moves = Moves(network, target)
   var is_done = List.filled(moves.steps.size, false), tried = Map<List<Bool>, Outlook?>()
   for step in greedy.one_at_a_time(network, target) {
@@ -209,9 +201,7 @@ fn modeled_total(network: Network, target: [Bool], steps: [Step]) -> List<Int> {
   for next in settings_after(network, steps) {
     expect next_settings(network, closed, target).has(next)
     closed = copy next
-    for part, source in state_at(network, closed).sources {
-      if source is none { dead.push(part) }
-    }
+    dead += dead_parts(network, closed)
   }
 
   expect closed == target
@@ -223,7 +213,7 @@ test "however little the search tries, it betters or keeps the draft, and says i
   is_crowded: Bool,
 ) {
   network = if is_crowded { model.crowded_source(seed) } else { model.small_network(seed) }
-  target = random_target(network, seed)
+  target = model.random_target(network, seed)
   draft = greedy.one_at_a_time(network, target)
   Best { found: steps, stopped_early } = steps_to(network, target, each(1, 5, 25))
   if not stopped_early { expect_best_sequence(network, target, steps) }
