@@ -1,6 +1,6 @@
 // A quick way to see that a demand can't be met, which saves the search from trying every setting.
 import graph
-import ./network { Network, PartId }
+import ./network { Network }
 import ./routing { Routing }
 import ./safety
 

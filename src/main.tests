@@ -1,15 +1,33 @@
-// These tests run the real main on a simulated machine.
+// These helpers run the real main on a simulated machine. The tests here cover the form of its
+// output, and command/ has a file of tests for each other subject.
 import server/scenarios {
   CommandResult, check_all_or_nothing, check_concurrent, main_host, read_file, run_command,
   write_file,
 }
-import ./samples { campus_text, campus_without_c2, with_sensitive }
+import ./samples {
+  campus_text, campus_without_c2, example_order, restoring_order, second_order, with_sensitive,
+}
 
-fn with_tool(scene: fn()) { scenarios.run(main, autostart: false, scene) }
+pub fn with_tool(scene: fn()) { scenarios.run(main, autostart: false, scene) }
 
-fn refusal(exit_code: u8, message: Str) -> CommandResult {
+pub fn refusal(exit_code: u8, message: Str) -> CommandResult {
   CommandResult { exit_code, stderr: "switching-order: {message}\n" }
 }
+
+// The summary of an order, and each step with its dark list.
+pub fn outline_of(network: Str, arguments: Str) -> Text {
+  printed = run_command("- {arguments}", input: network)
+  expect (printed.exit_code, printed.stderr) == (0, "")
+  (summary, some(rest)) = printed.stdout.cut_text("\n\n") else panic("an order has several blocks")
+  steps = rest.lines().filter(line => line.starts_with("Step ") or line.starts_with("  Dark: "))
+  "{summary}\n{steps.join("\n")}"
+}
+
+pub const dead_end = """
+  source Main capacity 100
+  building Shed load 10 priority 1
+  cable C from Main to Shed rating 20
+  """
 
 test "the present loads are shown" with scenarios {
   with_tool(() => {
@@ -36,12 +54,6 @@ test "the present loads are shown" with scenarios {
     }
   })
 }
-
-const dead_end = """
-  source Main capacity 100
-  building Shed load 10 priority 1
-  cable C from Main to Shed rating 20
-  """
 
 test "an order shows the loads and the dark buildings after each step" with scenarios {
   with_tool(() => {
@@ -85,107 +97,11 @@ test "an order shows the loads and the dark buildings after each step" with scen
   })
 }
 
-const example_order: [u8] = embed "../examples/campus-C2.txt"
-
 test "the example's order drops the gym, and moves the hospital after one dark step"
     with scenarios {
   with_tool(() => {
-    expect run_command("- C2", input: campus_text())
-      == CommandResult { stdout: example_order.utf8_lossy() }
+    expect run_command("- C2", input: campus_text()) == CommandResult { stdout: example_order() }
   })
-}
-
-test "a cable that's unknown, or can't be isolated, is refused" with scenarios {
-  with_tool(() => {
-    write_file("campus", dead_end)
-    expect run_command("campus Shed") == refusal(2, "there's no cable named Shed")
-    expect run_command("campus C")
-      == refusal(1, "C can't be isolated: no switch can part it from Main")
-  })
-}
-
-test "a network that's already unsafe is refused" with scenarios {
-  arguments = each("-", "- C2", "- --restore")
-  (extra, reason) = each(
-    ("switch X between Labs and Gym closed", "the sources North and South are joined"),
-    ("switch X between Dorms and Gym closed", "there's a closed loop through Yard, Dorms, Gym, C5"),
-    (
-      "building Pool load 6 priority 5\ncable X from Gym to Pool rating 5",
-      "X carries 6 kW, and its limit is 5 kW",
-    ),
-  )
-  with_tool(() => {
-    expect run_command(arguments, input: campus_text() + extra)
-      == refusal(1, "the network is unsafe as it stands: {reason}")
-  })
-}
-
-test "a cable under repair that isn't isolated makes the network unsafe" with scenarios {
-  arguments = each("-", "- C3", "- C2 --restore", "- --restore")
-  (before, after, reason) = each(
-    ("Gym closed", "Gym closed", "its section is closed at L2, H1"),
-    ("C2 at Hospital closed", "C2 at Hospital open", "its section is closed at L2"),
-    ("C2 at Library  closed", "C2 at Library open", "its section is closed at H1"),
-    ("  closed", " closed locked", "no switch can part it from North"),
-  )
-  with_tool(() => {
-    expect run_command(arguments, input: campus_text().replace(before, after) + "repair C2")
-      == refusal(1, "the network is unsafe as it stands: C2 is under repair, but {reason}")
-  })
-}
-
-test "a closed switch around a cable under repair is refused, even if it's dead" with scenarios {
-  text = campus_without_c2()
-    .replace("at North    closed", "at North open")
-    .replace("C2 at Library  open", "C2 at Library closed")
-  with_tool(() => {
-    expect run_command("-", input: text) == refusal(
-      1,
-      "the network is unsafe as it stands: C2 is under repair, but its section is closed at L2",
-    )
-  })
-}
-
-test "a file that can't be read is refused" with scenarios {
-  with_tool(() => {
-    write_file("typo", "bus Yard\nbus Yard\n")
-    write_file("binary", [u8(0xff)])
-    expect run_command("missing") == refusal(2, "\"missing\": no such file or folder")
-    expect run_command("typo") == refusal(2, "typo:2: the name Yard is already used on line 1")
-    expect run_command("binary") == refusal(2, "binary isn't UTF-8 text")
-  })
-}
-
-test "a dark building can't be listed as Dark: (none)" with scenarios {
-  with_tool(() => {
-    write_file("campus", dead_end.replace("Shed", "(none)") + "\nswitch S on C at Main closed")
-    expect run_command("campus C")
-      == refusal(2, "campus:2: (none) can't be a name, since the output uses it")
-  })
-}
-
-test "no word that the output puts in place of a name can be a name" with scenarios {
-  with_tool(() => {
-    output = run_command("- C2", input: campus_text()).stdout
-    markers = Set.of(
-      output.words()
-        .filter(word => word.starts_with("(") and word.ends_with(")"))
-        .map(word => "{word}")
-    )
-    expect markers.size >= 3
-    for marker in markers {
-      expect run_command("-", input: "source {marker} capacity 5").exit_code == 2
-    }
-  })
-}
-
-// The summary of a repair's order, and each step with its dark list.
-fn outline_of(network: Str, arguments: Str) -> Text {
-  printed = run_command("- {arguments}", input: network)
-  expect (printed.exit_code, printed.stderr) == (0, "")
-  (summary, some(rest)) = printed.stdout.cut_text("\n\n") else panic("an order has several blocks")
-  steps = rest.lines().filter(line => line.starts_with("Step ") or line.starts_with("  Dark: "))
-  "{summary}\n{steps.join("\n")}"
 }
 
 test "a lesser building is moved to make room, and not an important one" with scenarios {
@@ -480,19 +396,10 @@ test "giving up on a building doesn't by itself say that a better order may exis
   })
 }
 
-const second_order: [u8] = embed "../examples/campus-C2-C5.txt"
-
 test "a further repair leaves the first cable off, whoever that leaves dark" with scenarios {
   with_tool(() => {
     expect run_command("- C5", input: campus_without_c2())
-      == CommandResult { stdout: second_order.utf8_lossy() }
-  })
-}
-
-test "a cable that's already under repair can't be taken out again" with scenarios {
-  with_tool(() => {
-    expect run_command("- C2", input: campus_without_c2())
-      == refusal(2, "C2 is already under repair")
+      == CommandResult { stdout: second_order() }
   })
 }
 
@@ -530,25 +437,14 @@ test "the other repairs are listed in the order of their cables, and their build
   with_tool(() => { expect outline_of(three_sheds, "ToB") == expected })
 }
 
-const restoring_order: [u8] = embed "../examples/campus-C2-restore.txt"
-
 test "restoring the example's cable returns everything to normal, at any effort" with scenarios {
   with_tool(() => {
     expect run_command("- C2 --restore", input: campus_without_c2())
-      == CommandResult { stdout: restoring_order.utf8_lossy() }
+      == CommandResult { stdout: restoring_order() }
     expect outline_of(campus_without_c2(), "C2 --restore --effort 1")
       .contains("Not at normal: (none)\n")
     expect run_command("- C2 --restore --full", input: campus_without_c2()).stdout
       .contains("4  (dark)\n  Dark: Gym\n")
-  })
-}
-
-test "only a cable that's under repair can be restored" with scenarios {
-  with_tool(() => {
-    expect run_command("- C2 --restore", input: campus_text())
-      == refusal(2, "C2 isn't under repair")
-    expect run_command("- Gym --restore", input: campus_text())
-      == refusal(2, "there's no cable named Gym")
   })
 }
 
@@ -642,11 +538,10 @@ test "a section that two cables share stays dead until both are restored" with s
 test "a saved file follows a repair, and is as it began once the cable is restored" with scenarios {
   with_tool(() => {
     write_file("campus.txt", campus_text())
-    expect run_command("campus.txt C2 --save one.txt")
-      == CommandResult { stdout: example_order.utf8_lossy() }
+    expect run_command("campus.txt C2 --save one.txt") == CommandResult { stdout: example_order() }
     expect read_file("one.txt") == campus_without_c2()
     expect run_command("one.txt C2 --restore --save two.txt")
-      == CommandResult { stdout: restoring_order.utf8_lossy() }
+      == CommandResult { stdout: restoring_order() }
     expect read_file("two.txt") == campus_text() and read_file("campus.txt") == campus_text()
   })
 }
@@ -718,7 +613,7 @@ test "one of two repairs is ended, and the other's switches stay open" with scen
     """
   with_tool(() => {
     expect run_command("- C5 --save two.txt", input: campus_without_c2())
-      == CommandResult { stdout: second_order.utf8_lossy() }
+      == CommandResult { stdout: second_order() }
     expect run_command("two.txt C2 --restore") == CommandResult { stdout: expected }
   })
 }
@@ -761,7 +656,7 @@ test "whichever change to the disk fails, there's an order and its file, or neit
     main_host().edit_disk(disk => { disk.failing_changes = [change] })
     ran = run_command("- C2 --save new", input: campus_text())
     expect if ran.exit_code == 0 {
-      ran.stdout == example_order.utf8_lossy() and read_file("new") == campus_without_c2()
+      ran.stdout == example_order() and read_file("new") == campus_without_c2()
     } else {
       (ran.exit_code, ran.stdout) == (3, "") and read_file("new") is none
     }
@@ -790,7 +685,7 @@ test "the sensitive buildings that lose power are named, even one that's dropped
   marked = with_sensitive(campus_text(), ["Labs", "Dorms", "Gym"])
   with_tool(() => {
     expect run_command("- C2", input: marked)
-      == CommandResult { stdout: with_warning(example_order.utf8_lossy(), "Labs, Gym") }
+      == CommandResult { stdout: with_warning(example_order(), "Labs, Gym") }
   })
 }
 
@@ -798,7 +693,7 @@ test "a sensitive building that starts dark isn't named" with scenarios {
   marked = with_sensitive(campus_without_c2(), ["Labs", "Gym"])
   with_tool(() => {
     expect run_command("- C2 --restore", input: marked)
-      == CommandResult { stdout: with_warning(restoring_order.utf8_lossy(), "Labs") }
+      == CommandResult { stdout: with_warning(restoring_order(), "Labs") }
   })
 }
 

@@ -1,4 +1,4 @@
-import ./samples { after_operating, campus, part_named }
+import ./samples { campus, part_named }
 import ./supply
 
 test "a traced supply passes, but not with any one switch moved" {

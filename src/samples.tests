@@ -8,6 +8,17 @@ pub fn campus_text() -> Text { campus_bytes.utf8() else panic("the example is te
 
 pub fn campus() -> Network { network_file.parse(campus_text()) }
 
+const example_order_bytes: [u8] = embed "../examples/campus-C2.txt"
+const second_order_bytes: [u8] = embed "../examples/campus-C2-C5.txt"
+const restoring_order_bytes: [u8] = embed "../examples/campus-C2-restore.txt"
+
+// The example's order for C2, and two that can follow it: taking C5 out too, and restoring C2.
+pub fn example_order() -> Text { example_order_bytes.utf8_lossy() }
+
+pub fn second_order() -> Text { second_order_bytes.utf8_lossy() }
+
+pub fn restoring_order() -> Text { restoring_order_bytes.utf8_lossy() }
+
 pub fn part_named(network: Network, name: Str) -> PartId {
   network.parts.find_where(part => part.name == name) else panic("the test names a part")
 }
