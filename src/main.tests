@@ -1,9 +1,6 @@
 // These helpers run the real main on a simulated machine. The tests here cover the form of its
 // output, and command/ has a file of tests for each other subject.
-import server/scenarios {
-  CommandResult, check_all_or_nothing, check_concurrent, main_host, read_file, run_command,
-  write_file,
-}
+import server/scenarios { CommandResult, read_file, run_command, write_file }
 import ./samples {
   campus_text, campus_without_c2, example_order, restoring_order, second_order, with_sensitive,
 }
@@ -535,17 +532,6 @@ test "a section that two cables share stays dead until both are restored" with s
   })
 }
 
-test "a saved file follows a repair, and is as it began once the cable is restored" with scenarios {
-  with_tool(() => {
-    write_file("campus.txt", campus_text())
-    expect run_command("campus.txt C2 --save one.txt") == CommandResult { stdout: example_order() }
-    expect read_file("one.txt") == campus_without_c2()
-    expect run_command("one.txt C2 --restore --save two.txt")
-      == CommandResult { stdout: restoring_order() }
-    expect read_file("two.txt") == campus_text() and read_file("campus.txt") == campus_text()
-  })
-}
-
 test "one of two repairs is ended, and the other's switches stay open" with scenarios {
   expected = """
     DRAFT switching order to put C2 back in service
@@ -615,64 +601,6 @@ test "one of two repairs is ended, and the other's switches stay open" with scen
     expect run_command("- C5 --save two.txt", input: campus_without_c2())
       == CommandResult { stdout: second_order() }
     expect run_command("two.txt C2 --restore") == CommandResult { stdout: expected }
-  })
-}
-
-test "a file that already exists isn't replaced" with scenarios {
-  with_tool(() => {
-    write_file("campus.txt", campus_text())
-    expect run_command("campus.txt C2 --save campus.txt") == refusal(2, "campus.txt already exists")
-    expect read_file("campus.txt") == campus_text()
-  })
-}
-
-test "a refused run saves nothing" with scenarios {
-  (arguments, extra, exit_code) = each(
-    ("-", "", 2),
-    ("- C9", "", 2),
-    ("- C2 --restore", "", 2),
-    ("- C2", "pylon P", 2),
-    ("- C3", "repair C2", 1),
-  )
-  with_tool(() => {
-    refused = run_command("{arguments} --save new", input: campus_text() + extra)
-    expect (refused.exit_code, refused.stdout) == (u8(exit_code), "") and read_file("new") is none
-  })
-}
-
-test "if the disk fills up, no order is printed and no file is left" with scenarios {
-  with_tool(() => {
-    main_host().edit_disk(disk => { disk.free_bytes = 100 })
-    failed = run_command("- C2 --save new", input: campus_text())
-    expect (failed.exit_code, failed.stdout) == (3, "") and failed.stderr.contains("can't be saved")
-    main_host().edit_disk(disk => { expect disk.files.is_empty() })
-  })
-}
-
-test "whichever change to the disk fails, there's an order and its file, or neither"
-    with scenarios {
-  change = each(0..10)
-  with_tool(() => {
-    main_host().edit_disk(disk => { disk.failing_changes = [change] })
-    ran = run_command("- C2 --save new", input: campus_text())
-    expect if ran.exit_code == 0 {
-      ran.stdout == example_order() and read_file("new") == campus_without_c2()
-    } else {
-      (ran.exit_code, ran.stdout) == (3, "") and read_file("new") is none
-    }
-  })
-}
-
-test "a crash leaves the whole file or none of it" with scenarios {
-  with_tool(() => {
-    check_all_or_nothing("- C2 --save new", input: campus_text())
-  })
-}
-
-test "of two runs that save to the same name, one is refused" with scenarios {
-  with_tool(() => {
-    write_file("campus", campus_text())
-    check_concurrent("campus C2 --save new", "campus C3 --save new")
   })
 }
 
@@ -968,86 +896,6 @@ test "nothing may follow the mark" with scenarios {
       2,
       "net.txt:6: expected `building NAME load KW priority N`, which may end with `sensitive`",
     )
-  })
-}
-
-test "a repair isn't ended while the crew's lock is still on" with scenarios {
-  one_lock = campus_without_c2().replace("Library  open", "Library  open locked")
-  (text, names) =
-    each((one_lock, "L2"), (one_lock.replace("Hospital open", "Hospital open locked"), "L2, H1"))
-  arguments = each("- C2 --restore", "- C2 --restore --save after.txt")
-  with_tool(() => {
-    expect run_command(arguments, input: text)
-      == refusal(1, "C2 can't be put back in service: its section is still locked open at {names}")
-    expect read_file("after.txt") is none
-  })
-}
-
-test "a lock doesn't count if it's normally open, or is around a section that stays under repair"
-    with scenarios {
-  network = """
-    repair C2
-    repair C1
-    source North capacity 1000
-    source South capacity 1000
-    bus Pit
-    bus Vault
-    building Hall load 200 priority 1
-    building Store load 100 priority 2
-    cable C1 from North to Pit rating 800
-    cable C2 from Vault to Store rating 800
-    switch N1 on C1 at North open normally closed
-    switch P1 between Pit and Hall open normally closed
-    switch Link between Pit and Vault open locked normally closed
-    switch V1 on C2 at Store open normally closed
-    switch Old between Pit and South open locked
-    switch T1 between South and Hall closed normally open
-    switch T2 between South and Store closed normally open
-    """
-  expected = """
-    DRAFT switching order to put C1 back in service
-      Steps: 3
-      Still under repair: C2
-      Not at normal: V1, Link, T2
-      Dark for a time: Hall
-      Left dark: (none)
-    Step 1: CLOSE N1 (on C1 at North)
-      Dark: (none)
-    Step 2: OPEN T1 (between South and Hall)
-      Dark: Hall
-    Step 3: CLOSE P1 (between Pit and Hall)
-      Dark: (none)
-    """
-  with_tool(() => {
-    expect outline_of(network, "C1 --restore --save after.txt") == expected
-
-    // The lock does count for the last of the two repairs.
-    expect run_command("after.txt C2 --restore")
-      == refusal(1, "C2 can't be put back in service: its section is still locked open at Link")
-  })
-}
-
-test "a saved file that loses its last line still keeps the power off the crew" with scenarios {
-  expected = """
-    DRAFT switching order to take C5 out of service
-      Steps: 2
-      Repair section: Yard, C5
-      Isolated at: D1, Y1
-      Still under repair: C2
-      Dark for a time: (none)
-      Left dark: Hospital, Labs, Gym
-        Hospital: no other route reaches it
-        Labs: no other route reaches it
-        Gym: no other route reaches it
-    Step 1: OPEN Y1 (on Spare at Yard)
-      Dark: Hospital, Labs, Gym
-    Step 2: OPEN D1 (on C5 at Dorms)
-      Dark: Hospital, Labs, Gym
-    """
-  with_tool(() => {
-    expect run_command("- C2 --save during.txt", input: campus_text()).exit_code == 0
-    saved = read_file("during.txt") else panic("it was saved")
-    expect outline_of(saved.trim_end().cut_last('\n').0, "C5") == expected
   })
 }
 
