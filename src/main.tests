@@ -1,9 +1,7 @@
 // These helpers run the real main on a simulated machine. The tests here cover the form of its
 // output, and command/ has a file of tests for each other subject.
 import server/scenarios { CommandResult, read_file, run_command, write_file }
-import ./samples {
-  campus_text, campus_without_c2, example_order, restoring_order, second_order, with_sensitive,
-}
+import ./samples { campus_text, campus_without_c2, example_order, restoring_order, with_sensitive }
 
 pub fn with_tool(scene: fn()) { scenarios.run(main, autostart: false, scene) }
 
@@ -91,176 +89,6 @@ test "an order shows the loads and the dark buildings after each step" with scen
     }
 
     expect run_command("campus C --full").stdout.contains("1  (dark)\n  Dark: Shed\n")
-  })
-}
-
-test "restoring the example's cable returns everything to normal, at any effort" with scenarios {
-  with_tool(() => {
-    expect run_command("- C2 --restore", input: campus_without_c2())
-      == CommandResult { stdout: restoring_order() }
-    expect outline_of(campus_without_c2(), "C2 --restore --effort 1")
-      .contains("Not at normal: (none)\n")
-    expect run_command("- C2 --restore --full", input: campus_without_c2()).stdout
-      .contains("4  (dark)\n  Dark: Gym\n")
-  })
-}
-
-test "a return to normal stops short where normal no longer fits, or a switch is locked"
-    with scenarios {
-  network = """
-    source North capacity 1000
-    source South capacity 1500
-    building Hospital load 600 priority 1
-    building Labs load 450 priority 2  # was 300
-    building Store load 100 priority 3
-    switch H1 between North and Hospital open normally closed
-    switch H2 between South and Hospital closed normally open
-    switch L1 between North and Labs open normally closed
-    switch L2 between South and Labs closed normally open
-    switch T1 between North and Store open normally closed
-    switch T2 between South and Store closed locked normally open
-    """
-  expected = """
-    DRAFT switching order to return to normal
-      Steps: 2
-      Still under repair: (none)
-      Not at normal: H1, H2, T1, T2
-      Dark for a time: Labs
-      Left dark: (none)
-
-    Before switching
-      Source or cable  Load kW  Limit kW  Fed by
-      North                  0      1000  North
-      South               1150      1500  South
-
-      Building  Load kW  Priority  Fed by
-      Hospital      600         1  South
-      Labs          450         2  South
-      Store         100         3  South
-
-    Step 1: OPEN L2 (between South and Labs)
-      Source or cable  Load kW  Limit kW  Fed by
-      South                700      1500  South
-      Dark: Labs
-
-    Step 2: CLOSE L1 (between North and Labs)
-      Source or cable  Load kW  Limit kW  Fed by
-      North                450      1000  North
-      Now fed by North: Labs
-      Dark: (none)
-
-    After switching
-      Source or cable  Load kW  Limit kW  Fed by
-      North                450      1000  North
-      South                700      1500  South
-
-      Building  Load kW  Priority  Fed by
-      Hospital      600         1  South
-      Labs          450         2  North
-      Store         100         3  South
-
-    """
-  with_tool(() => {
-    expect run_command("- --restore", input: network) == CommandResult { stdout: expected }
-  })
-}
-
-test "a section that two cables share stays dead until both are restored" with scenarios {
-  network = """
-    source Main capacity 9
-    bus Joint
-    building Shed load 1 priority 1
-    cable First from Main to Joint rating 9
-    cable Second from Joint to Shed rating 9
-    switch S on First at Main open normally closed
-    repair First
-    """
-  shared = """
-    DRAFT switching order to put First back in service
-      Steps: 0
-      Still under repair: Second
-      Not at normal: S
-      Dark for a time: (none)
-      Left dark: Shed
-        Shed: it's in the repair section
-
-    """
-  with_tool(() => {
-    expect outline_of(network + "\nrepair Second", "First --restore") == shared
-    expect outline_of(network, "First --restore")
-      .ends_with("Step 1: CLOSE S (on First at Main)\n  Dark: (none)")
-  })
-}
-
-test "one of two repairs is ended, and the other's switches stay open" with scenarios {
-  expected = """
-    DRAFT switching order to put C2 back in service
-      Steps: 3
-      Still under repair: C5
-      Not at normal: D1, Y2
-      Dark for a time: (none)
-      Left dark: Gym
-        Gym: no other route reaches it
-
-    Before switching
-      Source or cable  Load kW  Limit kW  Fed by
-      North                200      2000  North
-      South                350      1500  South
-      C1                   200      1600  North
-      C2                     0      1600  (dead)
-      C3                     0      1200  (dead)
-      C4                   350      1450  South
-      C5                     0      1200  (dead)
-      Spare                  0      1200  (dead)
-
-      Building  Load kW  Priority  Fed by
-      Hospital      600         1  (dark)
-      Labs          300         2  (dark)
-      Dorms         350         2  South
-      Library       200         3  North
-      Gym           250         4  (dark)
-
-    Step 1: CLOSE L2 (on C2 at Library)
-      Source or cable  Load kW  Limit kW  Fed by
-      C2                     0      1600  North
-      Dark: Hospital, Labs, Gym
-
-    Step 2: OPEN B2 (on Spare at Labs)
-      No load changes.
-      Dark: Hospital, Labs, Gym
-
-    Step 3: CLOSE H1 (on C2 at Hospital)
-      Source or cable  Load kW  Limit kW  Fed by
-      North               1100      2000  North
-      C1                  1100      1600  North
-      C2                   900      1600  North
-      C3                   300      1200  North
-      Now fed by North: Hospital, Labs
-      Dark: Gym
-
-    After switching
-      Source or cable  Load kW  Limit kW  Fed by
-      North               1100      2000  North
-      South                350      1500  South
-      C1                  1100      1600  North
-      C2                   900      1600  North
-      C3                   300      1200  North
-      C4                   350      1450  South
-      C5                     0      1200  (dead)
-      Spare                  0      1200  (dead)
-
-      Building  Load kW  Priority  Fed by
-      Hospital      600         1  North
-      Labs          300         2  North
-      Dorms         350         2  South
-      Library       200         3  North
-      Gym           250         4  (dark)
-
-    """
-  with_tool(() => {
-    expect run_command("- C5 --save two.txt", input: campus_without_c2())
-      == CommandResult { stdout: second_order() }
-    expect run_command("two.txt C2 --restore") == CommandResult { stdout: expected }
   })
 }
 
@@ -557,90 +385,4 @@ test "nothing may follow the mark" with scenarios {
       "net.txt:6: expected `building NAME load KW priority N`, which may end with `sensitive`",
     )
   })
-}
-
-const annex = """
-  building Annex load 10 priority 9
-  switch A1 between Library and Annex open normally open
-
-  """
-
-test "a repair's order names a building that's normally dark, and still feeds it" with scenarios {
-  expected = """
-    DRAFT switching order to take C2 out of service
-      Steps: 6
-      Repair section: C2
-      Isolated at: L2, H1
-      Dark for a time: Hospital, Labs
-      Normally dark, switched on: Annex
-      Left dark: Gym
-        Gym: there isn't the capacity
-    Step 1: CLOSE A1 (between Library and Annex)
-      Dark: (none)
-    Step 2: CLOSE Y1 (on Spare at Yard)
-      Dark: (none)
-    Step 3: OPEN Y2 (between Yard and Gym)
-      Dark: Gym
-    Step 4: OPEN H1 (on C2 at Hospital)
-      Dark: Hospital, Labs, Gym
-    Step 5: CLOSE B2 (on Spare at Labs)
-      Dark: Gym
-    Step 6: OPEN L2 (on C2 at Library)
-      Dark: Gym
-    """
-  with_tool(() => { expect outline_of(campus_text() + annex, "C2") == expected })
-}
-
-test "a return to normal names a building that's normally dark, and still feeds it" with scenarios {
-  expected = """
-    DRAFT switching order to return to normal
-      Steps: 1
-      Still under repair: (none)
-      Not at normal: A1
-      Dark for a time: (none)
-      Normally dark, switched on: Annex
-      Left dark: (none)
-    Step 1: CLOSE A1 (between Library and Annex)
-      Dark: (none)
-    """
-  with_tool(() => {
-    expect outline_of(campus_text() + annex, "--restore") == expected
-  })
-}
-
-// Gym is normally fed, Ruin stays dark, and Kiosk has power at the start.
-test "a building is only named if it's dark both now and normally, and ends fed" with scenarios {
-  others = """
-    building Shed load 20 priority 9
-    switch A2 between Annex and Shed closed
-    building Ruin load 10 priority 9
-    switch A3 between Library and Ruin open locked
-    building Kiosk load 10 priority 9
-    switch A4 between Dorms and Kiosk closed normally open
-    """
-  expected = """
-    DRAFT switching order to put C2 back in service
-      Steps: 6
-      Still under repair: (none)
-      Not at normal: A1, A4
-      Sensitive, losing power: Labs
-      Dark for a time: Hospital, Labs
-      Normally dark, switched on: Annex, Shed
-      Left dark: Ruin
-        Ruin: no other route reaches it
-    Step 1: CLOSE L2 (on C2 at Library)
-      Dark: Gym, Annex, Shed, Ruin
-    Step 2: OPEN B2 (on Spare at Labs)
-      Dark: Hospital, Labs, Gym, Annex, Shed, Ruin
-    Step 3: CLOSE H1 (on C2 at Hospital)
-      Dark: Gym, Annex, Shed, Ruin
-    Step 4: CLOSE Y2 (between Yard and Gym)
-      Dark: Annex, Shed, Ruin
-    Step 5: CLOSE A1 (between Library and Annex)
-      Dark: Ruin
-    Step 6: OPEN Y1 (on Spare at Yard)
-      Dark: Ruin
-    """
-  network = with_sensitive(campus_without_c2(), ["Labs"]) + annex + others
-  with_tool(() => { expect outline_of(network, "C2 --restore") == expected })
 }
