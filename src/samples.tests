@@ -46,6 +46,17 @@ pub fn campus_without_c2() -> Text {
       .replace("and Gym closed", "and Gym open normally closed")
 }
 
+// The text with each of these replacements made in turn. Each has to match in just one place.
+pub fn edited(text: Str, replacements: [(Str, Str)]) -> Text {
+  var changed: Text = text
+  for (before, after) in replacements {
+    expect changed.count(before) == 1
+    changed = changed.replace(before, after)
+  }
+
+  changed
+}
+
 // The same text, with these buildings marked as sensitive.
 pub fn with_sensitive(text: Str, names: [Str]) -> Text {
   text.lines()
