@@ -50,6 +50,38 @@ test "the present loads are shown" with scenarios {
   })
 }
 
+test "the loads are shown during a repair, from a file with Windows line endings" with scenarios {
+  network = """
+    repair C1
+    source North capacity 500
+    source South capacity 300
+    building Hall load 300 priority 1 sensitive
+    building Shed load 20 priority 4
+    cable C1 from North to Shed rating 400
+    cable C2 from South to Hall rating 300
+    switch N1 on C1 at North open normally closed
+    switch T1 between Shed and Hall open normally closed
+    switch S1 on C2 at South closed normally open
+
+    """
+  expected = """
+    Source or cable  Load kW  Limit kW  Fed by
+    North                  0       500  North
+    South                300       300  South
+    C1                     0       400  (dead)
+    C2                   300       300  South
+
+    Building  Load kW  Priority  Fed by
+    Hall          300         1  South
+    Shed           20         4  (dark)
+
+    """
+  with_tool(() => {
+    expect run_command("-", input: network.replace("\n", "\r\n"))
+      == CommandResult { stdout: expected }
+  })
+}
+
 test "an order shows the loads and the dark buildings after each step" with scenarios {
   with_tool(() => {
     write_file("campus", dead_end + "\nswitch S on C at Main closed")
@@ -89,5 +121,106 @@ test "an order shows the loads and the dark buildings after each step" with scen
     }
 
     expect run_command("campus C --full").stdout.contains("1  (dark)\n  Dark: Shed\n")
+  })
+}
+
+test "--full shows every load and building after each step" with scenarios {
+  network = """
+    source North capacity 1000
+    source South capacity 500
+    bus Yard
+    building Dorms load 300 priority 2
+    building Labs load 200 priority 2
+    building Store load 100 priority 2
+    cable C1 from North to Yard rating 1000
+    switch N1 on C1 at North closed
+    switch Y1 on C1 at Yard closed
+    switch Tie between South and Yard open
+    switch D1 between South and Dorms closed
+    switch L1 between Yard and Labs closed
+    switch T1 between Yard and Store closed
+    """
+  expected = """
+    DRAFT switching order to take C1 out of service
+      Steps: 4
+      Repair section: C1
+      Isolated at: N1, Y1
+      Dark for a time: Store
+      Left dark: Labs
+        Labs: there isn't the capacity
+
+    Before switching
+      Source or cable  Load kW  Limit kW  Fed by
+      North                300      1000  North
+      South                300       500  South
+      C1                   300      1000  North
+
+      Building  Load kW  Priority  Fed by
+      Dorms         300         2  South
+      Labs          200         2  North
+      Store         100         2  North
+
+    Step 1: OPEN L1 (between Yard and Labs)
+      Source or cable  Load kW  Limit kW  Fed by
+      North                100      1000  North
+      South                300       500  South
+      C1                   100      1000  North
+
+      Building  Load kW  Priority  Fed by
+      Dorms         300         2  South
+      Labs          200         2  (dark)
+      Store         100         2  North
+      Dark: Labs
+
+    Step 2: OPEN Y1 (on C1 at Yard)
+      Source or cable  Load kW  Limit kW  Fed by
+      North                  0      1000  North
+      South                300       500  South
+      C1                     0      1000  North
+
+      Building  Load kW  Priority  Fed by
+      Dorms         300         2  South
+      Labs          200         2  (dark)
+      Store         100         2  (dark)
+      Dark: Labs, Store
+
+    Step 3: CLOSE Tie (between South and Yard)
+      Source or cable  Load kW  Limit kW  Fed by
+      North                  0      1000  North
+      South                400       500  South
+      C1                     0      1000  North
+
+      Building  Load kW  Priority  Fed by
+      Dorms         300         2  South
+      Labs          200         2  (dark)
+      Store         100         2  South
+      Dark: Labs
+
+    Step 4: OPEN N1 (on C1 at North)
+      Source or cable  Load kW  Limit kW  Fed by
+      North                  0      1000  North
+      South                400       500  South
+      C1                     0      1000  (dead)
+
+      Building  Load kW  Priority  Fed by
+      Dorms         300         2  South
+      Labs          200         2  (dark)
+      Store         100         2  South
+      Dark: Labs
+
+    After switching
+      Source or cable  Load kW  Limit kW  Fed by
+      North                  0      1000  North
+      South                400       500  South
+      C1                     0      1000  (dead)
+
+      Building  Load kW  Priority  Fed by
+      Dorms         300         2  South
+      Labs          200         2  (dark)
+      Store         100         2  South
+
+    """
+  with_tool(() => {
+    expect run_command("- C1 --full", input: network) == CommandResult { stdout: expected }
   })
 }

@@ -1,7 +1,8 @@
 // What the summary says when a search runs out of effort.
 import server/scenarios
+import server/scenarios { CommandResult, run_command }
 import ../main { outline_of, with_tool }
-import ../samples { campus_text }
+import ../samples { campus_text, edited, example_order }
 
 const may_be_bettered = "\n  A better order may exist (try a higher --effort)\n"
 
@@ -40,8 +41,75 @@ test "an order of 12 steps is settled at the default effort" with scenarios {
 }
 
 test "giving up on a building doesn't by itself say that a better order may exist" with scenarios {
+  expected = """
+    DRAFT switching order to take C3 out of service
+      Steps: 2
+      Repair section: C3
+      Isolated at: H2, B1
+      Dark for a time: (none)
+      Left dark: Labs
+        Labs: the search gave up, so a way may exist (try a higher --effort)
+
+    Before switching
+      Source or cable  Load kW  Limit kW  Fed by
+      North               1100      2000  North
+      South                600      1500  South
+      C1                  1100      1600  North
+      C2                   900      1600  North
+      C3                   300      1200  North
+      C4                   600      1450  South
+      C5                   250      1200  South
+      Spare                  0      1200  (dead)
+
+      Building  Load kW  Priority  Fed by
+      Hospital      600         1  North
+      Labs          300         2  North
+      Dorms         350         2  South
+      Library       200         3  North
+      Gym           250         4  South
+
+    Step 1: OPEN B1 (on C3 at Labs)
+      Source or cable  Load kW  Limit kW  Fed by
+      North                800      2000  North
+      C1                   800      1600  North
+      C2                   600      1600  North
+      C3                     0      1200  North
+      Dark: Labs
+
+    Step 2: OPEN H2 (on C3 at Hospital)
+      Source or cable  Load kW  Limit kW  Fed by
+      C3                     0      1200  (dead)
+      Dark: Labs
+
+    After switching
+      Source or cable  Load kW  Limit kW  Fed by
+      North                800      2000  North
+      South                600      1500  South
+      C1                   800      1600  North
+      C2                   600      1600  North
+      C3                     0      1200  (dead)
+      C4                   600      1450  South
+      C5                   250      1200  South
+      Spare                  0      1200  (dead)
+
+      Building  Load kW  Priority  Fed by
+      Hospital      600         1  North
+      Labs          300         2  (dark)
+      Dorms         350         2  South
+      Library       200         3  North
+      Gym           250         4  South
+
+    """
   with_tool(() => {
-    outline = outline_of(campus_text(), "C3 --effort 1")
-    expect outline.contains("Labs: the search gave up") and not outline.contains(may_be_bettered)
+    expect run_command("- C3 --effort 1", input: campus_text())
+      == CommandResult { stdout: expected }
+  })
+}
+
+test "a search that stops says so, even if its order was the best" with scenarios {
+  expected = edited(example_order(), [("the capacity\n", "the capacity{may_be_bettered}")])
+  with_tool(() => {
+    expect run_command("- C2 --effort 5", input: campus_text())
+      == CommandResult { stdout: expected }
   })
 }

@@ -1,7 +1,7 @@
 // Runs that are refused for a mistake in the file or the command line, or for an unsafe network.
 import server/scenarios { run_command, write_file }
 import ../main { dead_end, refusal, with_tool }
-import ../samples { campus_text, campus_without_c2 }
+import ../samples { campus_text, campus_without_c2, edited }
 
 test "a file that can't be read is refused" with scenarios {
   with_tool(() => {
@@ -45,6 +45,14 @@ test "a cable that's unknown, or can't be isolated, is refused" with scenarios {
   })
 }
 
+test "a cable can't be isolated if its switch at a source is locked closed" with scenarios {
+  network = edited(campus_text(), [("South    closed", "South    closed locked")])
+  with_tool(() => {
+    expect run_command("- C4", input: network)
+      == refusal(1, "C4 can't be isolated: no switch can part it from South")
+  })
+}
+
 test "a cable that's already under repair can't be taken out again" with scenarios {
   with_tool(() => {
     expect run_command("- C2", input: campus_without_c2())
@@ -74,6 +82,16 @@ test "a network that's already unsafe is refused" with scenarios {
   with_tool(() => {
     expect run_command(arguments, input: campus_text() + extra)
       == refusal(1, "the network is unsafe as it stands: {reason}")
+  })
+}
+
+test "an overload is refused, even on the cable that's to be repaired" with scenarios {
+  network = edited(campus_text(), [("Labs     rating 1200", "Labs     rating 299")])
+  with_tool(() => {
+    expect run_command("- C3", input: network) == refusal(
+      1,
+      "the network is unsafe as it stands: C3 carries 300 kW, and its limit is 299 kW",
+    )
   })
 }
 

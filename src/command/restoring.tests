@@ -74,6 +74,63 @@ test "a return to normal stops short where normal no longer fits, or a switch is
   })
 }
 
+test "a return to normal stops short where the normal positions join two sources" with scenarios {
+  network = """
+    source North capacity 500
+    source South capacity 500
+    source East capacity 500
+    building Hall load 300 priority 1
+    building Labs load 100 priority 2
+    switch H1 between North and Hall open normally closed
+    switch H2 between South and Hall closed
+    switch L1 between North and Labs open normally closed
+    switch L2 between East and Labs closed normally open
+    """
+  expected = """
+    DRAFT switching order to return to normal
+      Steps: 2
+      Still under repair: (none)
+      Not at normal: H1
+      Dark for a time: Labs
+      Left dark: (none)
+
+    Before switching
+      Source or cable  Load kW  Limit kW  Fed by
+      North                  0       500  North
+      South                300       500  South
+      East                 100       500  East
+
+      Building  Load kW  Priority  Fed by
+      Hall          300         1  South
+      Labs          100         2  East
+
+    Step 1: OPEN L2 (between East and Labs)
+      Source or cable  Load kW  Limit kW  Fed by
+      East                   0       500  East
+      Dark: Labs
+
+    Step 2: CLOSE L1 (between North and Labs)
+      Source or cable  Load kW  Limit kW  Fed by
+      North                100       500  North
+      Now fed by North: Labs
+      Dark: (none)
+
+    After switching
+      Source or cable  Load kW  Limit kW  Fed by
+      North                100       500  North
+      South                300       500  South
+      East                   0       500  East
+
+      Building  Load kW  Priority  Fed by
+      Hall          300         1  South
+      Labs          100         2  North
+
+    """
+  with_tool(() => {
+    expect run_command("- --restore", input: network) == CommandResult { stdout: expected }
+  })
+}
+
 test "a section that two cables share stays dead until both are restored" with scenarios {
   network = """
     source Main capacity 9
@@ -98,6 +155,50 @@ test "a section that two cables share stays dead until both are restored" with s
     expect outline_of(network + "\nrepair Second", "First --restore") == shared
     expect outline_of(network, "First --restore")
       .ends_with("Step 1: CLOSE S (on First at Main)\n  Dark: (none)")
+  })
+}
+
+test "restoring one of a section's two cables takes no steps" with scenarios {
+  network = """
+    repair C2
+    repair C1
+    source North capacity 500
+    bus Joint
+    building Shed load 20 priority 4
+    cable C1 from North to Joint rating 400
+    cable C2 from Joint to Shed rating 400
+    switch N1 on C1 at North open normally closed
+    """
+  expected = """
+    DRAFT switching order to put C1 back in service
+      Steps: 0
+      Still under repair: C2
+      Not at normal: N1
+      Dark for a time: (none)
+      Left dark: Shed
+        Shed: it's in the repair section
+
+    Before switching
+      Source or cable  Load kW  Limit kW  Fed by
+      North                  0       500  North
+      C1                     0       400  (dead)
+      C2                     0       400  (dead)
+
+      Building  Load kW  Priority  Fed by
+      Shed           20         4  (dark)
+
+    After switching
+      Source or cable  Load kW  Limit kW  Fed by
+      North                  0       500  North
+      C1                     0       400  (dead)
+      C2                     0       400  (dead)
+
+      Building  Load kW  Priority  Fed by
+      Shed           20         4  (dark)
+
+    """
+  with_tool(() => {
+    expect run_command("- C1 --restore", input: network) == CommandResult { stdout: expected }
   })
 }
 
