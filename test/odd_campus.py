@@ -47,7 +47,7 @@ def campus(rng):
 
 def is_safe(network):
     try:
-        network.state(network.links_where(lambda link: link.starts_closed))
+        network.state(network.starting_positions())
     except Unsafe:
         return False
     return True
@@ -87,7 +87,7 @@ def check_repair(network, cable, options):
 
 def check_overlapping_repairs(network, rng, most):
     """Begins some repairs and ends them all, saving each time. Returns the kinds of case."""
-    closed = network.links_where(lambda link: link.starts_closed)
+    closed = network.starting_positions()
     feeds_everyone = set(network.loads) <= network.connected(network.sources, closed)
     usual_lines, kinds = list(network.lines), set()
     cables = [name for name in network.limits if not network.section(name)[0] & set(network.sources)]

@@ -41,7 +41,7 @@ class Network:
     def __init__(self):
         self.lines, self.sources, self.links, self.repairs = [], [], {}, set()
         self.loads, self.priorities, self.limits = {}, {}, {}
-        self.sensitive = []  # in the order of the file
+        self.sensitive = set()
 
     def add_source(self, name, capacity):
         self.sources.append(name)
@@ -60,7 +60,7 @@ class Network:
             keyword, name = line.split()[:2]
             if keyword == "building" and is_chosen(name):
                 self.lines[at] += " sensitive"
-                self.sensitive.append(name)
+                self.sensitive.add(name)
 
     def add_cable(self, name, a, b, rating, positions):
         """`positions` has a switch's position for each end, or None for a permanent joint."""
@@ -91,6 +91,15 @@ class Network:
 
     def links_where(self, test):
         return {name for name, link in self.links.items() if test(link)}
+
+    def starting_positions(self):
+        return self.links_where(lambda link: link.starts_closed)
+
+    def normal_positions(self):
+        return self.links_where(lambda link: link.is_normally_closed)
+
+    def in_file_order(self, buildings):
+        return [line.split()[1] for line in self.lines if line.split()[1] in buildings]
 
     def neighbors(self, closed):
         neighbors = {}
@@ -150,11 +159,15 @@ class Network:
         return subprocess.run(command, input=text, text=True, capture_output=True, timeout=timeout)
 
 
-def listed(text, label):
+def listed_in_order(text, label):
     line = re.search(f"^  {label}: (.*)$", text, re.M)[1]
     names = [] if line == "(none)" else line.split(", ")
     assert len(names) == len(set(names)), line
-    return set(names)
+    return names
+
+
+def listed(text, label):
+    return set(listed_in_order(text, label))
 
 
 def rows_in(block):
@@ -187,64 +200,124 @@ def carry_out(network, cable, *options):
 
 def check_order(network, cable, options):
     """Returns the summary, and the switches that were moved."""
-    result = network.run(*([cable] if cable else []), *options)
-    errors = re.sub(DEVELOPMENT_NOTE, "", result.stderr)
-    assert (result.returncode, errors) == (0, ""), (result.returncode, errors)
-    summary, before, *steps, after = re.split(r"\n\n(?=\S)", result.stdout)
+    summary, *stages = printed_blocks(network, cable, options)
     repairs = network.repairs_after(cable, options)
     section, boundary = network.section(*repairs)
 
-    closed = network.links_where(lambda link: link.starts_closed)
+    closed, dark_lists = replay_stages(network, stages, boundary, "--full" in options)
+    assert not closed & boundary and not section & network.connected(network.sources, closed)
+
+    if "--restore" in options:
+        purpose, job_lines = restoring_summary(network, cable, repairs, closed)
+    else:
+        purpose, job_lines = repair_summary(network, cable)
+    heading = f"DRAFT switching order to {purpose}\n  Steps: {len(dark_lists) - 1}\n"
+    check_summary(summary, heading, job_lines + building_lines(network, dark_lists))
+    check_reasons(network, section, boundary, summary)
+    assert "better order" not in "".join([summary.removesuffix(STOPPED_EARLY), *stages]), summary
+    return summary, closed ^ network.starting_positions()
+
+
+def printed_blocks(network, cable, options):
+    """Runs the program. Returns its summary, and then its block for each stage."""
+    result = network.run(*([cable] if cable else []), *options)
+    errors = re.sub(DEVELOPMENT_NOTE, "", result.stderr)
+    assert (result.returncode, errors) == (0, ""), (result.returncode, errors)
+    return re.split(r"\n\n(?=\S)", result.stdout)
+
+
+def replay_stages(network, blocks, boundary, is_full):
+    """Takes each step, and checks all that's shown after it.
+
+    Returns the links that end closed, and the dark buildings at the start and after each step.
+    """
+    before, *steps, after = blocks
+    closed = network.starting_positions()
     shown = rows_in(before)  # the latest row for each name
     assert before.startswith("Before switching\n") and shown == network.rows(closed), before
-    dark_lists = [{name for name in network.loads if shown[name][2] == "(dark)"}]
+    dark_lists = [dark_in(shown)]
     for number, block in enumerate(steps, 1):
-        action, name, location = re.match(rf"Step {number}: (\w+) (\S+) \((.*)\)\n", block).groups()
-        assert action == ("OPEN" if name in closed else "CLOSE"), block
-        assert location == network.links[name].location and not network.links[name].is_locked, block
-        assert action == "OPEN" or name not in boundary, block
-        closed ^= {name}
-
-        if "--full" in options:
-            shown = rows_in(block)
-        else:
-            shown.update(rows_in(block))
-            for source, names in re.findall(r"^  Now fed by (\S+): (.*)$", block, re.M):
-                shown.update({n: (*shown[n][:2], source) for n in names.split(", ")})
-            shown.update({n: (*shown[n][:2], "(dark)") for n in listed(block, "Dark")})
+        closed ^= {switch_moved(network, number, block, closed, boundary)}
+        shown = rows_in(block) if is_full else with_changes(shown, block)
         assert shown == network.rows(closed), block
-        dark_lists.append({name for name in network.loads if shown[name][2] == "(dark)"})
+        dark_lists.append(dark_in(shown))
         assert listed(block, "Dark") == dark_lists[-1], block
 
     assert after.startswith("After switching\n") and rows_in(after) == shown, after
-    assert not closed & boundary and not section & network.connected(network.sources, closed)
+    return closed, dark_lists
 
-    normal = network.links_where(lambda link: link.is_normally_closed)
-    if "--restore" in options:
-        purpose = f"put {cable} back in service" if cable else "return to normal"
-        lists = {"Still under repair": repairs, "Not at normal": closed ^ normal}
-    else:
-        purpose = f"take {cable} out of service"
-        lists = dict(zip(["Repair section", "Isolated at"], network.section(cable)))
-        if network.repairs:
-            lists["Still under repair"] = network.repairs
-    lose_power = set().union(*dark_lists) - dark_lists[0]
-    if to_warn := [name for name in network.sensitive if name in lose_power]:
-        lists[LOSING_POWER] = set(to_warn)
-        assert f"\n  {LOSING_POWER}: {', '.join(to_warn)}\n" in summary, summary
-    lists["Dark for a time"] = lose_power - dark_lists[-1]
-    if switched_on := dark_lists[0] - dark_lists[-1] - network.connected(network.sources, normal):
-        lists[SWITCHED_ON] = switched_on
-        in_order = [line.split()[1] for line in network.lines if line.split()[1] in switched_on]
-        assert f"\n  {SWITCHED_ON}: {', '.join(in_order)}\n" in summary, summary
-    assert summary.startswith(f"DRAFT switching order to {purpose}\n  Steps: {len(steps)}\n"), summary
+
+def switch_moved(network, number, block, closed, boundary):
+    """Checks that a step's instruction may be carried out, and returns its switch."""
+    action, name, location = re.match(rf"Step {number}: (\w+) (\S+) \((.*)\)\n", block).groups()
+    assert action == ("OPEN" if name in closed else "CLOSE"), block
+    assert location == network.links[name].location and not network.links[name].is_locked, block
+    assert action == "OPEN" or name not in boundary, block
+    return name
+
+
+def with_changes(before, block):
+    """The rows after a step that only shows what it changed."""
+    rows = before | rows_in(block)
+    for source, names in re.findall(r"^  Now fed by (\S+): (.*)$", block, re.M):
+        rows.update({name: (*rows[name][:2], source) for name in names.split(", ")})
+    rows.update({name: (*rows[name][:2], "(dark)") for name in listed(block, "Dark")})
+    return rows
+
+
+def dark_in(rows):
+    return {name for name, (_, _, source) in rows.items() if source == "(dark)"}
+
+
+@dataclass
+class Line:
+    """A line of the summary. Its names are a list if their order is checked, and otherwise a set."""
+
+    label: str
+    names: list | set
+    is_optional: bool = False  # whether it's left out when it has no names
+
+
+def repair_summary(network, cable):
+    """The purpose of a repair's order, and the lines that only it has."""
+    section, boundary = network.section(cable)
+    return f"take {cable} out of service", [
+        Line("Repair section", section),
+        Line("Isolated at", boundary),
+        Line("Still under repair", network.repairs, is_optional=True),
+    ]
+
+
+def restoring_summary(network, cable, repairs, closed):
+    """The purpose of a restoring order, and the lines that only it has."""
+    return f"put {cable} back in service" if cable else "return to normal", [
+        Line("Still under repair", repairs),
+        Line("Not at normal", closed ^ network.normal_positions()),
+    ]
+
+
+def building_lines(network, dark_lists):
+    """The lines that any order has, given the dark buildings at each stage."""
+    starts_dark, ends_dark = dark_lists[0], dark_lists[-1]
+    lose_power = set().union(*dark_lists) - starts_dark
+    normally_fed = network.connected(network.sources, network.normal_positions())
+    ordered = network.in_file_order
+    return [
+        Line(LOSING_POWER, ordered(lose_power & network.sensitive), is_optional=True),
+        Line("Dark for a time", ordered(lose_power - ends_dark)),
+        Line(SWITCHED_ON, ordered(starts_dark - ends_dark - normally_fed), is_optional=True),
+        Line("Left dark", ordered(ends_dark)),
+    ]
+
+
+def check_summary(summary, heading, lines):
+    expected = [line for line in lines if line.names or not line.is_optional]
     labels = re.findall(r"^  (\w[^:\n]*):", summary, re.M)
-    assert labels == ["Steps", *lists, "Left dark"], summary
-    assert all(listed(summary, label) == names for label, names in lists.items()), summary
-    assert listed(summary, "Left dark") == dark_lists[-1], summary
-    assert "better order" not in result.stdout or summary.endswith(STOPPED_EARLY), summary
-    check_reasons(network, section, boundary, summary)
-    return summary, closed ^ network.links_where(lambda link: link.starts_closed)
+    assert summary.startswith(heading), summary
+    assert labels == ["Steps", *(line.label for line in expected)], summary
+    for line in expected:
+        read = listed_in_order if isinstance(line.names, list) else listed
+        assert read(summary, line.label) == line.names, (line, summary)
 
 
 def reasons_in(summary):
