@@ -48,11 +48,14 @@ Choosing the order:
   as near to them as it safely can.
 - Where settings tie under rule 8, how long the buildings are dark isn't compared.
 - A sensitive building that has to lose power is sequenced by its priority, like any other.
+- An order of n steps always gets its best sequence if the effort is at least 2 to the power of n,
+  so the default settles any order of up to 12 steps.
 - Where sequences tie, the next step is the one that leaves the fewest buildings dark, by priority,
   and then the fewest parts of the network dead. After that, the switches on cables go in the order
   of their cables in the file, and before any others.
 
 The summary:
+- Giving up on a building doesn't by itself make it say that a better order may exist.
 - "Isolated at" includes switches that were already open or are locked open, and any that have both
   ends in the section.
 - "Still under repair" follows the order of the `cable` lines, and not of the `repair` lines.

@@ -1,16 +1,32 @@
 # Campus Power Switching Order
 
-Drafts the switch operations that take one cable out of service while its buildings are fed from
-other directions, and later those that put it back. When capacity runs out, the least important
-buildings are dropped first.
+A campus's power network has spare links that normally stay open. When a cable needs repair, this
+command drafts the switch operations that take it out of service and feed its buildings from other
+directions. When the work is done, it drafts the ones that put the cable back. If there isn't the
+capacity for everyone, it drops the least important buildings first.
+
+What it prints is a draft for an engineer to review. It simply adds up loads, and doesn't consider
+voltage drop, fault levels, protection settings or earthing.
+
+## Drafting an order
+
+Build the program, and give it a network's file and the cable that needs repair.
 
     stet build -o switching-order
-    ./switching-order examples/campus.txt C2          # the order to repair cable C2
-    ./switching-order examples/campus.txt C2 --full   # with every load after each step
-    ./switching-order examples/campus.txt             # just the present loads
+    ./switching-order examples/campus.txt C2
 
-The order begins with a summary, and each step shows the loads that changed and all the dark
-buildings. [examples/campus-C2.txt](examples/campus-C2.txt) has the whole of this one.
+The order begins with a summary.
+
+    DRAFT switching order to take C2 out of service
+      Steps: 5
+      Repair section: C2
+      Isolated at: L2, H1
+      Dark for a time: Hospital, Labs
+      Left dark: Gym
+        Gym: there isn't the capacity
+
+Each step then shows the loads that changed and all the dark buildings.
+[examples/campus-C2.txt](examples/campus-C2.txt) has the whole of this order.
 
     Step 4: CLOSE B2 (on Spare at Labs)
       Source or cable  Load kW  Limit kW  Fed by
@@ -22,8 +38,7 @@ buildings. [examples/campus-C2.txt](examples/campus-C2.txt) has the whole of thi
       Now fed by South: Hospital, Labs
       Dark: Gym
 
-It's a draft for an engineer to review. Loads are simply added up: voltage drop, fault levels,
-protection settings and earthing aren't considered.
+Add `--full` to see every load after each step. Leave out the cable to see just the present loads.
 
 The exit code is 0 if an order was printed, even one that leaves buildings dark. It's 1 if the
 network is already unsafe, the cable can't be isolated or a crew's lock is still on it, 2 for a
@@ -36,7 +51,7 @@ A closed pipe, as with `| head`, ends it quietly with 141.
 
     ./switching-order examples/campus.txt C2 --save during.txt
 
-The new file has every line and comment of the old one. It differs only in these:
+The new file has every line and comment of the old one, and differs only in these lines.
 
     repair C2
     switch L2 on C2 at Library  open normally closed
@@ -58,10 +73,12 @@ open, whoever that leaves dark, and its summary says "Still under repair: C2".
     ./switching-order during.txt C5   # with --save too, if it's to be carried out
 
 **Put the cable back** when the work is done.
-[examples/campus-C2-restore.txt](examples/campus-C2-restore.txt) has the whole order, and after.txt
-is the same as the file that we began with.
 
     ./switching-order during.txt C2 --restore --save after.txt
+
+The file after.txt is then the same as the one that we began with.
+[examples/campus-C2-restore.txt](examples/campus-C2-restore.txt) has the whole order, which begins
+with this summary.
 
     DRAFT switching order to put C2 back in service
       Steps: 5
@@ -112,8 +129,9 @@ The **repair section** is the cable and all that no switch can part from it. Eve
 is left open, and any building inside it goes dark.
 
 If the other buildings don't all fit, they're taken from the most important down. Each is kept if
-some setting of the switches feeds it along with those already kept. The summary says why each dark
-building is dark.
+some setting of the switches feeds it along with those already kept. So one important building
+outweighs any number of lesser ones, even ones that the repair wouldn't have touched. The summary
+says why each dark building is dark.
 
 Among the settings that feed those buildings, it takes the one that **interrupts the fewest** of the
 most important, then of the next priority, and so on. Only then does it take the fewest steps. An
@@ -151,51 +169,37 @@ power twice.
 
 ## Its limits
 
-On a heavily loaded network with many spare links, even one of a dozen buildings, a search may **give
-up** on a building. The order is just as safe, but there might have been a way to feed that
-building, perhaps by dropping a lesser one. The summary says so, and `--effort` raises the limit
-from 20,000 settings for each search.
+Each search stops after trying about 20,000 settings, or the number that `--effort` gives. The order
+is then just as safe, and the exit code is still 0, but the summary has one of two warnings. They're
+most likely where there are many spare links and little room, even among a dozen buildings.
 
-The searches for the best setting and the best sequence stop at `--effort` too. If either does
-before it's settled, the best order that was found is printed, with exit code 0, and the summary
-ends with this line. Giving up on a building doesn't by itself print it.
+    Labs: the search gave up, so a way may exist (try a higher --effort)
+
+This building is left dark, but there might have been a way to feed it, perhaps by dropping a less
+important one.
 
     A better order may exist (try a higher --effort)
 
-At the default effort, an order of **up to 12 steps** always gets its best sequence, as does one of
-n steps if the effort is at least 2 to the power of n. On generated campuses, so did three in four of
-the longer ones. The rest are improved as far as the effort allows, and are never worse than taking
-the step that leaves the fewest important buildings dark each time. The search for a setting can
-stop even for a short order, mostly where there are many spare links and little room.
+Another order might feed the same buildings and interrupt fewer of them, even sensitive ones. It
+might also take fewer steps or keep buildings dark for less time, and a restoring order might end
+much nearer to normal. On generated campuses of about 250 buildings, about half of the orders had
+this warning.
 
-| Generated campuses, 55% to 97% full | Said that a better order may exist | Usual time | Longest |
-|-|-|-|-|
-| 120 of 64 buildings | 6 | 0.01 s | 1 s |
-| 88 of about 250 buildings | 40 | 0.5 s | 5 s |
+For either warning, **run it again with a higher effort,** such as `--effort 400000`, which takes
+more time and memory. If the warning stays, check by hand the buildings that the order leaves dark
+or interrupts.
 
-Restoring takes about as long. When it ended one of two repairs, it said that a better order may
-exist on 19 of 120 campuses of 64 buildings, and on 44 of 80 of about 250, which took 6 s at most.
-Such an order can end much further from normal than it need. The search for a setting also tends to
-stop on a large campus where three or more switches are locked closed but are normally open.
+These are the times for generated campuses at the default effort. The longest come where the loads
+are all much alike and there isn't room for them, so that the search gives up on one building after
+another.
 
-An order that says that a better one may exist might move a sensitive building that it needn't.
-Trying to spare one takes a few further searches. On 53 campuses of 256 buildings, 80% to 97% full
-and with a tenth to all of them sensitive, a repair usually took about a second, and 3 s at most. A
-second repair, or restoring, took 5 s at most.
-
-The **longest times** come where a search gives up on one building after another, as it does when
-the loads are all much alike and there isn't room for them. These campuses had three long feeders,
-with many mixes of loads, limits, spare links and `sensitive` marks.
-
-| Buildings | Campuses tried | Usual time | Longest |
-|-|-|-|-|
-| 249 | 400 | 0.6 s | 3 s |
-| 498 | 250 | 1.4 s | 9 s |
-| 999, all of 100 kW | 1 | | 24 s |
-| 1,998, all of 100 kW | 1 | | 3 minutes |
-
-A simpler campus of 10,000 buildings takes about a minute, and an order that switches on 2,000 dark
-buildings one by one takes 40 s. Time and memory grow with `--effort`.
+| Buildings | Usual time | Longest seen |
+|-|-|-|
+| 64 | 0.01 s | 1 s |
+| 250 | 1 s or less | 6 s |
+| 500 | 1.4 s | 9 s |
+| 1,000 | not measured | 24 s |
+| 2,000 | not measured | 3 minutes |
 
 ## What's proved, and what's tested
 
@@ -204,7 +208,7 @@ lists of switches and buildings are true. They don't say that a run ends with an
 order is the best one, so **leaving sensitive buildings on their feeds is only tested**. So are
 reading the file and printing the text. `is_sound` in src/soundness.stet has the exact rules.
 
-**Proved, for every network:**
+**These are proved for every network.**
 
 - The repair section is the cable and all that no switch can part from it, and nothing more. A cable
   is only said to be impossible to isolate if that takes in a source.
@@ -236,7 +240,7 @@ reading the file and printing the text. `is_sound` in src/soundness.stet has the
   that's at least as important. **That leaves out a building that the search gave up on,** and
   nothing is proved about how often it gives up.
 
-**Checked on every run, by a check that's proved.** Before an order is printed, its steps are
+**The steps are checked on every run, by a check that's proved.** Before an order is printed, its steps are
 rehearsed from the starting positions, and the program stops if the rehearsal fails. For any order
 that passes, it's proved that:
 
@@ -259,34 +263,41 @@ For `--save`, it's proved that the network to be saved has its switches and repa
 leaves them, with the same normal positions, locks and `sensitive` marks. Turning that into text is
 checked on every run: the text is read back, and is only saved if it gives that network.
 
-**Only tested:**
+**These are only tested.**
 
-- Reading the file, and printing the results as text.
-  Scripts replay the printed orders on a separate model, and check each line of the summary. They
-  use campuses of up to 2,000 buildings, and 300 small ones with joints, locked switches and
-  buildings in the section. They also carry overlapping repairs from one saved file to the next.
-- That a network is refused if a switch around a section under repair is closed onto a dead part.
-- That a saved file keeps its lines and comments, is written whole or not at all, and never replaces
-  another, with a simulated disk that fails, crashes, and two runs at once.
-- That however many lines a saved file loses from its end, no order from it puts power on the cable
-  that was just taken out, except by restoring it. That's judged by the lines that are left.
-- That a safe network gets an order, which passes its rehearsal, and that the search doesn't give up
-  when it has effort to spare. Small random networks are compared with a model that tries every
-  setting.
-- How long a run takes, and that the search's shortcut for judging a setting agrees with the full
-  assessment. Nothing that's proved relies on that shortcut.
-- That closing one more switch at the end wouldn't safely feed a building that the search gave up on.
-- That no order which feeds the same buildings interrupts fewer, counting the sensitive ones first,
-  or as few in fewer steps. For a restoring order, having the fewest switches off normal comes
-  before both. This uses the same model, on networks of up to 11 switches that can be operated.
-- That at any effort, marking buildings as sensitive leaves no building dark that would have been
-  fed. If the same ones are fed, it interrupts no more sensitive ones, by priority, and a restoring
-  order ends just as near to normal.
-- That a restoring order ends exactly at normal when it should, at any effort.
-- That no allowed sequence of the same steps has a smaller total of dark buildings, and that ties go
-  as NOTES.md says, against a model that tries every sequence.
-- That the best setting and the best sequence are found at any effort, unless the summary says that
-  a better order may exist, and that a sequence is never worse than taking the least harmful step
-  each time.
-- That a building which the search gave up on isn't left dark to spare another an interruption, on
-  one example. For any other building, that's proved above.
+- The file is read correctly, and the results are printed correctly. Scripts replay the printed
+  orders on a separate model, and check each line of the summary. They use campuses of up to 2,000
+  buildings, and 300 small ones with joints, locked switches and buildings in the section. They also
+  carry overlapping repairs from one saved file to the next.
+- A network is refused if a switch around a section under repair is closed onto a dead part.
+- A saved file keeps its lines and comments, is written whole or not at all, and never replaces
+  another. That's tried with a simulated disk that fails, with crashes, and with two runs at once.
+- However many lines a saved file loses from its end, no order from it puts power on the cable that
+  was just taken out, except by restoring it. That's judged by the lines that are left.
+- A safe network gets an order, which passes its rehearsal, and the search doesn't give up when it
+  has effort to spare. Small random networks are compared with a model that tries every setting.
+- A run takes seconds on campuses of up to 500 buildings. The search's shortcut for judging a
+  setting agrees with the full assessment, and nothing that's proved relies on that shortcut.
+- Closing one more switch at the end wouldn't safely feed a building that the search gave up on.
+- No order that feeds the same buildings interrupts fewer, counting the sensitive ones first, or as
+  few in fewer steps. For a restoring order, having the fewest switches off normal comes before
+  both. This uses the same model, on networks of up to 11 switches that can be operated.
+- At any effort, marking buildings as sensitive leaves no building dark that would have been fed. If
+  the same ones are fed, it interrupts no more sensitive ones, by priority, and a restoring order
+  ends just as near to normal.
+- A restoring order ends exactly at normal when it should, at any effort.
+- No allowed sequence of the same steps has a smaller total of dark buildings, and ties go as
+  NOTES.md says. That's compared with a model that tries every sequence.
+- The best setting and the best sequence are found at any effort, unless the summary says that a
+  better order may exist. A sequence is never worse than taking the least harmful step each time.
+- A building that the search gave up on isn't left dark to spare another an interruption. That's
+  tried on one example. For any other building, it's proved above.
+
+## Changing the program
+
+Start at src/planner.stet, which calls each stage of a plan in turn. NOTES.md has the rules that any
+change has to keep. Each module's tests are beside it, src/command/ tests the whole command by
+subject, and the scripts in test/ run the built program. A change has to pass both of these.
+
+    stet prove --thorough
+    stet test --thorough --scripts
