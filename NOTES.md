@@ -33,7 +33,8 @@
 ## Other rules
 Refusals:
 - A network that starts with a loop, joined sources or an overload gets no order, even if the loop
-  is dead or the overloaded cable is the one to be repaired. A load that equals its limit is allowed.
+  is dead or the overloaded cable is the one to be repaired. A load that equals its limit is
+  allowed.
 - A network that's unsafe as it stands is refused for that, before any lock on a repair is named.
 
 Choosing the order:

@@ -240,9 +240,9 @@ reading the file and printing the text. `is_sound` in src/soundness.stet has the
   that's at least as important. **That leaves out a building that the search gave up on,** and
   nothing is proved about how often it gives up.
 
-**The steps are checked on every run, by a check that's proved.** Before an order is printed, its steps are
-rehearsed from the starting positions, and the program stops if the rehearsal fails. For any order
-that passes, it's proved that:
+**The steps are checked on every run, by a check that's proved.** Before an order is printed, its
+steps are rehearsed from the starting positions, and the program stops if the rehearsal fails. For
+any order that passes, it's proved that:
 
 - Each step moves one switch, which isn't locked.
 - At the start and after each step, there's no closed loop, and no closed path between two sources.
