@@ -118,6 +118,7 @@ pub fn assess(network: Network, closed: [Bool], is_wanted: [Bool]) -> Assessment
   var dark_roots = List<PartId>(), overloaded = List<PartId>()
   spec var taken = range_list(0, network.parts.size).map(_ => 0)  // by each part, through its feed
   for index, id in reverse forest.order {
+    // This is what `starved_parts_need_ties` needs of the flows.
     invariant are_needed_flows(network, forest, is_needed, flows, taken)
     invariant every waiting in 0..index { taken[forest.order[waiting]] == 0 }
 

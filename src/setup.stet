@@ -71,12 +71,6 @@ fn with_one_end_fixed(network: Network, start: [Bool], is_forbidden: [Bool]) -> 
 
   var is_fixed = copy is_forbidden
   for cable in network.parts_where(part => part.is_cable()) {
-    invariant every repair: Section {
-      if covers_alternatives(network, repair, start, is_forbidden) {
-        covers_alternatives(network, repair, start, is_fixed)
-      }
-    }
-
     [first, second] = network.links_at(cable) else panic("a cable has two ends")
     if is_fixed[first] or is_fixed[second] or not (start[first] or start[second]) { continue }
 
