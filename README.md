@@ -191,7 +191,7 @@ or interrupts.
 
 These are the times for generated campuses at the default effort. The longest come where the loads
 are all much alike and there isn't room for them, so that the search gives up on one building after
-another.
+another. A busy machine can take twice as long.
 
 | Buildings | Usual time | Longest seen |
 |-|-|-|
